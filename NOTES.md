@@ -1,0 +1,14 @@
+# Notes
+
+## Open questions
+- SPEC.md doesn't say what a category is. Here it's a value of any ordered type, and its section
+  exists for as long as it has items, so categories needn't be declared first.
+- SPEC.md doesn't say what "the user's costs" are. Here they're two whole numbers: a fixed cost for
+  each copy, and a cost for each item that's copied.
+
+## Rules that must always hold
+1. Each category is one slice with no holes, and the slices are in the categories' order.
+2. Every key finds its own value, in the category that I gave it.
+3. A single edit moves at most one other entry per section, and that entry was at the section's edge.
+4. Copying only the reported ranges into my old mirror makes it match the array.
+5. Nearby ranges are joined exactly when one larger copy is cheaper under my costs.
