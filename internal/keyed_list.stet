@@ -1,0 +1,44 @@
+// A list whose values can also be found by key. It knows nothing about sections.
+
+pub type KeyedList<K: Key + Owned, V: Owned> {
+  pub readonly values: List<V>,
+
+  // The index of each key's value.
+  indexes: Map<K, Size>,
+
+  // For each value, the position of its key in `indexes`. With this, a value can move without its
+  // key being hashed, and no key is stored twice.
+  owners: List<Size>,
+}
+
+pub fn KeyedList.new() -> KeyedList<K, V> { KeyedList { values: [], indexes: Map(), owners: [] } }
+
+pub fn KeyedList.index_of(self, key: read K) -> Size? { @indexes.get(key) }
+
+pub fn KeyedList.key_at(self, index: Int) -> read K { @indexes.key_at(@owners[index]) }
+
+// Adds a key that isn't in the list yet.
+pub fn KeyedList.push(edit self, take key: K, take value: V) {
+  index = @values.size
+  @indexes.put(key, index)
+  @owners.push(index)
+  @values.push(value)
+}
+
+pub fn KeyedList.swap(edit self, a: Size, b: Size) {
+  if a == b { return }
+  @values.swap(a, b)
+  @owners.swap(a, b)
+  @indexes.value_at(@owners[a]) = a
+  @indexes.value_at(@owners[b]) = b
+}
+
+// Removes the last value, whose key this has to be.
+pub fn KeyedList.pop(edit self, key: read K) -> V {
+  owner = @owners.remove(@owners.size - 1)
+  @indexes.swap_remove(key)
+
+  // The map has moved its last key into the gap.
+  if owner < @indexes.size { @owners[@indexes.value_at(owner)] = owner }
+  @values.remove(@values.size - 1)
+}
