@@ -77,6 +77,31 @@ pub fn SectionedArray.insert(edit self, take key: K, category: read C, take valu
   carry_down(edit @entries, edit @sections.bounds, index, @sections.count(), target)
 }
 
+// Removes an entry and returns its value, or returns none if the key isn't in use.
+pub fn SectionedArray.remove(edit self, key: read K) -> ignorable V? {
+  index = try @index_of(key)
+  source = @sections.containing(index)
+  carry_up(edit @entries, edit @sections.bounds, index, source, @sections.count())
+  @sections.close_if_empty(source)
+  @entries.pop(key)
+}
+
+// Gives an entry another category. If the key isn't in use, it fails and changes nothing.
+pub fn SectionedArray.recategorize(edit self, key: read K, category: read C) fails KeyError {
+  index = @index_of(key) else fail :missing
+
+  // Opening a section renumbers those after it, so that comes first.
+  target = @sections.open(category)
+  source = @sections.containing(index)
+  if source < target {
+    carry_up(edit @entries, edit @sections.bounds, index, source, target)
+  } else {
+    carry_down(edit @entries, edit @sections.bounds, index, source, target)
+  }
+
+  @sections.close_if_empty(source)
+}
+
 pub type KeyError = duplicate | missing
 
 KeyError is Shown {
@@ -103,6 +128,23 @@ fn carry_down<K: Key + Owned, V: Owned>(
     edge = bounds[section + 1]
     entries.swap(at, edge)
     bounds[section + 1] = edge + 1
+    at = edge
+  }
+}
+
+// The same toward a later section, trading places with the last entry of each section on the way.
+fn carry_up<K: Key + Owned, V: Owned>(
+  edit entries: KeyedList<K, V>,
+  edit bounds: List<Size>,
+  index: Size,
+  source: Size,
+  target: Size,
+) {
+  var at = index
+  for section in source..target {
+    edge = bounds[section + 1] - 1
+    entries.swap(at, edge)
+    bounds[section + 1] = edge
     at = edge
   }
 }

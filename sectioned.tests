@@ -50,3 +50,40 @@ test "a category can be a tuple, such as a layer and a material" {
   array.insert(3, (2, "brass"), 0.3)
   expect array.values() == [0.2, 0.3, 0.1] and array.section((2, "brass")) == [0.3]
 }
+
+test "a removal fills the hole from the end of its section, and of each later one" {
+  var array = array_of("a1 a2 b1 b2 b3 c1 c2 c3")
+  expect array.remove("b1") == "b1" and array.remove("b1") is none
+  expect layout(array) == "a1 a2 | b3 b2 | c3 c1 c2"
+}
+
+test "recategorizing only disturbs the sections on the way" {
+  var array = array_of("a1 a2 b1 b2 b3 c1 c2 c3 d1 d2 e1 e2")
+  array.recategorize("b1", 'd')
+  expect layout(array) == "a1 a2 | b3 b2 | c3 c1 c2 | b1 d1 d2 | e1 e2"
+  array.recategorize("d2", 'b')
+  expect layout(array) == "a1 a2 | b3 b2 d2 | c1 c2 c3 | d1 b1 | e1 e2"
+}
+
+test "recategorizing to the same category, or with a missing key, changes nothing" {
+  var array = array_of("a1 a2 a3")
+  array.recategorize("a2", 'a')
+  expect array.recategorize("b1", 'b') fails :missing
+  expect layout(array) == "a1 a2 a3"
+}
+
+test "a section goes when its last value does" {
+  var array = array_of("b1 c1 d1")
+  array.remove("c1")
+  array.recategorize("d1", 'a')
+  expect array.categories() == ['a', 'b'] and layout(array) == "d1 | b1"
+}
+
+unique type Texture { id: Int }
+
+test "a value needn't be one that can be copied" {
+  var array = SectionedArray<Int, Int, Texture>.new()
+  array.insert(1, 9, Texture { id: 10 })
+  array.insert(2, 0, Texture { id: 20 })
+  expect array.remove(2)?.id == 20 and array.get(1)?.id == 10
+}

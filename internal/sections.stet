@@ -32,3 +32,10 @@ pub fn Sections.open(edit self, category: read C) -> Size {
 
   section
 }
+
+pub fn Sections.close_if_empty(edit self, section: Size) {
+  if @bounds[section] == @bounds[section + 1] {
+    _ = @categories.remove(section)
+    _ = @bounds.remove(section)
+  }
+}

@@ -1,0 +1,115 @@
+// Runs edits on an array and on a plain Map, and checks the rules of NOTES.md after each. It sees
+// only what a user of the package would.
+import random
+import sectioned { SectionedArray }
+
+type Array = SectionedArray<Int, Int, Int>
+data Entry { category: Int, value: Int }
+
+// There are few of these, so that generated steps often name the same one.
+type Id = Int where 0 <= it < 12
+type Category = Int where -1 <= it < 4
+
+type Step<K, C> = insert(K, C, Int) | remove(K) | recategorize(K, C)
+
+fn widened(step: Step<Id, Category>) -> Step<Int, Int> {
+  match step {
+    :insert(key, category, value) => :insert(key, category, value)
+    :remove(key) => :remove(key)
+    :recategorize(key, category) => :recategorize(key, category)
+  }
+}
+
+type World { array: Array = Array.new(), model: Map<Int, Entry> = Map() }
+
+fn World.apply(edit self, step: Step<Int, Int>) {
+  before = copy @array
+  match step {
+    :insert(key, category, value) => {
+      if @model.has(key) {
+        expect @array.insert(key, category, value) fails :duplicate
+      } else {
+        @array.insert(key, category, value)
+        @model[key] = Entry { category, value }
+      }
+
+      expect_few_moves(before, @array, key)
+    }
+    :remove(key) => {
+      expect @array.remove(key) == @model.swap_remove(key)?.value
+      expect_few_moves(before, @array, key)
+    }
+    :recategorize(key, category) => {
+      if @model.has(key) {
+        @array.recategorize(key, category)
+        @model[key].category = category
+      } else {
+        expect @array.recategorize(key, category) fails :missing
+      }
+
+      expect_few_moves(before, @array, key)
+    }
+  }
+
+  @expect_packed_sections()
+  @expect_keys_find_values()
+}
+
+fn World.expect_packed_sections(self) {
+  by_index = @model.map((_, entry) => entry.category).sorted()
+  expect @array.size() == by_index.size
+  for index, category in by_index { expect @model[@array.key_at(index)].category == category }
+
+  expect @array.categories() == Set.of(by_index).keys()
+  for category in @array.categories() {
+    start = by_index.count(other => other < category)
+    end = by_index.count(other => other <= category)
+    expect @array.range_of(category) == sectioned.Range { start, end }
+    expect @array.section(category) == @array.values()[start..end]
+  }
+}
+
+fn World.expect_keys_find_values(self) {
+  for key, entry in @model {
+    expect @array.get(key) == entry.value and @array.category_of(key) == entry.category
+    expect @array.index_of(key) is some(index)
+      and @array.key_at(index) == key
+      and @array.values()[index] == entry.value
+  }
+}
+
+fn expect_few_moves(before: Array, after: Array, edited: Int) {
+  for category in before.categories() {
+    range = before.range_of(category)
+    var moved = 0
+    for index in range.start..range.end {
+      key = before.key_at(index)
+      if key == edited or after.index_of(key) == index { continue }
+      expect index == range.start or index == range.end - 1
+      moved += 1
+    }
+
+    expect moved <= 1
+  }
+}
+
+test "any edits keep the rules" (steps: List<Step<Id, Category>>) {
+  var world = World {}
+  for step in steps { world.apply(widened(step)) }
+}
+
+// Generated lists of steps are short, so this one fills an array and then drains it.
+test "a long run of edits keeps the rules" {
+  categories = each(1, 5, 40)
+  var world = World {}, rng = random.new(7)
+  for turn in 0..1500 {
+    key = rng.below(250)
+    category = rng.below(categories)
+    world.apply(match rng.below(6) {
+      0 => :insert(key, category, turn)
+      1 => :remove(key)
+      2 => :recategorize(key, category)
+      else => if turn < 750 { :insert(key, category, turn) } else { :remove(key) }
+    })
+  }
+}
