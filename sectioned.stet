@@ -6,7 +6,27 @@ import ./internal/copies
 import ./internal/keyed_list { KeyedList }
 import ./internal/sections { Sections }
 
+// The indexes from `start` up to `end`, which is left out.
 pub type Range = copies.Range
+
+// Copying a range of n values costs `per_copy + n * per_value`, in any unit.
+pub type Costs = copies.Costs
+pub type Cost = copies.Cost
+
+// To bring a mirror up to date, make it `size` long and copy these ranges of the array into it.
+// They're in ascending order, none is empty, and no two touch.
+pub data Changes { size: Size, ranges: List<Range> }
+
+pub type KeyError = duplicate | missing
+
+KeyError is Shown {
+  fn text(self) -> Text {
+    match self {
+      :duplicate => "the key is already in the array"
+      :missing => "the key isn't in the array"
+    }
+  }
+}
 
 // Holds values of type V under keys of type K, sorted into sections by categories of type C. The
 // values inside a section are in no particular order.
@@ -102,15 +122,33 @@ pub fn SectionedArray.recategorize(edit self, key: read K, category: read C) fai
   @sections.close_if_empty(source)
 }
 
-pub type KeyError = duplicate | missing
+// What a mirror needs in order to catch up with this round of edits. The round goes on, so if the
+// copying can fail, call this, and then `clear_changes` once it has worked.
+pub fn SectionedArray.changes(self, costs: Costs) -> Changes {
+  Changes { size: @size(), ranges: copies.plan(@entries.changed, @size(), costs) }
+}
 
-KeyError is Shown {
-  fn text(self) -> Text {
-    match self {
-      :duplicate => "the key is already in the array"
-      :missing => "the key isn't in the array"
-    }
-  }
+// Starts a new round of edits. Call it when the mirror matches the array.
+pub fn SectionedArray.clear_changes(edit self) { @entries.clear_changes() }
+
+// Returns this round's changes, and starts a new round.
+pub fn SectionedArray.take_changes(edit self, costs: Costs) -> Changes {
+  changes = @changes(costs)
+  @clear_changes()
+  changes
+}
+
+// Takes this round's changes and applies them to a list, which has to hold what the array did when
+// the round began.
+pub fn SectionedArray.sync<K, C, V: Owned + Copy>(
+  edit self,
+  edit mirror: List<V>,
+  costs: Costs,
+) -> ignorable Changes {
+  changes = @take_changes(costs)
+  mirror.truncate(changes.size)
+  for range in changes.ranges { copies.copy_range(@entries.values, range, edit mirror) }
+  changes
 }
 
 // Takes the entry at `index` to an earlier section. In each section that it leaves, it trades

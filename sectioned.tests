@@ -87,3 +87,37 @@ test "a value needn't be one that can be copied" {
   array.insert(2, 0, Texture { id: 20 })
   expect array.remove(2)?.id == 20 and array.get(1)?.id == 10
 }
+
+const never_join = Costs { per_copy: 0, per_value: 1 }
+
+fn ends(changes: Changes) -> Text {
+  changes.ranges.map(range => "{range.start}..{range.end}").join(" ")
+}
+
+test "an insert reports the edges that it moved, joined as the costs say" {
+  var array = array_of("a1 b1 b2 c1 c2 c3 c4 c5")
+  expect ends(array.take_changes(never_join)) == "0..8"
+
+  array.insert("a2", 'a', "a2")
+  expect ends(array.changes(never_join)) == "1..2 3..4 8..9"
+  expect ends(array.take_changes(Costs { per_copy: 3, per_value: 1 })) == "1..4 8..9"
+  expect array.changes(never_join) == Changes { size: 9, ranges: [] }
+}
+
+test "moving a bound or dropping the last value needs no copy" {
+  var array = array_of("a1 a2 b1 b2")
+  array.clear_changes()
+  array.recategorize("a2", 'b')
+  array.remove("b2")
+  expect array.changes(never_join) == Changes { size: 3, ranges: [] }
+}
+
+test "a mirror follows an array that shrinks and grows in one round" {
+  var array = array_of("a1 a2 a3"), mirror = List<Text>()
+  array.sync(edit mirror, never_join)
+  array.remove("a3")
+  for word in ["b1", "b2", "b3"] { array.insert(word, 'b', word) }
+  array.remove("b3")
+  expect ends(array.sync(edit mirror, never_join)) == "2..4"
+  expect mirror.join(" ") == "a1 a2 b1 b2"
+}

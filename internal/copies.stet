@@ -32,3 +32,11 @@ pub fn plan(changed: Marks, size: Size, costs: Costs) -> List<Range> {
 
   ranges
 }
+
+// Copies one range into the same indexes of a mirror, which grows if the range runs past its end.
+pub fn copy_range<V: Owned + Copy>(values: [V], range: Range, edit mirror: List<V>) {
+  if range.start > mirror.size { panic("the mirror has missed an earlier round of changes") }
+  overlap_end = min(range.end, mirror.size)
+  for index in range.start..overlap_end { mirror[index] = values[index] }
+  mirror.extend(values[overlap_end..range.end])
+}

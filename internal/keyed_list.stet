@@ -1,4 +1,7 @@
-// A list whose values can also be found by key. It knows nothing about sections.
+// A list whose values can also be found by key, and which marks each index that it writes to. It
+// knows nothing about sections.
+
+import ./marks { Marks }
 
 pub type KeyedList<K: Key + Owned, V: Owned> {
   pub readonly values: List<V>,
@@ -9,9 +12,14 @@ pub type KeyedList<K: Key + Owned, V: Owned> {
   // For each value, the position of its key in `indexes`. With this, a value can move without its
   // key being hashed, and no key is stored twice.
   owners: List<Size>,
+
+  // A pop may leave a mark past the end, which means nothing.
+  pub readonly changed: Marks,
 }
 
-pub fn KeyedList.new() -> KeyedList<K, V> { KeyedList { values: [], indexes: Map(), owners: [] } }
+pub fn KeyedList.new() -> KeyedList<K, V> {
+  KeyedList { values: [], indexes: Map(), owners: [], changed: Marks.new() }
+}
 
 pub fn KeyedList.index_of(self, key: read K) -> Size? { @indexes.get(key) }
 
@@ -23,6 +31,7 @@ pub fn KeyedList.push(edit self, take key: K, take value: V) {
   @indexes.put(key, index)
   @owners.push(index)
   @values.push(value)
+  @changed.add(index)
 }
 
 pub fn KeyedList.swap(edit self, a: Size, b: Size) {
@@ -31,6 +40,8 @@ pub fn KeyedList.swap(edit self, a: Size, b: Size) {
   @owners.swap(a, b)
   @indexes.value_at(@owners[a]) = a
   @indexes.value_at(@owners[b]) = b
+  @changed.add(a)
+  @changed.add(b)
 }
 
 // Removes the last value, whose key this has to be.
@@ -42,3 +53,5 @@ pub fn KeyedList.pop(edit self, key: read K) -> V {
   if owner < @indexes.size { @owners[@indexes.value_at(owner)] = owner }
   @values.remove(@values.size - 1)
 }
+
+pub fn KeyedList.clear_changes(edit self) { @changed.clear() }

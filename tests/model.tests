@@ -1,7 +1,7 @@
 // Runs edits on an array and on a plain Map, and checks the rules of NOTES.md after each. It sees
 // only what a user of the package would.
 import random
-import sectioned { SectionedArray }
+import sectioned { Costs, SectionedArray }
 
 type Array = SectionedArray<Int, Int, Int>
 data Entry { category: Int, value: Int }
@@ -10,17 +10,25 @@ data Entry { category: Int, value: Int }
 type Id = Int where 0 <= it < 12
 type Category = Int where -1 <= it < 4
 
-type Step<K, C> = insert(K, C, Int) | remove(K) | recategorize(K, C)
+type Step<K, C> = insert(K, C, Int) | remove(K) | recategorize(K, C) | sync(Costs)
 
 fn widened(step: Step<Id, Category>) -> Step<Int, Int> {
   match step {
     :insert(key, category, value) => :insert(key, category, value)
     :remove(key) => :remove(key)
     :recategorize(key, category) => :recategorize(key, category)
+    :sync(costs) => :sync(costs)
   }
 }
 
-type World { array: Array = Array.new(), model: Map<Int, Entry> = Map() }
+type World {
+  array: Array = Array.new(),
+  model: Map<Int, Entry> = Map(),
+  mirror: List<Int> = [],
+
+  // The indexes that some step has been seen to change since the last sync.
+  written: Set<Int> = Set(),
+}
 
 fn World.apply(edit self, step: Step<Int, Int>) {
   before = copy @array
@@ -49,10 +57,40 @@ fn World.apply(edit self, step: Step<Int, Int>) {
 
       expect_few_moves(before, @array, key)
     }
+    :sync(costs) => @sync(costs)
+  }
+
+  for index in 0..@array.size() {
+    if before.index_of(@array.key_at(index)) != index { @written.add(index) }
   }
 
   @expect_packed_sections()
   @expect_keys_find_values()
+}
+
+fn World.sync(edit self, costs: Costs) {
+  changes = @array.sync(edit @mirror, costs)
+  expect @mirror == @array.values() and changes.size == @mirror.size
+
+  // Two written indexes share a copy if they touch, or if one copy of both is cheaper than two.
+  var expected = List<sectioned.Range>()
+  for index in @written.filter(index => index < @mirror.size).keys().sorted() {
+    var range = sectioned.Range { start: index, end: index + 1 }
+    if expected.pop() is some(last) {
+      both = sectioned.Range { start: last.start, end: range.end }
+      is_cheaper = cost_of(both, costs) < cost_of(last, costs) + cost_of(range, costs)
+      if last.end == index or is_cheaper { range = both } else { expected.push(last) }
+    }
+
+    expected.push(range)
+  }
+
+  expect changes.ranges == expected
+  @written = Set()
+}
+
+fn cost_of(range: sectioned.Range, costs: Costs) -> i128 {
+  costs.per_copy + i128(range.end - range.start) * costs.per_value
 }
 
 fn World.expect_packed_sections(self) {
@@ -93,9 +131,10 @@ fn expect_few_moves(before: Array, after: Array, edited: Int) {
   }
 }
 
-test "any edits keep the rules" (steps: List<Step<Id, Category>>) {
+test "any edits keep the rules" (steps: List<Step<Id, Category>>, costs: Costs) {
   var world = World {}
   for step in steps { world.apply(widened(step)) }
+  world.sync(costs)
 }
 
 // Generated lists of steps are short, so this one fills an array and then drains it.
@@ -105,10 +144,11 @@ test "a long run of edits keeps the rules" {
   for turn in 0..1500 {
     key = rng.below(250)
     category = rng.below(categories)
-    world.apply(match rng.below(6) {
+    world.apply(match rng.below(7) {
       0 => :insert(key, category, turn)
       1 => :remove(key)
       2 => :recategorize(key, category)
+      3 => :sync(Costs { per_copy: rng.below(30), per_value: rng.below(4) })
       else => if turn < 750 { :insert(key, category, turn) } else { :remove(key) }
     })
   }
