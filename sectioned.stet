@@ -122,6 +122,19 @@ pub fn SectionedArray.recategorize(edit self, key: read K, category: read C) fai
   @sections.close_if_empty(source)
 }
 
+// Lends a key's value to be changed in place, as in `if edit array.edit_value(key) is some(value)`.
+// The value counts as changed, whether or not it's written to.
+pub fn SectionedArray.edit_value(edit self, key: read K) -> edit V? {
+  @entries.edit_at(try @index_of(key))
+}
+
+// Lends a category's values to be changed in place, and counts them all as changed. Each key stays
+// with its index, so sorting the slice would give the keys one another's values.
+pub fn SectionedArray.edit_section(edit self, category: read C) -> edit [V] {
+  range = @range_of(category)
+  @entries.edit_range(range.start, range.end)
+}
+
 // What a mirror needs in order to catch up with this round of edits. The round goes on, so if the
 // copying can fail, call this, and then `clear_changes` once it has worked.
 pub fn SectionedArray.changes(self, costs: Costs) -> Changes {

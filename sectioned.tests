@@ -121,3 +121,13 @@ test "a mirror follows an array that shrinks and grows in one round" {
   expect ends(array.sync(edit mirror, never_join)) == "2..4"
   expect mirror.join(" ") == "a1 a2 b1 b2"
 }
+
+test "values that are edited in place are reported" {
+  var array = array_of("a1 a2 b1 b2 c1")
+  array.clear_changes()
+  if edit array.edit_value("a1") is some(value) { value = "new" }
+  for edit value in array.edit_section('b') { value.add("!") }
+  expect array.edit_value("z1") is none and array.edit_section('z').is_empty()
+  expect layout(array) == "new a2 | b1! b2! | c1"
+  expect ends(array.changes(never_join)) == "0..1 2..4"
+}

@@ -54,4 +54,14 @@ pub fn KeyedList.pop(edit self, key: read K) -> V {
   @values.remove(@values.size - 1)
 }
 
+pub fn KeyedList.edit_at(edit self, index: Size) -> edit V {
+  @changed.add(index)
+  @values[index]
+}
+
+pub fn KeyedList.edit_range(edit self, start: Size, end: Size) -> edit [V] {
+  @changed.add_range(start, end)
+  @values[start..end]
+}
+
 pub fn KeyedList.clear_changes(edit self) { @changed.clear() }

@@ -10,6 +10,19 @@ pub fn Marks.add(edit self, index: Size) {
   @words[index / 64] |= u64(1) << (index % 64)
 }
 
+pub fn Marks.add_range(edit self, start: Size, end: Size) {
+  var at = start
+  while at < end {
+    @add(at)
+    if at % 64 == 0 and at + 64 <= end {
+      @words[at / 64] = u64.max_value()
+      at += 64
+    } else {
+      at += 1
+    }
+  }
+}
+
 pub fn Marks.clear(edit self) { @words.clear() }
 
 // The first index from `start` that's marked, or unmarked, as asked. It gives up at `end`.

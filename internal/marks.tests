@@ -2,7 +2,12 @@ test "next finds both ends of a run, wherever they fall in a word" {
   start = each(0, 1, 63, 64, 65, 200)
   end = start + each(1, 63, 64, 65, 200)
   var marks = Marks.new()
-  for index in start..end { marks.add(index) }
+  if each(true, false) {
+    marks.add_range(start, end)
+  } else {
+    for index in start..end { marks.add(index) }
+  }
+
   expect marks.next(true, 0, 1000) == start and marks.next(false, start, 1000) == end
   expect marks.next(true, end, 1000) == 1000 and marks.next(false, start, end - 1) == end - 1
 }

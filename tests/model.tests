@@ -10,13 +10,21 @@ data Entry { category: Int, value: Int }
 type Id = Int where 0 <= it < 12
 type Category = Int where -1 <= it < 4
 
-type Step<K, C> = insert(K, C, Int) | remove(K) | recategorize(K, C) | sync(Costs)
+type Step<K, C> =
+  | insert(K, C, Int)
+  | remove(K)
+  | recategorize(K, C)
+  | overwrite(K, Int)
+  | invert_section(C)
+  | sync(Costs)
 
 fn widened(step: Step<Id, Category>) -> Step<Int, Int> {
   match step {
     :insert(key, category, value) => :insert(key, category, value)
     :remove(key) => :remove(key)
     :recategorize(key, category) => :recategorize(key, category)
+    :overwrite(key, value) => :overwrite(key, value)
+    :invert_section(category) => :invert_section(category)
     :sync(costs) => :sync(costs)
   }
 }
@@ -57,11 +65,23 @@ fn World.apply(edit self, step: Step<Int, Int>) {
 
       expect_few_moves(before, @array, key)
     }
+    :overwrite(key, new_value) => {
+      if edit @array.edit_value(key) is some(value) { value = new_value }
+      if edit @model.get(key) is some(entry) { entry.value = new_value }
+      if before.index_of(key) is some(index) { @written.add(index) }
+    }
+    :invert_section(category) => {
+      for edit value in @array.edit_section(category) { value = ~value }
+      for _, edit entry in @model {
+        if entry.category == category { entry.value = ~entry.value }
+      }
+    }
     :sync(costs) => @sync(costs)
   }
 
   for index in 0..@array.size() {
-    if before.index_of(@array.key_at(index)) != index { @written.add(index) }
+    has_moved = before.index_of(@array.key_at(index)) != index
+    if has_moved or before.values()[index] != @array.values()[index] { @written.add(index) }
   }
 
   @expect_packed_sections()
@@ -144,11 +164,13 @@ test "a long run of edits keeps the rules" {
   for turn in 0..1500 {
     key = rng.below(250)
     category = rng.below(categories)
-    world.apply(match rng.below(7) {
+    world.apply(match rng.below(9) {
       0 => :insert(key, category, turn)
       1 => :remove(key)
       2 => :recategorize(key, category)
       3 => :sync(Costs { per_copy: rng.below(30), per_value: rng.below(4) })
+      4 => :overwrite(key, turn)
+      5 => :invert_section(category)
       else => if turn < 750 { :insert(key, category, turn) } else { :remove(key) }
     })
   }
