@@ -18,10 +18,25 @@ fn Costs.favor_joining(self, gap: Size) -> Bool { i128(gap) * @per_value < @per_
 // Returns ranges that cover the changed indexes below `size`, in ascending order. What one join
 // saves doesn't depend on any other, so deciding each gap by itself gives the cheapest plan.
 pub fn plan(changed: Marks, size: Size, costs: Costs) -> List<Range> {
+  claim is_cheapest_cover(result, changed, size, costs)
+
   var ranges = List<Range>(), start = changed.next(true, 0, size)
   while start < size {
+    decreases size - start
+    invariant start <= size and (start == size or changed.has(start))
+    invariant is_cheapest_cover(ranges, changed, start, costs)
+    invariant every range in ranges {
+      start == size or are_best_apart(range, Range { start, end: start }, costs)
+    }
+
     var end = changed.next(false, start, size), following = changed.next(true, end, size)
     while following < size and costs.favor_joining(following - end) {
+      decreases size - following
+      invariant start < end <= following <= size
+      invariant following == size or (end < following and changed.has(following))
+      invariant every index in end..following { not changed.has(index) }
+      invariant is_best_whole(Range { start, end }, changed, costs)
+
       end = changed.next(false, following, size)
       following = changed.next(true, end, size)
     }
@@ -35,8 +50,53 @@ pub fn plan(changed: Marks, size: Size, costs: Costs) -> List<Range> {
 
 // Copies one range into the same indexes of a mirror, which grows if the range runs past its end.
 pub fn copy_range<V: Owned + Copy>(values: [V], range: Range, edit mirror: List<V>) {
+  claim mirror.size == max(old mirror.size, range.end)
+  claim every index in 0..mirror.size {
+    identical(
+      mirror[index],
+      if range.start <= index < range.end { values[index] } else { (old mirror)[index] },
+    )
+  }
+
   if range.start > mirror.size { panic("the mirror has missed an earlier round of changes") }
   overlap_end = min(range.end, mirror.size)
   for index in range.start..overlap_end { mirror[index] = values[index] }
   mirror.extend(values[overlap_end..range.end])
+}
+
+// The claims above are written in terms of these definitions.
+
+// The ranges are in order, cover every change, and can't be made cheaper by joining two of them, or
+// by trimming or splitting one.
+pub spec fn is_cheapest_cover(ranges: [Range], changed: Marks, size: Int, costs: Costs) -> Bool {
+  (every index in 0..size {
+    if changed.has(index) { covers(ranges, index) }
+  })
+    and (every range in ranges { range.end <= size and is_best_whole(range, changed, costs) })
+    and every i in 1..ranges.size { are_best_apart(ranges[i - 1], ranges[i], costs) }
+}
+
+pub spec fn covers(ranges: [Range], index: Int) -> Bool {
+  any range in ranges { range.start <= index < range.end }
+}
+
+spec fn are_best_apart(a: Range, b: Range, costs: Costs) -> Bool {
+  a.end < b.start and not is_cheaper_joined(a.end, b.start, costs)
+}
+
+// The range starts and ends with a change, and no run of unchanged values in it is worth skipping.
+spec fn is_best_whole(range: Range, changed: Marks, costs: Costs) -> Bool {
+  range.start < range.end
+    and changed.has(range.start)
+    and changed.has(range.end - 1)
+    and every gap_start in range.start..range.end {
+      every gap_end in gap_start + 1..range.end {
+        is_cheaper_joined(gap_start, gap_end, costs)
+          or any index in gap_start..gap_end { changed.has(index) }
+      }
+    }
+}
+
+spec fn is_cheaper_joined(gap_start: Int, gap_end: Int, costs: Costs) -> Bool {
+  (gap_end - gap_start) * costs.per_value < costs.per_copy
 }
