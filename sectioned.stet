@@ -2,6 +2,7 @@
 
 pub module
 
+import ./internal/carry
 import ./internal/copies
 import ./internal/keyed_list { KeyedList }
 import ./internal/sections { Sections }
@@ -34,6 +35,9 @@ pub type SectionedArray<K: Key + Owned, C: Key + Ordered + Copy + Owned, V: Owne
   entries: KeyedList<K, V>,
   sections: Sections<C>,
 }
+  // The sections are in order and fill the array, and none is empty.
+  claim @sections.is_ordered() and @sections.end() == @entries.values.size
+  claim every section in 0..@sections.categories.size { not @sections.is_empty(section) }
 
 pub fn SectionedArray.new() -> SectionedArray<K, C, V> {
   SectionedArray { entries: KeyedList.new(), sections: Sections {} }
@@ -91,17 +95,17 @@ pub fn SectionedArray.key_at(self, index: Int) -> read K {
 pub fn SectionedArray.insert(edit self, take key: K, category: read C, take value: V)
     fails KeyError {
   if @has(key) { fail :duplicate }
-  target = @sections.open(category)
   index = @size()
+  target = @sections.open(category)
   @entries.push(key, value)
-  carry_down(edit @entries, edit @sections.bounds, index, @sections.count(), target)
+  carry.down(edit @entries, edit @sections, index, @sections.count(), target)
 }
 
 // Removes an entry and returns its value, or returns none if the key isn't in use.
 pub fn SectionedArray.remove(edit self, key: read K) -> ignorable V? {
   index = try @index_of(key)
   source = @sections.containing(index)
-  carry_up(edit @entries, edit @sections.bounds, index, source, @sections.count())
+  carry.up(edit @entries, edit @sections, index, source, @sections.count())
   @sections.close_if_empty(source)
   @entries.pop(key)
 }
@@ -114,9 +118,9 @@ pub fn SectionedArray.recategorize(edit self, key: read K, category: read C) fai
   target = @sections.open(category)
   source = @sections.containing(index)
   if source < target {
-    carry_up(edit @entries, edit @sections.bounds, index, source, target)
+    carry.up(edit @entries, edit @sections, index, source, target)
   } else {
-    carry_down(edit @entries, edit @sections.bounds, index, source, target)
+    carry.down(edit @entries, edit @sections, index, source, target)
   }
 
   @sections.close_if_empty(source)
@@ -162,40 +166,4 @@ pub fn SectionedArray.sync<K, C, V: Owned + Copy>(
   mirror.truncate(changes.size)
   for range in changes.ranges { copies.copy_range(@entries.values, range, edit mirror) }
   changes
-}
-
-// Takes the entry at `index` to an earlier section. In each section that it leaves, it trades
-// places with the first entry, and then the bound steps over it. What's past the last bound counts
-// as one more section, which is where a new entry starts.
-fn carry_down<K: Key + Owned, V: Owned>(
-  edit entries: KeyedList<K, V>,
-  edit bounds: List<Size>,
-  index: Size,
-  source: Size,
-  target: Size,
-) {
-  var at = index
-  for section in reverse target..source {
-    edge = bounds[section + 1]
-    entries.swap(at, edge)
-    bounds[section + 1] = edge + 1
-    at = edge
-  }
-}
-
-// The same toward a later section, trading places with the last entry of each section on the way.
-fn carry_up<K: Key + Owned, V: Owned>(
-  edit entries: KeyedList<K, V>,
-  edit bounds: List<Size>,
-  index: Size,
-  source: Size,
-  target: Size,
-) {
-  var at = index
-  for section in source..target {
-    edge = bounds[section + 1] - 1
-    entries.swap(at, edge)
-    bounds[section + 1] = edge
-    at = edge
-  }
 }

@@ -10,6 +10,10 @@ pub fn Sections.count(self) -> Size { @categories.size }
 
 // The number of the category's section, or the number that it would get if it has none.
 pub fn Sections.rank(self, category: read C) -> Size {
+  proved require @is_ordered()
+  claim result <= @categories.size
+  claim every section, other in @categories { (section < result) == (other < category) }
+
   @categories.partition_point(other => other < category)
 }
 
@@ -19,11 +23,22 @@ pub fn Sections.holds(self, section: Size, category: read C) -> Bool {
 
 // The number of the section that an index of the array is in.
 pub fn Sections.containing(self, index: Size) -> Size {
+  proved require @is_ordered() and index < @end()
+  claim @spans(result, index)
+
   @bounds.partition_point(bound => bound <= index) - 1
 }
 
 // Returns the number of the category's section, after adding an empty one if it had none.
 pub fn Sections.open(edit self, category: read C) -> Size {
+  proved require @is_ordered()
+  claim @is_ordered() and @holds(result, category)
+  claim if (old self).holds(result, category) {
+    identical(self, old self)
+  } else {
+    @adds_empty(old self, result)
+  }
+
   section = @rank(category)
   if not @holds(section, category) {
     @categories.insert(section, category)
@@ -34,8 +49,56 @@ pub fn Sections.open(edit self, category: read C) -> Size {
 }
 
 pub fn Sections.close_if_empty(edit self, section: Size) {
+  proved require @is_ordered() and section < @categories.size
+  claim @is_ordered()
+  claim if (old self).is_empty(section) {
+    (old self).adds_empty(self, section)
+  } else {
+    identical(self, old self)
+  }
+
   if @bounds[section] == @bounds[section + 1] {
     _ = @categories.remove(section)
     _ = @bounds.remove(section)
   }
+}
+
+// The claims above are written in terms of these definitions.
+
+pub spec fn Sections.is_ordered(self) -> Bool {
+  @bounds.size == @categories.size + 1
+    and @bounds[0] == 0
+    and (every b in 0..@bounds.size {
+      every a in 0..b { @bounds[a] <= @bounds[b] }
+    })
+    and every b in 0..@categories.size {
+      every a in 0..b { @categories[a] < @categories[b] }
+    }
+}
+
+pub spec fn Sections.end(self) -> Int { @bounds[@categories.size] }
+
+pub spec fn Sections.is_empty(self, section: Int) -> Bool {
+  @bounds[section] == @bounds[section + 1]
+}
+
+pub spec fn Sections.spans(self, section: Int, index: Int) -> Bool {
+  0 <= section < @categories.size and @bounds[section] <= index < @bounds[section + 1]
+}
+
+// This table is `fewer` with one more section, which is empty and has the number `added`.
+pub spec fn Sections.adds_empty(self, fewer: Sections<C>, added: Int) -> Bool {
+  @categories.size == fewer.categories.size + 1
+    and (every s, category in @categories {
+      s == added or category == fewer.categories[if s < added { s } else { s - 1 }]
+    })
+    and (every s, category in fewer.categories {
+      category == @categories[if s < added { s } else { s + 1 }]
+    })
+    and (every s, bound in @bounds {
+      bound == fewer.bounds[if s <= added { s } else { s - 1 }]
+    })
+    and (every s, bound in fewer.bounds {
+      bound == @bounds[if s < added { s } else { s + 1 }]
+    })
 }

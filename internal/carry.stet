@@ -1,0 +1,128 @@
+// Takes an entry from one section to another. In each section that it leaves, it trades places
+// with the entry at the edge, and then the bound steps over it.
+//
+// What's past the last bound counts as one more section. A new entry starts there, and one that's
+// being removed ends there.
+
+import ./keyed_list { KeyedList }
+import ./sections { Sections }
+
+// Carries the entry at `index` toward the end of the array.
+pub fn up<K: Key + Owned, C: Key + Ordered + Copy + Owned, V: Owned>(
+  edit entries: KeyedList<K, V>,
+  edit sections: Sections<C>,
+  index: Size,
+  source: Size,
+  target: Size,
+) {
+  proved require can_carry(sections, entries.values.size, index, source)
+    and source <= target <= sections.categories.size
+  claim is_carried(entries, sections, old entries, old sections, index, source, target)
+
+  var at = index
+  for section in source..target {
+    invariant at == landing(old sections.bounds, index, source, section)
+    invariant is_carried(entries, sections, old entries, old sections, index, source, section)
+
+    edge = sections.bounds[section + 1] - 1
+    entries.swap(at, edge)
+    sections.bounds[section + 1] = edge
+    at = edge
+  }
+}
+
+// Carries the entry at `index` toward the start of the array.
+pub fn down<K: Key + Owned, C: Key + Ordered + Copy + Owned, V: Owned>(
+  edit entries: KeyedList<K, V>,
+  edit sections: Sections<C>,
+  index: Size,
+  source: Size,
+  target: Size,
+) {
+  proved require can_carry(sections, entries.values.size, index, source) and target <= source
+  claim is_carried(entries, sections, old entries, old sections, index, source, target)
+
+  var at = index
+  for section in reverse target..source {
+    invariant at == landing(old sections.bounds, index, source, section)
+    invariant is_carried(entries, sections, old entries, old sections, index, source, section)
+
+    edge = sections.bounds[section + 1]
+    entries.swap(at, edge)
+    sections.bounds[section + 1] = edge + 1
+    at = edge
+  }
+}
+
+spec fn can_carry<C: Key + Ordered + Copy + Owned>(
+  sections: Sections<C>,
+  size: Int,
+  index: Int,
+  source: Int,
+) -> Bool {
+  sections.is_ordered()
+    and sections.end() <= size
+    and index < size
+    and (sections.spans(source, index)
+      or (source == sections.categories.size and index == sections.end()))
+}
+
+// Where the carried entry ends up.
+pub spec fn landing(old_bounds: [Size], index: Int, source: Int, target: Int) -> Int {
+  if source < target {
+    old_bounds[target] - 1
+  } else if target < source {
+    old_bounds[target + 1]
+  } else {
+    index
+  }
+}
+
+// Where another entry ends up, which was at `at` in `section`. If it was at the edge that the
+// carried entry left by, it's where that entry came in.
+pub spec fn displaced(
+  old_bounds: [Size],
+  index: Int,
+  source: Int,
+  target: Int,
+  section: Int,
+  at: Int,
+) -> Int {
+  if (source <= section < target and at == old_bounds[section + 1] - 1)
+      or (target < section <= source and at == old_bounds[section]) {
+    landing(old_bounds, index, source, section)
+  } else {
+    at
+  }
+}
+
+pub spec fn is_carried<K: Key + Owned, C: Key + Ordered + Copy + Owned, V: Owned>(
+  entries: KeyedList<K, V>,
+  sections: Sections<C>,
+  old_entries: KeyedList<K, V>,
+  old_sections: Sections<C>,
+  index: Int,
+  source: Int,
+  target: Int,
+) -> Bool {
+  old_bounds = old_sections.bounds
+  identical(sections.categories, old_sections.categories)
+    and sections.is_ordered()
+    and entries.values.size == old_entries.values.size
+    and entries.has_same_keys(old_entries)
+    and entries.has_marked_changes(old_entries)
+    and (every s, bound in sections.bounds {
+      bound == old_bounds[s] + Int(target < s <= source) - Int(source < s <= target)
+    })
+    and entries.has_entry(landing(old_bounds, index, source, target), old_entries, index)
+    and every section in 0..old_sections.categories.size {
+      every at in old_bounds[section]..old_bounds[section + 1] {
+        at == index
+          or entries.has_entry(
+            displaced(old_bounds, index, source, target, section, at),
+            old_entries,
+            at,
+          )
+      }
+    }
+}
