@@ -2,6 +2,8 @@
 
 pub module
 
+part rules
+
 import ./internal/carry
 import ./internal/copies
 import ./internal/keyed_list { KeyedList }
@@ -40,6 +42,8 @@ pub type SectionedArray<K: Key + Owned, C: Key + Ordered + Copy + Owned, V: Owne
   claim every section in 0..@sections.categories.size { not @sections.is_empty(section) }
 
 pub fn SectionedArray.new() -> SectionedArray<K, C, V> {
+  claim result.size() == 0 and every key: K { not result.has(key) }
+
   SectionedArray { entries: KeyedList.new(), sections: Sections {} }
 }
 
@@ -53,6 +57,14 @@ pub fn SectionedArray.categories(self) -> [C] { @sections.categories }
 
 // Where a category's values are. If it has none, the range is empty and is where they would go.
 pub fn SectionedArray.range_of(self, category: read C) -> Range {
+  // The range has this category's entries, with the lesser categories before it and the rest after.
+  claim result.end <= @size()
+  claim every key: K {
+    if @index_of(key) is some(index) and @category_of(key) is some(other) {
+      (index < result.start) == (other < category) and (index < result.end) == (other <= category)
+    }
+  }
+
   section = @sections.rank(category)
   start = @sections.bounds[section]
   end = if @sections.holds(section, category) { @sections.bounds[section + 1] } else { start }
@@ -62,6 +74,7 @@ pub fn SectionedArray.range_of(self, category: read C) -> Range {
 // A category's values, as one slice of the array.
 pub fn SectionedArray.section(self, category: read C) -> [V] {
   from self
+  claim identical(result, @values()[@range_of(category).start..@range_of(category).end])
 
   range = @range_of(category)
   @entries.values[range.start..range.end]
@@ -71,12 +84,15 @@ pub fn SectionedArray.has(self, key: read K) -> Bool { @index_of(key) is not non
 
 pub fn SectionedArray.get(self, key: read K) -> read V? {
   from self
+  claim identical(result, @entries.value(key))
 
   @entries.values[try @index_of(key)]
 }
 
 pub fn SectionedArray.category_of(self, key: read K) -> read C? {
   from self
+  claim (result is not none) == @has(key)
+  claim result == @category(key)
 
   @sections.categories[@sections.containing(try @index_of(key))]
 }
@@ -87,6 +103,7 @@ pub fn SectionedArray.index_of(self, key: read K) -> Size? { @entries.index_of(k
 // The key of the value at an index of the array.
 pub fn SectionedArray.key_at(self, index: Int) -> read K {
   require 0 <= index < @size()
+  claim @index_of(result) == index
 
   @entries.key_at(index)
 }
@@ -94,6 +111,16 @@ pub fn SectionedArray.key_at(self, index: Int) -> read K {
 // Adds an entry. If the key is already in use, it fails and changes nothing.
 pub fn SectionedArray.insert(edit self, take key: K, category: read C, take value: V)
     fails KeyError {
+  claim if (old self).has(old key) {
+    fails and identical(self, old self)
+  } else {
+    succeeds and identical(@get(old key), some(old value)) and @category_of(old key) == category
+  }
+
+  claim @keeps_other_entries(old self, old key)
+  claim @moves_only_edges(old self, old key)
+  claim @records_changes(old self)
+
   if @has(key) { fail :duplicate }
   index = @size()
   target = @sections.open(category)
@@ -103,6 +130,17 @@ pub fn SectionedArray.insert(edit self, take key: K, category: read C, take valu
 
 // Removes an entry and returns its value, or returns none if the key isn't in use.
 pub fn SectionedArray.remove(edit self, key: read K) -> ignorable V? {
+  claim (result is not none) == (old self).has(key) and not @has(key)
+  claim if result is some(value) {
+    identical(some(value), (old self).get(key))
+  } else {
+    identical(self, old self)
+  }
+
+  claim @keeps_other_entries(old self, key)
+  claim @moves_only_edges(old self, key)
+  claim @records_changes(old self)
+
   index = try @index_of(key)
   source = @sections.containing(index)
   carry.up(edit @entries, edit @sections, index, source, @sections.count())
@@ -112,6 +150,16 @@ pub fn SectionedArray.remove(edit self, key: read K) -> ignorable V? {
 
 // Gives an entry another category. If the key isn't in use, it fails and changes nothing.
 pub fn SectionedArray.recategorize(edit self, key: read K, category: read C) fails KeyError {
+  claim if (old self).has(key) {
+    succeeds and identical(@get(key), (old self).get(key)) and @category_of(key) == category
+  } else {
+    fails and identical(self, old self)
+  }
+
+  claim @keeps_other_entries(old self, key)
+  claim @moves_only_edges(old self, key)
+  claim @records_changes(old self)
+
   index = @index_of(key) else fail :missing
 
   // Opening a section renumbers those after it, so that comes first.

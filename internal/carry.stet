@@ -18,6 +18,7 @@ pub fn up<K: Key + Owned, C: Key + Ordered + Copy + Owned, V: Owned>(
   proved require can_carry(sections, entries.values.size, index, source)
     and source <= target <= sections.categories.size
   claim is_carried(entries, sections, old entries, old sections, index, source, target)
+  claim is_recategorized(entries, sections, old entries, old sections, index, target)
 
   var at = index
   for section in source..target {
@@ -41,6 +42,7 @@ pub fn down<K: Key + Owned, C: Key + Ordered + Copy + Owned, V: Owned>(
 ) {
   proved require can_carry(sections, entries.values.size, index, source) and target <= source
   claim is_carried(entries, sections, old entries, old sections, index, source, target)
+  claim is_recategorized(entries, sections, old entries, old sections, index, target)
 
   var at = index
   for section in reverse target..source {
@@ -78,22 +80,11 @@ pub spec fn landing(old_bounds: [Size], index: Int, source: Int, target: Int) ->
   }
 }
 
-// Where another entry ends up, which was at `at` in `section`. If it was at the edge that the
-// carried entry left by, it's where that entry came in.
-pub spec fn displaced(
-  old_bounds: [Size],
-  index: Int,
-  source: Int,
-  target: Int,
-  section: Int,
-  at: Int,
-) -> Int {
-  if (source <= section < target and at == old_bounds[section + 1] - 1)
-      or (target < section <= source and at == old_bounds[section]) {
-    landing(old_bounds, index, source, section)
-  } else {
-    at
-  }
+// Whether `at` is the edge by which the carried entry leaves `section`. The entry that was there
+// ends up where the carried one came in.
+spec fn is_in_the_way(old_bounds: [Size], source: Int, target: Int, section: Int, at: Int) -> Bool {
+  (source <= section < target and at == old_bounds[section + 1] - 1)
+    or (target < section <= source and at == old_bounds[section])
 }
 
 pub spec fn is_carried<K: Key + Owned, C: Key + Ordered + Copy + Owned, V: Owned>(
@@ -109,20 +100,37 @@ pub spec fn is_carried<K: Key + Owned, C: Key + Ordered + Copy + Owned, V: Owned
   identical(sections.categories, old_sections.categories)
     and sections.is_ordered()
     and entries.values.size == old_entries.values.size
-    and entries.has_same_keys(old_entries)
+    and (every key: K { identical(entries.value(key), old_entries.value(key)) })
     and entries.has_marked_changes(old_entries)
     and (every s, bound in sections.bounds {
       bound == old_bounds[s] + Int(target < s <= source) - Int(source < s <= target)
     })
-    and entries.has_entry(landing(old_bounds, index, source, target), old_entries, index)
-    and every section in 0..old_sections.categories.size {
-      every at in old_bounds[section]..old_bounds[section + 1] {
-        at == index
-          or entries.has_entry(
-            displaced(old_bounds, index, source, target, section, at),
-            old_entries,
-            at,
-          )
-      }
+    and every key: K {
+      was = old_entries.place(key)
+      section = old_sections.section_at(was)
+      entries.place(key)
+        == if was == index {
+          landing(old_bounds, index, source, target)
+        } else if is_in_the_way(old_bounds, source, target, section, was) {
+          landing(old_bounds, index, source, section)
+        } else {
+          was
+        }
     }
+}
+
+// The carried entry has the target's category, and every other has the one that it had.
+pub spec fn is_recategorized<K: Key + Owned, C: Key + Ordered + Copy + Owned, V: Owned>(
+  entries: KeyedList<K, V>,
+  sections: Sections<C>,
+  old_entries: KeyedList<K, V>,
+  old_sections: Sections<C>,
+  index: Int,
+  target: Int,
+) -> Bool {
+  every key: K {
+    was = old_entries.place(key)
+    sections.category_at(entries.place(key))
+      == if was == index { sections.categories.get(target) } else { old_sections.category_at(was) }
+  }
 }

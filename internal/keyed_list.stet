@@ -16,39 +16,38 @@ pub type KeyedList<K: Key + Owned, V: Owned> {
   // A pop may leave a mark past the end, which means nothing.
   pub readonly changed: Marks,
 }
-  claim @owners.size == @values.size and @indexes.size == @values.size
-  claim every index, owner in @owners {
-    owner < @indexes.size and @indexes.value_at(owner) == index
-  }
-  claim every owner in 0..@indexes.size {
-    @indexes.value_at(owner) < @owners.size and @owners[@indexes.value_at(owner)] == owner
-  }
+  claim @is_linked()
 
 pub fn KeyedList.new() -> KeyedList<K, V> {
-  claim result.values.is_empty()
+  claim result.values.is_empty() and every key: K { result.place(key) == nowhere }
 
   KeyedList { values: [], indexes: Map(), owners: [], changed: Marks.new() }
 }
 
 pub fn KeyedList.index_of(self, key: read K) -> Size? {
-  claim if result is some(index) { index < @values.size and @key(index) == key }
-  claim every index in 0..@values.size {
-    if @key(index) == key { result == index }
+  claim (result else nowhere) == @place(key) and @place(key) < @values.size
+  claim if result is some(index) {
+    every other: K { (@place(other) == index) == (other == key) }
   }
 
   @indexes.get(key)
 }
 
-pub fn KeyedList.key_at(self, index: Int) -> read K { @indexes.key_at(@owners[index]) }
+pub fn KeyedList.key_at(self, index: Int) -> read K {
+  claim @place(result) == index
+
+  @indexes.key_at(@owners[index])
+}
 
 // Adds a key that isn't in the list yet.
 pub fn KeyedList.push(edit self, take key: K, take value: V) {
-  proved require @index_of(key) is none
-  claim identical(@values, old @values + [old value]) and @key(old @values.size) == old key
-  claim every index in 0..old @values.size { @key(index) == (old self).key(index) }
-  claim every index: Size {
-    @changed.has(index) == (index == old @values.size or (old @changed).has(index))
+  proved require @place(key) == nowhere
+  claim identical(@values, old @values + [old value])
+  claim every other: K {
+    @place(other) == if other == old key { old @values.size } else { (old self).place(other) }
   }
+
+  claim @has_marked_changes(old self)
 
   index = @values.size
   @indexes.put(key, index)
@@ -60,14 +59,13 @@ pub fn KeyedList.push(edit self, take key: K, take value: V) {
 pub fn KeyedList.swap(edit self, a: Size, b: Size) {
   require a < @values.size, b < @values.size
   claim @values.size == old @values.size
-  claim every index in 0..@values.size {
-    @has_entry(if index == a { b } else if index == b { a } else { index }, old self, index)
+  claim every key: K {
+    was = (old self).place(key)
+    @place(key) == if was == a { b } else if was == b { a } else { was }
   }
 
-  claim @has_same_keys(old self)
-  claim every index: Size {
-    @changed.has(index) == ((index == a) != (index == b) or (old @changed).has(index))
-  }
+  claim every key: K { identical(@value(key), (old self).value(key)) }
+  claim @has_marked_changes(old self)
 
   if a == b { return }
   @values.swap(a, b)
@@ -80,10 +78,13 @@ pub fn KeyedList.swap(edit self, a: Size, b: Size) {
 
 // Removes the last value, whose key this has to be.
 pub fn KeyedList.pop(edit self, key: read K) -> V {
-  proved require @values.size > 0 and @key(@values.size - 1) == key
+  proved require @values.size > 0 and @place(key) == @values.size - 1
   claim identical(old @values, @values + [result])
-  claim every index in 0..@values.size { @key(index) == (old self).key(index) }
-  claim identical(@changed, old @changed)
+  claim every other: K {
+    @place(other) == if other == key { nowhere } else { (old self).place(other) }
+  }
+
+  claim @has_marked_changes(old self)
 
   owner = @owners.remove(@owners.size - 1)
   @indexes.swap_remove(key)
@@ -105,19 +106,35 @@ pub fn KeyedList.edit_range(edit self, start: Size, end: Size) -> edit [V] {
 
 pub fn KeyedList.clear_changes(edit self) { @changed.clear() }
 
-pub spec fn KeyedList.key(self, index: Int) -> K { @indexes.key_at(@owners[index]) }
+// The claims above are written in terms of these definitions.
 
-// The key and value at `index` are those that `before` had at `old_index`.
-pub spec fn KeyedList.has_entry(self, index: Int, before: KeyedList<K, V>, old_index: Int) -> Bool {
-  0 <= index < @values.size
-    and 0 <= old_index < before.values.size
-    and @key(index) == before.key(old_index)
-    and identical(@values[index], before.values[old_index])
+// Each key leads to an index of its own, which leads back to it.
+spec fn KeyedList.is_linked(self) -> Bool {
+  opaque
+
+  @owners.size == @values.size
+    and @indexes.size == @values.size
+    and (every index, owner in @owners {
+      owner < @indexes.size and @indexes.value_at(owner) == index
+    })
+    and every owner in 0..@indexes.size {
+      @indexes.value_at(owner) < @owners.size and @owners[@indexes.value_at(owner)] == owner
+    }
 }
 
-pub spec fn KeyedList.has_same_keys(self, before: KeyedList<K, V>) -> Bool {
-  every key: K { @indexes.has(key) == before.indexes.has(key) }
+pub const nowhere = -1
+
+// The index of a key's value, or `nowhere`.
+pub spec fn KeyedList.place(self, key: K) -> Int {
+  opaque
+
+  claim result >= nowhere
+  claim if @is_linked() { result < @values.size }
+
+  @indexes.get(key) else nowhere
 }
+
+pub spec fn KeyedList.value(self, key: K) -> V? { @values.get(@place(key)) }
 
 // An index is only unmarked if it was in `before` too, and had the same value there.
 pub spec fn KeyedList.has_marked_changes(self, before: KeyedList<K, V>) -> Bool {

@@ -24,7 +24,7 @@ pub fn Sections.holds(self, section: Size, category: read C) -> Bool {
 // The number of the section that an index of the array is in.
 pub fn Sections.containing(self, index: Size) -> Size {
   proved require @is_ordered() and index < @end()
-  claim @spans(result, index)
+  claim @spans(result, index) and @category_at(index) == @categories[result]
 
   @bounds.partition_point(bound => bound <= index) - 1
 }
@@ -32,7 +32,7 @@ pub fn Sections.containing(self, index: Size) -> Size {
 // Returns the number of the category's section, after adding an empty one if it had none.
 pub fn Sections.open(edit self, category: read C) -> Size {
   proved require @is_ordered()
-  claim @is_ordered() and @holds(result, category)
+  claim @is_ordered() and @holds(result, category) and @agrees_with(old self)
   claim if (old self).holds(result, category) {
     identical(self, old self)
   } else {
@@ -50,7 +50,7 @@ pub fn Sections.open(edit self, category: read C) -> Size {
 
 pub fn Sections.close_if_empty(edit self, section: Size) {
   proved require @is_ordered() and section < @categories.size
-  claim @is_ordered()
+  claim @is_ordered() and @agrees_with(old self)
   claim if (old self).is_empty(section) {
     (old self).adds_empty(self, section)
   } else {
@@ -84,6 +84,36 @@ pub spec fn Sections.is_empty(self, section: Int) -> Bool {
 
 pub spec fn Sections.spans(self, section: Int, index: Int) -> Bool {
   0 <= section < @categories.size and @bounds[section] <= index < @bounds[section + 1]
+}
+
+// The category of the section that spans an index, if any does.
+pub spec fn Sections.category_at(self, index: Int) -> C? {
+  opaque
+
+  claim if @is_ordered() {
+    every section, category in @categories {
+      if @spans(section, index) { result == category }
+    }
+  }
+
+  claim if @is_ordered() and not 0 <= index < @end() { result is none }
+
+  @categories.get(@section_at(index))
+}
+
+pub spec fn Sections.section_at(self, index: Int) -> Int {
+  opaque
+
+  claim if @is_ordered() {
+    if 0 <= index < @end() { @spans(result, index) } else { result == -1 }
+  }
+
+  (@bounds.find_where(bound => bound > index) else 0) - 1
+}
+
+pub spec fn Sections.agrees_with(self, other: Sections<C>) -> Bool {
+  @end() == other.end()
+    and every index in 0..@end() { @category_at(index) == other.category_at(index) }
 }
 
 // This table is `fewer` with one more section, which is empty and has the number `added`.

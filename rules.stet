@@ -1,0 +1,52 @@
+// The rules that each edit claims, as relations between the array before it and after it.
+
+part of sectioned
+
+// Every key but the edited one has the value and the category that it had, or is still absent.
+pub spec fn SectionedArray.keeps_other_entries(
+  self,
+  before: SectionedArray<K, C, V>,
+  edited: K,
+) -> Bool {
+  every key: K {
+    if key != edited {
+      identical(@entries.value(key), before.entries.value(key))
+        and @category(key) == before.category(key)
+    }
+  }
+}
+
+// Apart from the edited entry, at most one entry of each section has a new index, and it was that
+// section's first or last.
+pub spec fn SectionedArray.moves_only_edges(
+  self,
+  before: SectionedArray<K, C, V>,
+  edited: K,
+) -> Bool {
+  every section in 0..before.sections.categories.size {
+    start = before.sections.bounds[section]
+    end = before.sections.bounds[section + 1]
+    @leaves_in_place(before, edited, start + 1, end)
+      or @leaves_in_place(before, edited, start, end - 1)
+  }
+}
+
+spec fn SectionedArray.leaves_in_place(
+  self,
+  before: SectionedArray<K, C, V>,
+  edited: K,
+  start: Int,
+  end: Int,
+) -> Bool {
+  every key: K {
+    was = before.entries.place(key)
+    if key != edited and start <= was < end { @entries.place(key) == was }
+  }
+}
+
+// Every index that's new, or has another value, is recorded as changed, and no record is lost.
+pub spec fn SectionedArray.records_changes(self, before: SectionedArray<K, C, V>) -> Bool {
+  @entries.has_marked_changes(before.entries)
+}
+
+spec fn SectionedArray.category(self, key: K) -> C? { @sections.category_at(@entries.place(key)) }
