@@ -49,4 +49,19 @@ pub spec fn SectionedArray.records_changes(self, before: SectionedArray<K, C, V>
   @entries.has_marked_changes(before.entries)
 }
 
+// The mirror matches the array at every index that isn't recorded as changed.
+pub spec fn SectionedArray.is_tracking(self, mirror: [V]) -> Bool {
+  every index, value in @entries.values {
+    @entries.changed.has(index) or (index < mirror.size and identical(mirror[index], value))
+  }
+}
+
+// The entries are as they were, and none is recorded as changed.
+pub spec fn SectionedArray.starts_a_round(self, before: SectionedArray<K, C, V>) -> Bool {
+  identical(@sections, before.sections)
+    and identical(@entries.values, before.entries.values)
+    and (every key: K { @entries.place(key) == before.entries.place(key) })
+    and every index in 0..@entries.values.size { not @entries.changed.has(index) }
+}
+
 spec fn SectionedArray.category(self, key: K) -> C? { @sections.category_at(@entries.place(key)) }

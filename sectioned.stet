@@ -53,7 +53,12 @@ pub fn SectionedArray.size(self) -> Size { @entries.values.size }
 pub fn SectionedArray.values(self) -> [V] { @entries.values }
 
 // The categories that have any values, in ascending order.
-pub fn SectionedArray.categories(self) -> [C] { @sections.categories }
+pub fn SectionedArray.categories(self) -> [C] {
+  claim every i in 1..result.size { result[i - 1] < result[i] }
+  claim every category: C { result.has(category) == (@range_of(category).size() > 0) }
+
+  @sections.categories
+}
 
 // Where a category's values are. If it has none, the range is empty and is where they would go.
 pub fn SectionedArray.range_of(self, category: read C) -> Range {
@@ -85,6 +90,8 @@ pub fn SectionedArray.has(self, key: read K) -> Bool { @index_of(key) is not non
 pub fn SectionedArray.get(self, key: read K) -> read V? {
   from self
   claim identical(result, @entries.value(key))
+  claim if @index_of(key) is some(index) { identical(result, some(@values()[index])) }
+  claim (result is not none) == @has(key)
 
   @entries.values[try @index_of(key)]
 }
@@ -98,7 +105,11 @@ pub fn SectionedArray.category_of(self, key: read K) -> read C? {
 }
 
 // Where a key's value is now. Adding, removing or recategorizing any entry may change that.
-pub fn SectionedArray.index_of(self, key: read K) -> Size? { @entries.index_of(key) }
+pub fn SectionedArray.index_of(self, key: read K) -> Size? {
+  claim (result else keyed_list.nowhere) == @entries.place(key)
+
+  @entries.index_of(key)
+}
 
 // The key of the value at an index of the array.
 pub fn SectionedArray.key_at(self, index: Int) -> read K {
@@ -190,14 +201,24 @@ pub fn SectionedArray.edit_section(edit self, category: read C) -> edit [V] {
 // What a mirror needs in order to catch up with this round of edits. The round goes on, so if the
 // copying can fail, call this, and then `clear_changes` once it has worked.
 pub fn SectionedArray.changes(self, costs: Costs) -> Changes {
+  claim result.size == @values().size
+  claim copies.is_cheapest_cover(result.ranges, @entries.changed, result.size, costs)
+
   Changes { size: @size(), ranges: copies.plan(@entries.changed, @size(), costs) }
 }
 
 // Starts a new round of edits. Call it when the mirror matches the array.
-pub fn SectionedArray.clear_changes(edit self) { @entries.clear_changes() }
+pub fn SectionedArray.clear_changes(edit self) {
+  claim @starts_a_round(old self)
+
+  @entries.clear_changes()
+}
 
 // Returns this round's changes, and starts a new round.
 pub fn SectionedArray.take_changes(edit self, costs: Costs) -> Changes {
+  claim result == (old self).changes(costs)
+  claim @starts_a_round(old self)
+
   changes = @changes(costs)
   @clear_changes()
   changes
@@ -210,8 +231,23 @@ pub fn SectionedArray.sync<K, C, V: Owned + Copy>(
   edit mirror: List<V>,
   costs: Costs,
 ) -> ignorable Changes {
+  claim if (old self).is_tracking(old mirror) { identical(mirror, @values()) }
+  claim result == (old self).changes(costs)
+  claim @starts_a_round(old self)
+
   changes = @take_changes(costs)
   mirror.truncate(changes.size)
-  for range in changes.ranges { copies.copy_range(@entries.values, range, edit mirror) }
+  for done, range in changes.ranges {
+    invariant mirror.size <= changes.size
+    invariant if (old self).is_tracking(old mirror) {
+      every index, value in @entries.values {
+        copies.covers(changes.ranges[done..], index)
+          or (index < mirror.size and identical(mirror[index], value))
+      }
+    }
+
+    copies.copy_range(@entries.values, range, edit mirror)
+  }
+
   changes
 }

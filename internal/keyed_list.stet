@@ -104,7 +104,12 @@ pub fn KeyedList.edit_range(edit self, start: Size, end: Size) -> edit [V] {
   @values[start..end]
 }
 
-pub fn KeyedList.clear_changes(edit self) { @changed.clear() }
+pub fn KeyedList.clear_changes(edit self) {
+  claim every index: Size { not @changed.has(index) }
+  claim identical(@values, old @values) and every key: K { @place(key) == (old self).place(key) }
+
+  @changed.clear()
+}
 
 // The claims above are written in terms of these definitions.
 
