@@ -80,6 +80,7 @@ pub fn SectionedArray.range_of(self, category: read C) -> Range {
 pub fn SectionedArray.section(self, category: read C) -> [V] {
   from self
   claim identical(result, @values()[@range_of(category).start..@range_of(category).end])
+  claim never panics
 
   range = @range_of(category)
   @entries.values[range.start..range.end]
@@ -92,6 +93,7 @@ pub fn SectionedArray.get(self, key: read K) -> read V? {
   claim identical(result, @entries.value(key))
   claim if @index_of(key) is some(index) { identical(result, some(@values()[index])) }
   claim (result is not none) == @has(key)
+  claim never panics
 
   @entries.values[try @index_of(key)]
 }
@@ -99,6 +101,7 @@ pub fn SectionedArray.get(self, key: read K) -> read V? {
 pub fn SectionedArray.category_of(self, key: read K) -> read C? {
   from self
   claim (result is not none) == @has(key)
+  claim never panics
   claim result == @category(key)
 
   @sections.categories[@sections.containing(try @index_of(key))]
@@ -131,6 +134,7 @@ pub fn SectionedArray.insert(edit self, take key: K, category: read C, take valu
   claim @keeps_other_entries(old self, old key)
   claim @moves_only_edges(old self, old key)
   claim @records_changes(old self)
+  claim never panics
 
   if @has(key) { fail :duplicate }
   index = @size()
@@ -151,6 +155,7 @@ pub fn SectionedArray.remove(edit self, key: read K) -> ignorable V? {
   claim @keeps_other_entries(old self, key)
   claim @moves_only_edges(old self, key)
   claim @records_changes(old self)
+  claim never panics
 
   index = try @index_of(key)
   source = @sections.containing(index)
@@ -170,6 +175,7 @@ pub fn SectionedArray.recategorize(edit self, key: read K, category: read C) fai
   claim @keeps_other_entries(old self, key)
   claim @moves_only_edges(old self, key)
   claim @records_changes(old self)
+  claim never panics
 
   index = @index_of(key) else fail :missing
 
@@ -203,6 +209,7 @@ pub fn SectionedArray.edit_section(edit self, category: read C) -> edit [V] {
 pub fn SectionedArray.changes(self, costs: Costs) -> Changes {
   claim result.size == @values().size
   claim copies.is_cheapest_cover(result.ranges, @entries.changed, result.size, costs)
+  claim never panics
 
   Changes { size: @size(), ranges: copies.plan(@entries.changed, @size(), costs) }
 }
