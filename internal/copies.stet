@@ -24,6 +24,9 @@ pub fn plan(changed: Marks, size: Size, costs: Costs) -> List<Range> {
   while start < size {
     decreases size - start
     invariant start <= size and (start == size or changed.has(start))
+
+    // The plan is finished for all that's before `start`, and nothing in it should be joined to
+    // that.
     invariant is_cheapest_cover(ranges, changed, start, costs)
     invariant every range in ranges {
       start == size or are_best_apart(range, Range { start, end: start }, costs)
@@ -34,7 +37,6 @@ pub fn plan(changed: Marks, size: Size, costs: Costs) -> List<Range> {
       decreases size - following
       invariant start < end <= following <= size
       invariant following == size or (end < following and changed.has(following))
-      invariant every index in end..following { not changed.has(index) }
       invariant is_best_whole(Range { start, end }, changed, costs)
 
       end = changed.next(false, following, size)

@@ -29,7 +29,6 @@ pub fn Marks.add_range(edit self, start: Size, end: Size) {
 
   var at = start
   while at < end {
-    invariant start <= at <= max(start, end)
     invariant every index: Size {
       @has(index) == (start <= index < at or (old self).has(index))
     }
