@@ -232,29 +232,32 @@ pub fn SectionedArray.take_changes(edit self, costs: Costs) -> Changes {
 }
 
 // Takes this round's changes and applies them to a list, which has to hold what the array did when
-// the round began.
+// the round began, or else be empty.
 pub fn SectionedArray.sync<K, C, V: Owned + Copy>(
   edit self,
   edit mirror: List<V>,
   costs: Costs,
 ) -> ignorable Changes {
-  claim if (old self).is_tracking(old mirror) { identical(mirror, @values()) }
+  claim if (old self).is_tracking(old mirror) or (old mirror).is_empty() {
+    identical(mirror, @values())
+  }
+
   claim result == (old self).changes(costs)
   claim @starts_a_round(old self)
+  claim never panics
 
   changes = @take_changes(costs)
   mirror.truncate(changes.size)
   for done, range in changes.ranges {
-    invariant mirror.size <= changes.size
     invariant if (old self).is_tracking(old mirror) {
-      every index, value in @entries.values {
-        copies.covers(changes.ranges[done..], index)
-          or (index < mirror.size and identical(mirror[index], value))
+      every index, value in mirror {
+        copies.covers(changes.ranges[done..], index) or identical(value, @entries.values[index])
       }
     }
 
     copies.copy_range(@entries.values, range, edit mirror)
   }
 
+  mirror.extend(@entries.values[mirror.size..])
   changes
 }

@@ -131,3 +131,11 @@ test "values that are edited in place are reported" {
   expect layout(array) == "new a2 | b1! b2! | c1"
   expect ends(array.changes(never_join)) == "0..1 2..4"
 }
+
+test "sync fills a new mirror, even after earlier rounds" {
+  var array = array_of("a1 a2"), mirror = List<Text>()
+  array.clear_changes()
+  if each(true, false) { array.insert("b1", 'b', "b1") }
+  array.sync(edit mirror, never_join)
+  expect mirror == array.values()
+}

@@ -50,20 +50,16 @@ pub fn plan(changed: Marks, size: Size, costs: Costs) -> List<Range> {
   ranges
 }
 
-// Copies one range into the same indexes of a mirror, which grows if the range runs past its end.
-pub fn copy_range<V: Owned + Copy>(values: [V], range: Range, edit mirror: List<V>) {
-  claim mirror.size == max(old mirror.size, range.end)
-  claim every index in 0..mirror.size {
+// Copies a range into the same indexes of a mirror, as far as the mirror reaches.
+pub fn copy_range<V: Owned + Copy>(values: [V], range: Range, edit mirror: [V]) {
+  claim every index, value in mirror {
     identical(
-      mirror[index],
+      value,
       if range.start <= index < range.end { values[index] } else { (old mirror)[index] },
     )
   }
 
-  if range.start > mirror.size { panic("the mirror has missed an earlier round of changes") }
-  overlap_end = min(range.end, mirror.size)
-  for index in range.start..overlap_end { mirror[index] = values[index] }
-  mirror.extend(values[overlap_end..range.end])
+  for index in range.start..min(range.end, mirror.size) { mirror[index] = values[index] }
 }
 
 // The claims above are written in terms of these definitions.

@@ -89,8 +89,15 @@ fn World.apply(edit self, step: Step<Int, Int>) {
 }
 
 fn World.sync(edit self, costs: Costs) {
+  var by_hand = copy @mirror
   changes = @array.sync(edit @mirror, costs)
-  expect @mirror == @array.values() and changes.size == @mirror.size
+  by_hand.truncate(changes.size)
+  by_hand.grow_to(changes.size, 0)
+  for range in changes.ranges {
+    by_hand[range.start..range.end].copy_from(@array.values()[range.start..range.end])
+  }
+
+  expect @mirror == @array.values() and by_hand == @array.values()
 
   // Two written indexes share a copy if they touch, or if one copy of both is cheaper than two.
   var expected = List<sectioned.Range>()
