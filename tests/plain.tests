@@ -1,0 +1,216 @@
+// Compares the array with a plain version of it, which does one swap at a time. They have to agree
+// on every answer, down to the order inside a section and the ranges to copy.
+import random
+import sectioned { Changes, Costs, Range, SectionedArray }
+
+data Entry { key: Int, category: Int, value: Int }
+
+type PlainArray {
+  entries: List<Entry> = [],
+  indexes: Map<Int, Size> = Map(),
+  written: Set<Size> = Set(),
+}
+
+fn PlainArray.swap(edit self, a: Size, b: Size) {
+  if a == b { return }
+  @entries.swap(a, b)
+  for index in [a, b] {
+    @indexes[@entries[index].key] = index
+    @written.add(index)
+  }
+}
+
+// Takes an entry to its new category's section. In each one that it leaves, it trades places with
+// the entry at the edge. Until it arrives it has the category of the section that it's in, so that
+// the entries stay sorted.
+fn PlainArray.carry(edit self, index: Size, target: Int) {
+  var at = index
+  while @entries[at].category != target {
+    category = @entries[at].category
+    range = @range_of(category)
+    edge = if category < target { range.end - 1 } else { range.start }
+    @swap(at, edge)
+    at = edge
+    @entries[at].category = if category < target {
+      min(target, @entries.get(at + 1)?.category else target)
+    } else {
+      max(target, @entries.get(at - 1)?.category else target)
+    }
+  }
+}
+
+fn PlainArray.range_of(self, category: Int) -> Range {
+  Range {
+    start: @entries.partition_point(entry => entry.category < category),
+    end: @entries.partition_point(entry => entry.category <= category),
+  }
+}
+
+// An entry has this category as it comes and goes. No test gives it to one that stays.
+const past_the_end = Int.max_value()
+
+fn PlainArray.insert(edit self, key: Int, category: Int, value: Int) -> Bool {
+  if @indexes.has(key) { return false }
+  index = @entries.size
+  @entries.push(Entry { key, category: past_the_end, value })
+  @indexes[key] = index
+  @written.add(index)
+  @carry(index, category)
+  true
+}
+
+fn PlainArray.remove(edit self, key: Int) -> Int? {
+  @carry(try @indexes.get(key), past_the_end)
+  @indexes.swap_remove(key)
+  @entries.pop()?.value
+}
+
+fn PlainArray.changes(self, costs: Costs) -> Changes {
+  var ranges = List<Range>()
+  for index in @written.keys().sorted() {
+    if index >= @entries.size { break }
+    var start = index
+    if ranges.last() is some(last) {
+      gap = index - last.end
+      if gap == 0 or i128(gap) * costs.per_value < costs.per_copy { start = last.start }
+    }
+
+    if start < index { ranges.pop() }
+    ranges.push(Range { start, end: index + 1 })
+  }
+
+  Changes { size: @entries.size, ranges }
+}
+
+type Pair {
+  array: SectionedArray<Int, Int, Int> = SectionedArray.new(),
+  plain: PlainArray = PlainArray {},
+  mirror: List<Int> = [],
+}
+
+fn Pair.insert(edit self, key: Int, category: Int, value: Int) {
+  if @plain.insert(key, category, value) {
+    @array.insert(key, category, value)
+  } else {
+    expect @array.insert(key, category, value) fails :duplicate
+  }
+}
+
+fn Pair.remove(edit self, key: Int) { expect @array.remove(key) == @plain.remove(key) }
+
+fn Pair.recategorize(edit self, key: Int, category: Int) {
+  if @plain.indexes.get(key) is some(index) {
+    @plain.carry(index, category)
+    @array.recategorize(key, category)
+  } else {
+    expect @array.recategorize(key, category) fails :missing
+  }
+}
+
+fn Pair.invert_value(edit self, key: Int) {
+  if edit @array.edit_value(key) is some(value) { value = ~value }
+  if @plain.indexes.get(key) is some(index) { @invert_plain(index) }
+}
+
+fn Pair.invert_section(edit self, category: Int) {
+  for edit value in @array.edit_section(category) { value = ~value }
+  range = @plain.range_of(category)
+  for index in range.start..range.end { @invert_plain(index) }
+}
+
+fn Pair.invert_plain(edit self, index: Size) {
+  @plain.entries[index].value = ~@plain.entries[index].value
+  @plain.written.add(index)
+}
+
+fn Pair.expect_same(self, costs: Costs) {
+  expect @array.values() == @plain.entries.map(entry => entry.value)
+  for index, entry in @plain.entries {
+    expect @array.key_at(index) == entry.key and @array.index_of(entry.key) == index
+    expect @array.category_of(entry.key) == entry.category
+  }
+
+  expect @array.changes(costs) == @plain.changes(costs)
+}
+
+fn Pair.sync(edit self, costs: Costs) {
+  @expect_same(costs)
+  expect @array.sync(edit @mirror, costs) == @plain.changes(costs)
+  expect @mirror == @array.values()
+  @plain.written.clear()
+}
+
+const never_join = Costs { per_copy: 0, per_value: 1 }
+
+// With so few of these, sections often come and go, and entries are often at an edge.
+type Id = Int where 0 <= it < 10
+type Category = Int where 0 <= it < 5
+
+type Step =
+  | insert(Id, Category, Int)
+  | remove(Id)
+  | recategorize(Id, Category)
+  | invert_value(Id)
+  | invert_section(Category)
+  | sync(Costs)
+  | start_again
+
+test "any edits give the plain version's answers" (first: [Category; 7], steps: List<Step>) {
+  var pair = Pair {}
+  for key, category in first { pair.insert(key, category, key) }
+  pair.sync(never_join)
+  for step in steps {
+    match step {
+      :insert(key, category, value) => pair.insert(key, category, value)
+      :remove(key) => pair.remove(key)
+      :recategorize(key, category) => pair.recategorize(key, category)
+      :invert_value(key) => pair.invert_value(key)
+      :invert_section(category) => pair.invert_section(category)
+      :sync(costs) => pair.sync(costs)
+      :start_again => {
+        pair.array.clear_changes()
+        pair.plain.written.clear()
+        pair.mirror.clear()
+      }
+    }
+
+    pair.expect_same(never_join)
+  }
+}
+
+// Squaring makes the sections' sizes uneven.
+fn uneven(edit rng: random.Rng, count: Int) -> Int { rng.below(count * count).isqrt() }
+
+test "a scene gives the plain version's answers, from loading to unloading" {
+  (value_count, category_count) = each((9000, 3), (1500, 64), (300, 400))
+  var pair = Pair {}, rng = random.new(3)
+  var keys = List.filled_by(value_count, _ => Int.wrap(rng.next()))
+  for key in keys { pair.insert(key, uneven(edit rng, category_count), key) }
+
+  for frame in 0..12 {
+    if frame % 2 == 0 {
+      for _ in 0..20 { pair.remove(keys.swap_remove(rng.below(keys.size))) }
+      for _ in 0..20 {
+        key = Int.wrap(rng.next())
+        pair.insert(key, uneven(edit rng, category_count), key)
+        keys.push(key)
+      }
+
+      for _ in 0..20 {
+        pair.recategorize(keys[rng.below(keys.size)], uneven(edit rng, category_count))
+      }
+
+      pair.invert_section(rng.below(category_count))
+    }
+
+    for _ in 0..5 { pair.invert_value(keys[rng.below(keys.size)]) }
+    pair.sync(if frame < 6 { never_join } else { Costs { per_copy: 4096, per_value: 64 } })
+  }
+
+  for done, key in keys {
+    pair.remove(key)
+    if done % (value_count / 4) == 0 { pair.sync(never_join) }
+  }
+
+  pair.sync(never_join)
+}
