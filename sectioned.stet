@@ -136,10 +136,9 @@ pub fn SectionedArray.insert(edit self, take key: K, category: read C, take valu
   claim @records_changes(old self)
   claim never panics
 
-  if @has(key) { fail :duplicate }
   index = @size()
+  if not @entries.push(key, value) { fail :duplicate }
   target = @sections.open(category)
-  @entries.push(key, value)
   carry.down(edit @entries, edit @sections, index, @sections.count(), target)
 }
 

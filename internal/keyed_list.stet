@@ -6,72 +6,84 @@ import ./marks { Marks }
 pub type KeyedList<K: Key + Owned, V: Owned> {
   pub readonly values: List<V>,
 
-  // The index of each key's value.
-  indexes: Map<K, Size>,
+  // A Set has room for fewer than 2^32 keys, so any position or index fits in a u32.
+  keys: Set<K>,
 
-  // For each value, the position of its key in `indexes`. With this, a value can move without its
-  // key being hashed, and no key is stored twice.
-  owners: List<Size>,
+  // For each position in `keys`, the index of that key's value. Every move writes somewhere in
+  // here, so it's kept apart from the keys, where far more of it stays in the cache.
+  indexes: List<u32>,
+
+  // For each value, the position of its key. With this, a value can move without its key being
+  // hashed, and no key is stored twice.
+  owners: List<u32>,
 
   // A pop may leave a mark past the end, which means nothing.
   pub readonly changed: Marks,
 }
-  claim @is_linked()
+  tested claim @is_linked()
 
 pub fn KeyedList.new() -> KeyedList<K, V> {
-  claim result.values.is_empty() and every key: K { result.place(key) == nowhere }
+  tested claim result.values.is_empty() and every key: K { result.place(key) == nowhere }
 
-  KeyedList { values: [], indexes: Map(), owners: [], changed: Marks.new() }
+  KeyedList { values: [], keys: Set(), indexes: [], owners: [], changed: Marks.new() }
 }
 
 pub fn KeyedList.index_of(self, key: read K) -> Size? {
-  claim (result else nowhere) == @place(key) and @place(key) < @values.size
-  claim if result is some(index) {
+  tested claim (result else nowhere) == @place(key) and @place(key) < @values.size
+  tested claim if result is some(index) {
     every other: K { (@place(other) == index) == (other == key) }
   }
 
-  @indexes.get(key)
+  @indexes[try @keys.position(key)]
 }
 
 pub fn KeyedList.key_at(self, index: Int) -> read K {
-  claim @place(result) == index
+  tested claim @place(result) == index
 
-  @indexes.key_at(@owners[index])
+  @keys.key_at(@owners[index])
 }
 
-// Adds a key that isn't in the list yet.
-pub fn KeyedList.push(edit self, take key: K, take value: V) {
-  proved require @place(key) == nowhere
-  claim identical(@values, old @values + [old value])
-  claim every other: K {
-    @place(other) == if other == old key { old @values.size } else { (old self).place(other) }
+// Adds a value at the end. If its key is already in the list, it returns false and changes nothing.
+pub fn KeyedList.push(edit self, take key: K, take value: V) -> Bool {
+  tested claim result == ((old self).place(old key) == nowhere)
+  tested claim if result {
+    identical(@values, old @values + [old value])
+  } else {
+    identical(self, old self)
   }
 
-  claim @has_marked_changes(old self)
+  tested claim every other: K {
+    @place(other)
+      == if result and other == old key { old @values.size } else { (old self).place(other) }
+  }
 
-  index = @values.size
-  @indexes.put(key, index)
+  tested claim @has_marked_changes(old self)
+
+  if not @keys.put(key) { return false }
+  index = u32(@values.size)
+  @indexes.push(index)
   @owners.push(index)
   @values.push(value)
   @changed.add(index)
+  true
 }
 
 pub fn KeyedList.swap(edit self, a: Size, b: Size) {
   require a < @values.size, b < @values.size
-  claim @values.size == old @values.size
-  claim every key: K {
+  tested claim @values.size == old @values.size
+  tested claim every key: K {
     was = (old self).place(key)
     @place(key) == if was == a { b } else if was == b { a } else { was }
   }
 
-  claim every key: K { identical(@value(key), (old self).value(key)) }
-  claim @has_marked_changes(old self)
+  tested claim every key: K { identical(@value(key), (old self).value(key)) }
+  tested claim @has_marked_changes(old self)
 
   if a == b { return }
   @values.swap(a, b)
   @owners.swap(a, b)
-  @indexes.value_at(@owners[a]) = a
-  @indexes.value_at(@owners[b]) = b
+  @indexes[@owners[a]] = u32(a)
+  @indexes[@owners[b]] = u32(b)
   @changed.add(a)
   @changed.add(b)
 }
@@ -79,18 +91,19 @@ pub fn KeyedList.swap(edit self, a: Size, b: Size) {
 // Removes the last value, whose key this has to be.
 pub fn KeyedList.pop(edit self, key: read K) -> V {
   proved require @values.size > 0 and @place(key) == @values.size - 1
-  claim identical(old @values, @values + [result])
-  claim every other: K {
+  tested claim identical(old @values, @values + [result])
+  tested claim every other: K {
     @place(other) == if other == key { nowhere } else { (old self).place(other) }
   }
 
-  claim @has_marked_changes(old self)
+  tested claim @has_marked_changes(old self)
 
   owner = @owners.remove(@owners.size - 1)
-  @indexes.swap_remove(key)
+  @keys.swap_remove(key)
 
-  // The map has moved its last key into the gap.
-  if owner < @indexes.size { @owners[@indexes.value_at(owner)] = owner }
+  // The set has moved its last key into the gap.
+  @indexes.swap_remove(owner)
+  if owner < @indexes.size { @owners[@indexes[owner]] = owner }
   @values.remove(@values.size - 1)
 }
 
@@ -105,8 +118,9 @@ pub fn KeyedList.edit_range(edit self, start: Size, end: Size) -> edit [V] {
 }
 
 pub fn KeyedList.clear_changes(edit self) {
-  claim every index: Size { not @changed.has(index) }
-  claim identical(@values, old @values) and every key: K { @place(key) == (old self).place(key) }
+  tested claim every index: Size { not @changed.has(index) }
+  tested claim identical(@values, old @values)
+    and every key: K { @place(key) == (old self).place(key) }
 
   @changed.clear()
 }
@@ -119,11 +133,10 @@ spec fn KeyedList.is_linked(self) -> Bool {
 
   @owners.size == @values.size
     and @indexes.size == @values.size
-    and (every index, owner in @owners {
-      owner < @indexes.size and @indexes.value_at(owner) == index
-    })
+    and @keys.size == @values.size
+    and (every index, owner in @owners { owner < @indexes.size and @indexes[owner] == index })
     and every owner in 0..@indexes.size {
-      @indexes.value_at(owner) < @owners.size and @owners[@indexes.value_at(owner)] == owner
+      @indexes[owner] < @owners.size and @owners[@indexes[owner]] == owner
     }
 }
 
@@ -133,10 +146,14 @@ pub const nowhere = -1
 pub spec fn KeyedList.place(self, key: K) -> Int {
   opaque
 
-  claim result >= nowhere
-  claim if @is_linked() { result < @values.size }
+  tested claim result >= nowhere
+  tested claim if @is_linked() { result < @values.size }
 
-  @indexes.get(key) else nowhere
+  if @keys.position(key) is some(owner) and @indexes.get(owner) is some(index) {
+    index
+  } else {
+    nowhere
+  }
 }
 
 pub spec fn KeyedList.value(self, key: K) -> V? { @values.get(@place(key)) }
