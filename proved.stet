@@ -12,8 +12,8 @@ pub type Edit =
 
 // A mirror that matched the array matches it again, whatever edits the round had.
 pub fn edit_then_sync(edit array: Array, edit mirror: List<Int>, edits: [Edit], costs: Costs) {
-  claim if old mirror == (old array).values() { mirror == array.values() }
-  claim if array.changes(costs) returns left { left.ranges.is_empty() }
+  tested claim if old mirror == (old array).values() { mirror == array.values() }
+  tested claim if array.changes(costs) returns left { left.ranges.is_empty() }
   claim terminates
 
   spec did_match = mirror == array.values()
@@ -35,26 +35,26 @@ pub fn edit_then_sync(edit array: Array, edit mirror: List<Int>, edits: [Edit], 
 // So does a mirror that's updated by hand, since it's already right wherever no range reaches.
 pub proof fn unreported_values_match(array: Array, mirror: List<Int>, costs: Costs, index: Size) {
   require array.is_tracking(mirror), index < array.size()
-  claim array.changes(costs).ranges.any(range => range.start <= index < range.end)
+  tested claim array.changes(costs).ranges.any(range => range.start <= index < range.end)
     or mirror.get(index) == array.values()[index]
 }
 
 // A write through `edit_value` changes only that key's value, and is recorded.
 pub fn overwrite(edit array: Array, key: Int, new_value: Int) {
-  claim if (old array).has(key) { array.get(key) == new_value }
-  claim array.keeps_other_entries(old array, key)
-  claim array.records_changes(old array)
+  tested claim if (old array).has(key) { array.get(key) == new_value }
+  tested claim array.keeps_other_entries(old array, key)
+  tested claim array.records_changes(old array)
 
   if edit array.edit_value(key) is some(value) { value = new_value }
 }
 
 // Writes through `edit_section` go to that section, and are recorded.
 pub fn overwrite_section(edit array: Array, category: Int, new_values: [Int]) {
-  claim if (old array).section(category).size == new_values.size {
+  tested claim if (old array).section(category).size == new_values.size {
     array.section(category) == new_values
   }
 
-  claim array.records_changes(old array)
+  tested claim array.records_changes(old array)
 
   edit values = array.edit_section(category)
   if values.size == new_values.size { values.copy_from(new_values) }

@@ -24,8 +24,8 @@ pub spec fn SectionedArray.moves_only_edges(
   edited: K,
 ) -> Bool {
   every section in 0..before.sections.categories.size {
-    start = before.sections.bounds[section]
-    end = before.sections.bounds[section + 1]
+    start = Int(before.sections.bounds[section])
+    end = Int(before.sections.bounds[section + 1])
     @leaves_in_place(before, edited, start + 1, end)
       or @leaves_in_place(before, edited, start, end - 1)
   }
@@ -46,22 +46,33 @@ spec fn SectionedArray.leaves_in_place(
 
 // Every index that's new, or has another value, is recorded as changed, and no record is lost.
 pub spec fn SectionedArray.records_changes(self, before: SectionedArray<K, C, V>) -> Bool {
-  @entries.has_marked_changes(before.entries)
+  every index, value in @entries.values {
+    if not @is_changed(index) {
+      index < before.entries.values.size
+        and not before.is_changed(index)
+        and identical(value, before.entries.values[index])
+    }
+  }
 }
 
 // The mirror matches the array at every index that isn't recorded as changed.
 pub spec fn SectionedArray.is_tracking(self, mirror: [V]) -> Bool {
   every index, value in @entries.values {
-    @entries.changed.has(index) or (index < mirror.size and identical(mirror[index], value))
+    @is_changed(index) or (index < mirror.size and identical(mirror[index], value))
   }
 }
 
 // The entries are as they were, and none is recorded as changed.
 pub spec fn SectionedArray.starts_a_round(self, before: SectionedArray<K, C, V>) -> Bool {
-  identical(@sections, before.sections)
+  identical(@sections.categories, before.sections.categories)
+    and @sections.bounds == before.sections.bounds
     and identical(@entries.values, before.entries.values)
     and (every key: K { @entries.place(key) == before.entries.place(key) })
-    and every index in 0..@entries.values.size { not @entries.changed.has(index) }
+    and every index in 0..@entries.values.size { not @is_changed(index) }
 }
 
 spec fn SectionedArray.category(self, key: K) -> C? { @sections.category_at(@entries.place(key)) }
+
+spec fn SectionedArray.is_changed(self, index: Int) -> Bool {
+  @marks.has(index) or @sections.has_swept(index)
+}

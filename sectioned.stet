@@ -7,6 +7,7 @@ part rules
 import ./internal/carry
 import ./internal/copies
 import ./internal/keyed_list { KeyedList }
+import ./internal/marks { Marks }
 import ./internal/sections { Sections }
 
 // The indexes from `start` up to `end`, which is left out.
@@ -36,15 +37,19 @@ KeyError is Shown {
 pub type SectionedArray<K: Key + Owned, C: Key + Ordered + Copy + Owned, V: Owned> {
   entries: KeyedList<K, V>,
   sections: Sections<C>,
+
+  // An index counts as changed if it's here or in the sweep of a section's bound. A removal may
+  // leave either past the end, where it means nothing.
+  marks: Marks,
 }
   // The sections are in order and fill the array, and none is empty.
-  claim @sections.is_ordered() and @sections.end() == @entries.values.size
-  claim every section in 0..@sections.categories.size { not @sections.is_empty(section) }
+  tested claim @sections.is_ordered() and @sections.end() == @entries.values.size
+  tested claim every section in 0..@sections.categories.size { not @sections.is_empty(section) }
 
 pub fn SectionedArray.new() -> SectionedArray<K, C, V> {
-  claim result.size() == 0 and every key: K { not result.has(key) }
+  tested claim result.size() == 0 and every key: K { not result.has(key) }
 
-  SectionedArray { entries: KeyedList.new(), sections: Sections {} }
+  SectionedArray { entries: KeyedList.new(), sections: Sections {}, marks: Marks.new() }
 }
 
 pub fn SectionedArray.size(self) -> Size { @entries.values.size }
@@ -54,8 +59,8 @@ pub fn SectionedArray.values(self) -> [V] { @entries.values }
 
 // The categories that have any values, in ascending order.
 pub fn SectionedArray.categories(self) -> [C] {
-  claim every i in 1..result.size { result[i - 1] < result[i] }
-  claim every category: C { result.has(category) == (@range_of(category).size() > 0) }
+  tested claim every i in 1..result.size { result[i - 1] < result[i] }
+  tested claim every category: C { result.has(category) == (@range_of(category).size() > 0) }
 
   @sections.categories
 }
@@ -63,8 +68,8 @@ pub fn SectionedArray.categories(self) -> [C] {
 // Where a category's values are. If it has none, the range is empty and is where they would go.
 pub fn SectionedArray.range_of(self, category: read C) -> Range {
   // The range has this category's entries, with the lesser categories before it and the rest after.
-  claim result.end <= @size()
-  claim every key: K {
+  tested claim result.end <= @size()
+  tested claim every key: K {
     if @index_of(key) is some(index) and @category_of(key) is some(other) {
       (index < result.start) == (other < category) and (index < result.end) == (other <= category)
     }
@@ -79,8 +84,8 @@ pub fn SectionedArray.range_of(self, category: read C) -> Range {
 // A category's values, as one slice of the array.
 pub fn SectionedArray.section(self, category: read C) -> [V] {
   from self
-  claim identical(result, @values()[@range_of(category).start..@range_of(category).end])
-  claim never panics
+  tested claim identical(result, @values()[@range_of(category).start..@range_of(category).end])
+  tested claim never panics
 
   range = @range_of(category)
   @entries.values[range.start..range.end]
@@ -90,26 +95,26 @@ pub fn SectionedArray.has(self, key: read K) -> Bool { @index_of(key) is not non
 
 pub fn SectionedArray.get(self, key: read K) -> read V? {
   from self
-  claim identical(result, @entries.value(key))
-  claim if @index_of(key) is some(index) { identical(result, some(@values()[index])) }
-  claim (result is not none) == @has(key)
-  claim never panics
+  tested claim identical(result, @entries.value(key))
+  tested claim if @index_of(key) is some(index) { identical(result, some(@values()[index])) }
+  tested claim (result is not none) == @has(key)
+  tested claim never panics
 
   @entries.values[try @index_of(key)]
 }
 
 pub fn SectionedArray.category_of(self, key: read K) -> read C? {
   from self
-  claim (result is not none) == @has(key)
-  claim never panics
-  claim result == @category(key)
+  tested claim (result is not none) == @has(key)
+  tested claim never panics
+  tested claim result == @category(key)
 
   @sections.categories[@sections.containing(try @index_of(key))]
 }
 
 // Where a key's value is now. Adding, removing or recategorizing any entry may change that.
 pub fn SectionedArray.index_of(self, key: read K) -> Size? {
-  claim (result else keyed_list.nowhere) == @entries.place(key)
+  tested claim (result else keyed_list.nowhere) == @entries.place(key)
 
   @entries.index_of(key)
 }
@@ -117,7 +122,7 @@ pub fn SectionedArray.index_of(self, key: read K) -> Size? {
 // The key of the value at an index of the array.
 pub fn SectionedArray.key_at(self, index: Int) -> read K {
   require 0 <= index < @size()
-  claim @index_of(result) == index
+  tested claim @index_of(result) == index
 
   @entries.key_at(index)
 }
@@ -125,56 +130,57 @@ pub fn SectionedArray.key_at(self, index: Int) -> read K {
 // Adds an entry. If the key is already in use, it fails and changes nothing.
 pub fn SectionedArray.insert(edit self, take key: K, category: read C, take value: V)
     fails KeyError {
-  claim if (old self).has(old key) {
+  tested claim if (old self).has(old key) {
     fails and identical(self, old self)
   } else {
     succeeds and identical(@get(old key), some(old value)) and @category_of(old key) == category
   }
 
-  claim @keeps_other_entries(old self, old key)
-  claim @moves_only_edges(old self, old key)
-  claim @records_changes(old self)
-  claim never panics
+  tested claim @keeps_other_entries(old self, old key)
+  tested claim @moves_only_edges(old self, old key)
+  tested claim @records_changes(old self)
+  tested claim never panics
 
   index = @size()
   if not @entries.push(key, value) { fail :duplicate }
+  @marks.add(index)
   target = @sections.open(category)
-  carry.down(edit @entries, edit @sections, index, @sections.count(), target)
+  carry.down(edit @entries, edit @sections, edit @marks, index, @sections.count(), target)
 }
 
 // Removes an entry and returns its value, or returns none if the key isn't in use.
 pub fn SectionedArray.remove(edit self, key: read K) -> ignorable V? {
-  claim (result is not none) == (old self).has(key) and not @has(key)
-  claim if result is some(value) {
+  tested claim (result is not none) == (old self).has(key) and not @has(key)
+  tested claim if result is some(value) {
     identical(some(value), (old self).get(key))
   } else {
     identical(self, old self)
   }
 
-  claim @keeps_other_entries(old self, key)
-  claim @moves_only_edges(old self, key)
-  claim @records_changes(old self)
-  claim never panics
+  tested claim @keeps_other_entries(old self, key)
+  tested claim @moves_only_edges(old self, key)
+  tested claim @records_changes(old self)
+  tested claim never panics
 
   index = try @index_of(key)
   source = @sections.containing(index)
-  carry.up(edit @entries, edit @sections, index, source, @sections.count())
-  @sections.close_if_empty(source)
+  carry.up(edit @entries, edit @sections, edit @marks, index, source, @sections.count())
+  @sections.close_if_empty(source, edit @marks)
   @entries.pop(key)
 }
 
 // Gives an entry another category. If the key isn't in use, it fails and changes nothing.
 pub fn SectionedArray.recategorize(edit self, key: read K, category: read C) fails KeyError {
-  claim if (old self).has(key) {
+  tested claim if (old self).has(key) {
     succeeds and identical(@get(key), (old self).get(key)) and @category_of(key) == category
   } else {
     fails and identical(self, old self)
   }
 
-  claim @keeps_other_entries(old self, key)
-  claim @moves_only_edges(old self, key)
-  claim @records_changes(old self)
-  claim never panics
+  tested claim @keeps_other_entries(old self, key)
+  tested claim @moves_only_edges(old self, key)
+  tested claim @records_changes(old self)
+  tested claim never panics
 
   index = @index_of(key) else fail :missing
 
@@ -182,50 +188,64 @@ pub fn SectionedArray.recategorize(edit self, key: read K, category: read C) fai
   target = @sections.open(category)
   source = @sections.containing(index)
   if source < target {
-    carry.up(edit @entries, edit @sections, index, source, target)
-  } else {
-    carry.down(edit @entries, edit @sections, index, source, target)
+    carry.up(edit @entries, edit @sections, edit @marks, index, source, target)
+  } else if target < source {
+    carry.down(edit @entries, edit @sections, edit @marks, index, source, target)
   }
 
-  @sections.close_if_empty(source)
+  @sections.close_if_empty(source, edit @marks)
 }
 
 // Lends a key's value to be changed in place, as in `if edit array.edit_value(key) is some(value)`.
 // The value counts as changed, whether or not it's written to.
 pub fn SectionedArray.edit_value(edit self, key: read K) -> edit V? {
-  @entries.edit_at(try @index_of(key))
+  index = try @index_of(key)
+  @marks.add(index)
+  @entries.edit_at(index)
 }
 
 // Lends a category's values to be changed in place, and counts them all as changed. Each key stays
 // with its index, so sorting the slice would give the keys one another's values.
 pub fn SectionedArray.edit_section(edit self, category: read C) -> edit [V] {
   range = @range_of(category)
+  @marks.add_range(range.start, range.end)
   @entries.edit_range(range.start, range.end)
 }
 
 // What a mirror needs in order to catch up with this round of edits. The round goes on, so if the
 // copying can fail, call this, and then `clear_changes` once it has worked.
 pub fn SectionedArray.changes(self, costs: Costs) -> Changes {
-  claim result.size == @values().size
-  claim copies.is_cheapest_cover(result.ranges, @entries.changed, result.size, costs)
-  claim never panics
+  tested claim result.size == @values().size
+  tested claim copies.is_cheapest_cover(result.ranges, @changed(), result.size, costs)
+  tested claim never panics
 
-  Changes { size: @size(), ranges: copies.plan(@entries.changed, @size(), costs) }
+  Changes { size: @size(), ranges: copies.plan(@changed(), @size(), costs) }
+}
+
+fn SectionedArray.changed(self) -> Marks {
+  tested claim every index: Size { result.has(index) == @is_changed(index) }
+
+  var changed = copy @marks
+  @sections.mark_sweeps(edit changed)
+  changed
 }
 
 // Starts a new round of edits. Call it when the mirror matches the array.
 pub fn SectionedArray.clear_changes(edit self) {
-  claim @starts_a_round(old self)
+  tested claim @starts_a_round(old self)
 
-  @entries.clear_changes()
+  @marks.clear()
+  @sections.clear_sweeps()
 }
 
 // Returns this round's changes, and starts a new round.
 pub fn SectionedArray.take_changes(edit self, costs: Costs) -> Changes {
-  claim result == (old self).changes(costs)
-  claim @starts_a_round(old self)
+  tested claim result == (old self).changes(costs)
+  tested claim @starts_a_round(old self)
 
-  changes = @changes(costs)
+  // The round is ending, so unlike `changes` this needs no copy of the marks.
+  @sections.mark_sweeps(edit @marks)
+  changes = Changes { size: @size(), ranges: copies.plan(@marks, @size(), costs) }
   @clear_changes()
   changes
 }
@@ -237,13 +257,13 @@ pub fn SectionedArray.sync<K, C, V: Owned + Copy>(
   edit mirror: List<V>,
   costs: Costs,
 ) -> ignorable Changes {
-  claim if (old self).is_tracking(old mirror) or (old mirror).is_empty() {
+  tested claim if (old self).is_tracking(old mirror) or (old mirror).is_empty() {
     identical(mirror, @values())
   }
 
-  claim result == (old self).changes(costs)
-  claim @starts_a_round(old self)
-  claim never panics
+  tested claim result == (old self).changes(costs)
+  tested claim @starts_a_round(old self)
+  tested claim never panics
 
   changes = @take_changes(costs)
   mirror.truncate(changes.size)

@@ -112,6 +112,23 @@ test "moving a bound or dropping the last value needs no copy" {
   expect array.changes(never_join) == Changes { size: 3, ranges: [] }
 }
 
+test "a bound that moves with no copy, between edits that need one, leaves a gap in the ranges" {
+  var array = array_of("a1 b1 b2 b3 b4 b5")
+  array.clear_changes()
+  array.insert("a2", 'a', "a2")
+  array.recategorize("b2", 'a')
+  array.insert("a3", 'a', "a3")
+  expect ends(array.changes(never_join)) == "1..2 3..4 6..8"
+}
+
+test "what changed at a section's edges is still reported once the section has gone" {
+  var array = array_of("a1 a2 a3 b1 c1 c2 c3")
+  array.clear_changes()
+  array.remove("a1")
+  array.remove("b1")
+  expect layout(array) == "a3 a2 | c2 c3 c1" and ends(array.changes(never_join)) == "0..1 2..4"
+}
+
 test "a mirror follows an array that shrinks and grows in one round" {
   var array = array_of("a1 a2 a3"), mirror = List<Text>()
   array.sync(edit mirror, never_join)

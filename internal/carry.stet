@@ -1,59 +1,70 @@
 // Takes an entry from one section to another. In each section that it leaves, it trades places
-// with the entry at the edge, and then the bound steps over it.
+// with the entry at the edge, and then the bound steps over it. So an entry that's already at the
+// edge of the next section doesn't move, and nothing counts as changed.
 //
 // What's past the last bound counts as one more section. A new entry starts there, and one that's
 // being removed ends there.
 
 import ./keyed_list { KeyedList }
+import ./marks { Marks }
 import ./sections { Sections }
 
 // Carries the entry at `index` toward the end of the array.
 pub fn up<K: Key + Owned, C: Key + Ordered + Copy + Owned, V: Owned>(
   edit entries: KeyedList<K, V>,
   edit sections: Sections<C>,
+  edit marks: Marks,
   index: Size,
   source: Size,
   target: Size,
 ) {
   proved require can_carry(sections, entries.values.size, index, source)
-    and source <= target <= sections.categories.size
-  claim is_carried(entries, sections, old entries, old sections, index, source, target)
-  claim is_recategorized(entries, sections, old entries, old sections, index, target)
+    and source < target <= sections.categories.size
+  tested claim is_carried(entries, sections, old entries, old sections, index, source, target)
+  tested claim is_recategorized(entries, sections, old entries, old sections, index, target)
+
+  if target == source + 1 and index + 1 == sections.bounds[target] {
+    sections.step(target, index, edit marks)
+    return
+  }
 
   var at = index
-  for section in source..target {
-    invariant at == landing(old sections.bounds, index, source, section)
-    invariant is_carried(entries, sections, old entries, old sections, index, source, section)
-
-    edge = sections.bounds[section + 1] - 1
-    entries.swap(at, edge)
-    sections.bounds[section + 1] = edge
-    at = edge
+  for bound in sections.bounds[source + 1..=target] {
+    entries.swap(at, bound - 1)
+    at = bound - 1
   }
+
+  // The bounds' sweeps take in the other indexes that were written to.
+  marks.add(index)
+  sections.lower(source + 1, target)
 }
 
 // Carries the entry at `index` toward the start of the array.
 pub fn down<K: Key + Owned, C: Key + Ordered + Copy + Owned, V: Owned>(
   edit entries: KeyedList<K, V>,
   edit sections: Sections<C>,
+  edit marks: Marks,
   index: Size,
   source: Size,
   target: Size,
 ) {
-  proved require can_carry(sections, entries.values.size, index, source) and target <= source
-  claim is_carried(entries, sections, old entries, old sections, index, source, target)
-  claim is_recategorized(entries, sections, old entries, old sections, index, target)
+  proved require can_carry(sections, entries.values.size, index, source) and target < source
+  tested claim is_carried(entries, sections, old entries, old sections, index, source, target)
+  tested claim is_recategorized(entries, sections, old entries, old sections, index, target)
+
+  if source == target + 1 and index == sections.bounds[source] {
+    sections.step(source, index + 1, edit marks)
+    return
+  }
 
   var at = index
-  for section in reverse target..source {
-    invariant at == landing(old sections.bounds, index, source, section)
-    invariant is_carried(entries, sections, old entries, old sections, index, source, section)
-
-    edge = sections.bounds[section + 1]
-    entries.swap(at, edge)
-    sections.bounds[section + 1] = edge + 1
-    at = edge
+  for bound in reverse sections.bounds[target + 1..=source] {
+    entries.swap(at, bound)
+    at = bound
   }
+
+  marks.add(index)
+  sections.raise(target + 1, source)
 }
 
 spec fn can_carry<C: Key + Ordered + Copy + Owned>(
@@ -70,7 +81,7 @@ spec fn can_carry<C: Key + Ordered + Copy + Owned>(
 }
 
 // Where the carried entry ends up.
-pub spec fn landing(old_bounds: [Size], index: Int, source: Int, target: Int) -> Int {
+pub spec fn landing(old_bounds: [u32], index: Int, source: Int, target: Int) -> Int {
   if source < target {
     old_bounds[target] - 1
   } else if target < source {
@@ -82,7 +93,7 @@ pub spec fn landing(old_bounds: [Size], index: Int, source: Int, target: Int) ->
 
 // Whether `at` is the edge by which the carried entry leaves `section`. The entry that was there
 // ends up where the carried one came in.
-spec fn is_in_the_way(old_bounds: [Size], source: Int, target: Int, section: Int, at: Int) -> Bool {
+spec fn is_in_the_way(old_bounds: [u32], source: Int, target: Int, section: Int, at: Int) -> Bool {
   (source <= section < target and at == old_bounds[section + 1] - 1)
     or (target < section <= source and at == old_bounds[section])
 }
@@ -101,7 +112,6 @@ pub spec fn is_carried<K: Key + Owned, C: Key + Ordered + Copy + Owned, V: Owned
     and sections.is_ordered()
     and entries.values.size == old_entries.values.size
     and (every key: K { identical(entries.value(key), old_entries.value(key)) })
-    and entries.has_marked_changes(old_entries)
     and (every s, bound in sections.bounds {
       bound == old_bounds[s] + Int(target < s <= source) - Int(source < s <= target)
     })

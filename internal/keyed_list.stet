@@ -1,7 +1,4 @@
-// A list whose values can also be found by key, and which marks each index that it writes to. It
-// knows nothing about sections.
-
-import ./marks { Marks }
+// A list whose values can also be found by key. It knows nothing about sections.
 
 pub type KeyedList<K: Key + Owned, V: Owned> {
   pub readonly values: List<V>,
@@ -16,16 +13,13 @@ pub type KeyedList<K: Key + Owned, V: Owned> {
   // For each value, the position of its key. With this, a value can move without its key being
   // hashed, and no key is stored twice.
   owners: List<u32>,
-
-  // A pop may leave a mark past the end, which means nothing.
-  pub readonly changed: Marks,
 }
   tested claim @is_linked()
 
 pub fn KeyedList.new() -> KeyedList<K, V> {
   tested claim result.values.is_empty() and every key: K { result.place(key) == nowhere }
 
-  KeyedList { values: [], keys: Set(), indexes: [], owners: [], changed: Marks.new() }
+  KeyedList { values: [], keys: Set(), indexes: [], owners: [] }
 }
 
 pub fn KeyedList.index_of(self, key: read K) -> Size? {
@@ -57,14 +51,11 @@ pub fn KeyedList.push(edit self, take key: K, take value: V) -> Bool {
       == if result and other == old key { old @values.size } else { (old self).place(other) }
   }
 
-  tested claim @has_marked_changes(old self)
-
   if not @keys.put(key) { return false }
   index = u32(@values.size)
   @indexes.push(index)
   @owners.push(index)
   @values.push(value)
-  @changed.add(index)
   true
 }
 
@@ -77,15 +68,12 @@ pub fn KeyedList.swap(edit self, a: Size, b: Size) {
   }
 
   tested claim every key: K { identical(@value(key), (old self).value(key)) }
-  tested claim @has_marked_changes(old self)
 
   if a == b { return }
   @values.swap(a, b)
   @owners.swap(a, b)
   @indexes[@owners[a]] = u32(a)
   @indexes[@owners[b]] = u32(b)
-  @changed.add(a)
-  @changed.add(b)
 }
 
 // Removes the last value, whose key this has to be.
@@ -96,8 +84,6 @@ pub fn KeyedList.pop(edit self, key: read K) -> V {
     @place(other) == if other == key { nowhere } else { (old self).place(other) }
   }
 
-  tested claim @has_marked_changes(old self)
-
   owner = @owners.remove(@owners.size - 1)
   @keys.swap_remove(key)
 
@@ -107,23 +93,9 @@ pub fn KeyedList.pop(edit self, key: read K) -> V {
   @values.remove(@values.size - 1)
 }
 
-pub fn KeyedList.edit_at(edit self, index: Size) -> edit V {
-  @changed.add(index)
-  @values[index]
-}
+pub fn KeyedList.edit_at(edit self, index: Size) -> edit V { @values[index] }
 
-pub fn KeyedList.edit_range(edit self, start: Size, end: Size) -> edit [V] {
-  @changed.add_range(start, end)
-  @values[start..end]
-}
-
-pub fn KeyedList.clear_changes(edit self) {
-  tested claim every index: Size { not @changed.has(index) }
-  tested claim identical(@values, old @values)
-    and every key: K { @place(key) == (old self).place(key) }
-
-  @changed.clear()
-}
+pub fn KeyedList.edit_range(edit self, start: Size, end: Size) -> edit [V] { @values[start..end] }
 
 // The claims above are written in terms of these definitions.
 
@@ -157,14 +129,3 @@ pub spec fn KeyedList.place(self, key: K) -> Int {
 }
 
 pub spec fn KeyedList.value(self, key: K) -> V? { @values.get(@place(key)) }
-
-// An index is only unmarked if it was in `before` too, and had the same value there.
-pub spec fn KeyedList.has_marked_changes(self, before: KeyedList<K, V>) -> Bool {
-  every index in 0..@values.size {
-    if not @changed.has(index) {
-      index < before.values.size
-        and not before.changed.has(index)
-        and identical(@values[index], before.values[index])
-    }
-  }
-}

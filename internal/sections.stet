@@ -1,9 +1,18 @@
-// The table that says which category each part of the array belongs to.
+// The table that says which category each part of the array belongs to, and how far each bound has
+// strayed in this round of edits.
 
-// Section s holds `categories[s]`, and runs from `bounds[s]` up to `bounds[s + 1]`.
+import ./marks { Marks }
+
+// Section s holds `categories[s]`, and runs from `bounds[s]` up to `bounds[s + 1]`. An index fits
+// in a u32, as KeyedList explains.
 pub data Sections<C: Key + Ordered + Copy + Owned> {
   categories: List<C> = [],
-  bounds: List<Size> = [0],
+  bounds: List<u32> = [0],
+
+  // A bound moves a step at a time, over an index that was just written to. So all from `lowest[s]`
+  // up to `highest[s]`, which is bound s's sweep, have changed, and needn't be marked one by one.
+  lowest: List<u32> = [0],
+  highest: List<u32> = [0],
 }
 
 pub fn Sections.count(self) -> Size { @categories.size }
@@ -11,8 +20,8 @@ pub fn Sections.count(self) -> Size { @categories.size }
 // The number of the category's section, or the number that it would get if it has none.
 pub fn Sections.rank(self, category: read C) -> Size {
   proved require @is_ordered()
-  claim result <= @categories.size
-  claim every section, other in @categories { (section < result) == (other < category) }
+  tested claim result <= @categories.size
+  tested claim every section, other in @categories { (section < result) == (other < category) }
 
   @categories.partition_point(other => other < category)
 }
@@ -24,7 +33,7 @@ pub fn Sections.holds(self, section: Size, category: read C) -> Bool {
 // The number of the section that an index of the array is in.
 pub fn Sections.containing(self, index: Size) -> Size {
   proved require @is_ordered() and index < @end()
-  claim @spans(result, index) and @category_at(index) == @categories[result]
+  tested claim @spans(result, index) and @category_at(index) == @categories[result]
 
   @bounds.partition_point(bound => bound <= index) - 1
 }
@@ -32,8 +41,8 @@ pub fn Sections.containing(self, index: Size) -> Size {
 // Returns the number of the category's section, after adding an empty one if it had none.
 pub fn Sections.open(edit self, category: read C) -> Size {
   proved require @is_ordered()
-  claim @is_ordered() and @holds(result, category) and @agrees_with(old self)
-  claim if (old self).holds(result, category) {
+  tested claim @is_ordered() and @holds(result, category) and @agrees_with(old self)
+  tested claim if (old self).holds(result, category) {
     identical(self, old self)
   } else {
     @adds_empty(old self, result)
@@ -42,16 +51,19 @@ pub fn Sections.open(edit self, category: read C) -> Size {
   section = @rank(category)
   if not @holds(section, category) {
     @categories.insert(section, category)
-    @bounds.insert(section, @bounds[section])
+    start = @bounds[section]
+    @bounds.insert(section, start)
+    @lowest.insert(section, start)
+    @highest.insert(section, start)
   }
 
   section
 }
 
-pub fn Sections.close_if_empty(edit self, section: Size) {
+pub fn Sections.close_if_empty(edit self, section: Size, edit marks: Marks) {
   proved require @is_ordered() and section < @categories.size
-  claim @is_ordered() and @agrees_with(old self)
-  claim if (old self).is_empty(section) {
+  tested claim @is_ordered() and @agrees_with(old self)
+  tested claim if (old self).is_empty(section) {
     (old self).adds_empty(self, section)
   } else {
     identical(self, old self)
@@ -60,13 +72,72 @@ pub fn Sections.close_if_empty(edit self, section: Size) {
   if @bounds[section] == @bounds[section + 1] {
     _ = @categories.remove(section)
     _ = @bounds.remove(section)
+    marks.add_range(@lowest.remove(section), @highest.remove(section))
   }
+}
+
+// Moves the bounds numbered from `first` to `last` one index up, and adds that to their sweeps.
+pub fn Sections.raise(edit self, first: Size, last: Size) {
+  raise_all(edit @bounds[first..=last], edit @highest[first..=last])
+}
+
+pub fn Sections.lower(edit self, first: Size, last: Size) {
+  lower_all(edit @bounds[first..=last], edit @lowest[first..=last])
+}
+
+simd fn raise_all(edit bounds: [u32], edit highest: [u32]) {
+  require highest.size == bounds.size
+
+  for i, edit bound in bounds {
+    bound += 1
+    highest[i] = max(highest[i], bound)
+  }
+}
+
+simd fn lower_all(edit bounds: [u32], edit lowest: [u32]) {
+  require lowest.size == bounds.size
+
+  for i, edit bound in bounds {
+    bound -= 1
+    lowest[i] = min(lowest[i], bound)
+  }
+}
+
+// Moves a bound over an index that wasn't written to. A sweep can't skip one, so the bound's sweep
+// so far goes into `marks`, and it starts another.
+pub fn Sections.step(edit self, number: Size, to: Size, edit marks: Marks) {
+  marks.add_range(@lowest[number], @highest[number])
+  @bounds[number] = u32(to)
+  @lowest[number] = u32(to)
+  @highest[number] = u32(to)
+}
+
+pub fn Sections.mark_sweeps(self, edit marks: Marks) {
+  proved require @is_ordered()
+  tested claim every index: Size {
+    marks.has(index) == (@has_swept(index) or (old marks).has(index))
+  }
+
+  // This is much quicker than the loop, for a round that only edited values in place.
+  if @lowest == @highest { return }
+  for number, start in @lowest { marks.add_range(start, @highest[number]) }
+}
+
+pub fn Sections.clear_sweeps(edit self) {
+  proved require @is_ordered()
+  tested claim identical(@categories, old @categories) and @bounds == old @bounds
+  tested claim @lowest == @bounds and @highest == @bounds
+
+  @lowest.copy_from(@bounds)
+  @highest.copy_from(@bounds)
 }
 
 // The claims above are written in terms of these definitions.
 
 pub spec fn Sections.is_ordered(self) -> Bool {
   @bounds.size == @categories.size + 1
+    and @lowest.size == @bounds.size
+    and @highest.size == @bounds.size
     and @bounds[0] == 0
     and (every b in 0..@bounds.size {
       every a in 0..b { @bounds[a] <= @bounds[b] }
@@ -74,6 +145,10 @@ pub spec fn Sections.is_ordered(self) -> Bool {
     and every b in 0..@categories.size {
       every a in 0..b { @categories[a] < @categories[b] }
     }
+}
+
+pub spec fn Sections.has_swept(self, index: Int) -> Bool {
+  any number in 0..min(@lowest.size, @highest.size) { @lowest[number] <= index < @highest[number] }
 }
 
 pub spec fn Sections.end(self) -> Int { @bounds[@categories.size] }
@@ -90,13 +165,13 @@ pub spec fn Sections.spans(self, section: Int, index: Int) -> Bool {
 pub spec fn Sections.category_at(self, index: Int) -> C? {
   opaque
 
-  claim if @is_ordered() {
+  tested claim if @is_ordered() {
     every section, category in @categories {
       if @spans(section, index) { result == category }
     }
   }
 
-  claim if @is_ordered() and not 0 <= index < @end() { result is none }
+  tested claim if @is_ordered() and not 0 <= index < @end() { result is none }
 
   @categories.get(@section_at(index))
 }
@@ -104,7 +179,7 @@ pub spec fn Sections.category_at(self, index: Int) -> C? {
 pub spec fn Sections.section_at(self, index: Int) -> Int {
   opaque
 
-  claim if @is_ordered() {
+  tested claim if @is_ordered() {
     if 0 <= index < @end() { @spans(result, index) } else { result == -1 }
   }
 
