@@ -28,11 +28,7 @@ pub fn up<K: Key + Owned, C: Key + Ordered + Copy + Owned, V: Owned>(
     return
   }
 
-  var at = index
-  for bound in sections.bounds[source + 1..=target] {
-    entries.swap(at, bound - 1)
-    at = bound - 1
-  }
+  entries.rotate_up(index, sections.bounds[source + 1..=target])
 
   // The bounds' sweeps take in the other indexes that were written to.
   marks.add(index)
@@ -57,12 +53,7 @@ pub fn down<K: Key + Owned, C: Key + Ordered + Copy + Owned, V: Owned>(
     return
   }
 
-  var at = index
-  for bound in reverse sections.bounds[target + 1..=source] {
-    entries.swap(at, bound)
-    at = bound
-  }
-
+  entries.rotate_down(index, sections.bounds[target + 1..=source])
   marks.add(index)
   sections.raise(target + 1, source)
 }

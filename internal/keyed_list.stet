@@ -59,21 +59,88 @@ pub fn KeyedList.push(edit self, take key: K, take value: V) -> Bool {
   true
 }
 
-pub fn KeyedList.swap(edit self, a: Size, b: Size) {
-  require a < @values.size, b < @values.size
+// Rotates the values at `index` and just before each of `bounds`, so that the first goes last. The
+// bounds are in ascending order, and past `index`.
+pub simd fn KeyedList.rotate_up(edit self, index: Size, bounds: [u32]) {
+  require not bounds.is_empty()
   tested claim @values.size == old @values.size
-  tested claim every key: K {
-    was = (old self).place(key)
-    @place(key) == if was == a { b } else if was == b { a } else { was }
-  }
-
   tested claim every key: K { identical(@value(key), (old self).value(key)) }
 
-  if a == b { return }
-  @values.swap(a, b)
-  @owners.swap(a, b)
-  @indexes[@owners[a]] = u32(a)
-  @indexes[@owners[b]] = u32(b)
+  edit values = @values[..]
+  edit owners = @owners[..values.size]
+  edit indexes = @indexes[..values.size]
+  prefetch(values, owners, index)
+
+  landing = Int(bounds[bounds.size - 1]) - 1
+  var owner = owners[landing]
+  prefetch(values, owners, landing - lookahead)
+  for bound in reverse bounds[..bounds.size - 1] {
+    edge = Int(bound) - 1
+    prefetch(values, owners, edge - lookahead)
+    owner = put_down(edit values, edit owners, edit indexes, landing, owner, edge)
+  }
+
+  if index + 1 != bounds[0] {
+    owner = put_down(edit values, edit owners, edit indexes, landing, owner, index)
+  }
+
+  owners[landing] = owner
+  indexes[owner] = u32(landing)
+}
+
+// Rotates the values at each of `bounds` and at `index`, so that the last goes first. The bounds
+// are in ascending order, and none is past `index`.
+pub simd fn KeyedList.rotate_down(edit self, index: Size, bounds: [u32]) {
+  require not bounds.is_empty()
+  tested claim @values.size == old @values.size
+  tested claim every key: K { identical(@value(key), (old self).value(key)) }
+
+  edit values = @values[..]
+  edit owners = @owners[..values.size]
+  edit indexes = @indexes[..values.size]
+  prefetch(values, owners, index)
+
+  landing = Int(bounds[0])
+  var owner = owners[landing]
+  prefetch(values, owners, landing + lookahead)
+  for edge in bounds[1..] {
+    prefetch(values, owners, Int(edge) + lookahead)
+    owner = put_down(edit values, edit owners, edit indexes, landing, owner, edge)
+  }
+
+  if index != bounds[bounds.size - 1] {
+    owner = put_down(edit values, edit owners, edit indexes, landing, owner, index)
+  }
+
+  owners[landing] = owner
+  indexes[owner] = u32(landing)
+}
+
+// One step of a rotation. The value in hand, which is `owner`'s, goes to `at`, and the one there is
+// picked up in its place. This returns that one's owner.
+//
+// The hand is the index where the rotation ends. Swapping each place with the one before would be
+// simpler, but takes twice as long, since each swap then waits for what the last one wrote.
+inline fn put_down<V: Owned>(
+  edit values: [V],
+  edit owners: [u32],
+  edit indexes: [u32],
+  hand: Int,
+  owner: u32,
+  at: Int,
+) -> u32 {
+  values.swap(hand, at)
+  indexes[owner] = u32(at)
+  replace(edit owners[at], owner)
+}
+
+// In a run of inserts or of removals, each section's edge creeps the same way. That's more streams
+// than the processor can follow, so a rotation asks for what will be needed this many edits later.
+const lookahead = 2
+
+inline fn prefetch<V: Owned>(values: [V], owners: [u32], index: Int) {
+  values.prefetch(index)
+  owners.prefetch(index)
 }
 
 // Removes the last value, whose key this has to be.

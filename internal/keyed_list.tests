@@ -1,15 +1,37 @@
-test "keys follow their values through a swap and a pop" {
+test "keys follow their values through a rotation and a pop" {
   var list = KeyedList<Text, Int>.new()
   expect list.push("one", 1) and list.push("two", 2) and list.push("three", 3)
   expect not list.push("two", 4)
 
-  list.swap(0, 2)
+  list.rotate_up(0, [3])
   expect list.values == [3, 2, 1] and list.index_of("one") == 2 and list.key_at(0) == "three"
 
   expect list.pop("one") == 1
   expect list.values == [3, 2] and list.index_of("one") is none
 
-  // The pop moved "three" inside the set, and a swap still has to find it there.
-  list.swap(0, 1)
+  // The pop moved "three" inside the set, and a rotation still has to find it there.
+  list.rotate_down(1, [0])
   expect list.index_of("three") == 1 and list.key_at(1) == "three" and list.index_of("two") == 0
+}
+
+fn letters(word: Str) -> KeyedList<Char, Char> {
+  var list = KeyedList<Char, Char>.new()
+  for letter in word.chars { _ = list.push(letter, letter) }
+  list
+}
+
+fn expect_letters(list: KeyedList<Char, Char>, word: Str) {
+  expect list.values == word.char_list()
+  for index, letter in list.values {
+    expect list.index_of(letter) == index and list.key_at(index) == letter
+  }
+}
+
+test "a rotation moves one value for each bound, and the other kind undoes it" {
+  (index, rotated) = each((0, "cbedgfah"), (2, "abedgfch"))
+  var list = letters("abcdefgh")
+  list.rotate_up(index, [3, 5, 7])
+  expect_letters(list, rotated)
+  if index == 2 { list.rotate_down(6, [2, 4, 6]) } else { list.rotate_down(6, [0, 2, 4]) }
+  expect_letters(list, "abcdefgh")
 }
