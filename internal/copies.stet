@@ -12,41 +12,38 @@ pub type Cost = Int where it >= 0
 // Copying a range of n values costs `per_copy + n * per_value`, in any unit.
 pub data Costs { per_copy: Cost, per_value: Cost }
 
-// Joining two ranges saves one copy, and pays for the unchanged values between them.
-fn Costs.favor_joining(self, gap: Size) -> Bool { i128(gap) * @per_value < @per_copy }
+// Joining two ranges saves one copy, and pays for the unchanged values between them. So it's
+// cheaper up to some size of gap, which this returns. Ranges that touch are always joined.
+fn Costs.widest_gap(self) -> Int {
+  claim every gap in 1..=Int.max_value() { (gap <= result) == (gap * @per_value < @per_copy) }
+
+  if @per_copy == 0 { return 0 }
+  if @per_value == 0 { return Int.max_value() }
+  (@per_copy - 1) / @per_value
+}
 
 // Returns ranges that cover the changed indexes below `size`, in ascending order. What one join
 // saves doesn't depend on any other, so deciding each gap by itself gives the cheapest plan.
 pub fn plan(changed: Marks, size: Size, costs: Costs) -> List<Range> {
-  claim is_cheapest_cover(result, changed, size, costs)
+  tested claim is_cheapest_cover(result, changed, size, costs)
 
-  var ranges = List<Range>(), start = changed.next(true, 0, size)
-  while start < size {
-    decreases size - start
-    invariant start <= size and (start == size or changed.has(start))
+  widest_gap = costs.widest_gap()
 
-    // The plan is finished for all that's before `start`, and nothing in it should be joined to
-    // that.
-    invariant is_cheapest_cover(ranges, changed, start, costs)
-    invariant every range in ranges {
-      start == size or are_best_apart(range, Range { start, end: start }, costs)
+  // The range that's being built. It's only empty until the first run.
+  var ranges = List<Range>(), start: Size = 0, end: Size = 0
+  changed.each_run((run_start, run_end) => {
+    if run_start >= size { return }
+    if start == end {
+      start = run_start
+    } else if run_start - end > widest_gap {
+      ranges.push(Range { start, end })
+      start = run_start
     }
 
-    var end = changed.next(false, start, size), following = changed.next(true, end, size)
-    while following < size and costs.favor_joining(following - end) {
-      decreases size - following
-      invariant start < end <= following <= size
-      invariant following == size or (end < following and changed.has(following))
-      invariant is_best_whole(Range { start, end }, changed, costs)
+    end = min(run_end, size)
+  })
 
-      end = changed.next(false, following, size)
-      following = changed.next(true, end, size)
-    }
-
-    ranges.push(Range { start, end })
-    start = following
-  }
-
+  if start < end { ranges.push(Range { start, end }) }
   ranges
 }
 

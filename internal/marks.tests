@@ -1,6 +1,16 @@
-test "next finds both ends of a run, wherever they fall in a word" {
-  start = each(0, 1, 63, 64, 65, 200)
-  end = start + each(1, 63, 64, 65, 200)
+// The runs, with their pieces put together.
+fn runs(marks: Marks) -> List<(Size, Size)> {
+  var found = List<(Size, Size)>()
+  marks.each_run((start, end) => {
+    if found.last()?.1 == start { found[found.size - 1].1 = end } else { found.push((start, end)) }
+  })
+
+  found
+}
+
+test "both ends of a run are found, wherever they fall in a word or in the summary" {
+  start = each(0, 1, 63, 64, 65, 200, 4095, 4096)
+  end = start + each(1, 63, 64, 65, 200, 9000)
   var marks = Marks.new()
   if each(true, false) {
     marks.add_range(start, end)
@@ -8,14 +18,25 @@ test "next finds both ends of a run, wherever they fall in a word" {
     for index in start..end { marks.add(index) }
   }
 
-  expect marks.next(true, 0, 1000) == start and marks.next(false, start, 1000) == end
-  expect marks.next(true, end, 1000) == 1000 and marks.next(false, start, end - 1) == end - 1
+  expect runs(marks) == [(start, end)]
 }
 
-test "cleared marks don't come back when the set grows again" {
+test "runs that share a word are kept apart, and an empty range adds nothing" {
+  var marks = Marks.new()
+  marks.add(63)
+  marks.add_range(2, 5)
+  marks.add_range(7, 7)
+  marks.add(0)
+  expect runs(marks) == [(0, 1), (2, 5), (63, 64)]
+}
+
+test "cleared marks don't come back when their words are used again" {
   var marks = Marks.new()
   marks.add(3)
+  marks.add_range(4000, 5000)
   marks.clear()
-  marks.add(70)
-  expect marks.next(true, 0, 100) == 70
+  expect runs(marks).is_empty()
+
+  for index in [5, 70, 4500] { marks.add(index) }
+  expect runs(marks) == [(5, 6), (70, 71), (4500, 4501)]
 }
