@@ -45,6 +45,7 @@ pub type SectionedArray<K: Key + Owned, C: Key + Ordered + Copy + Owned, V: Owne
   // The sections are in order and fill the array, and none is empty.
   tested claim @sections.is_ordered() and @sections.end() == @entries.values.size
   tested claim every section in 0..@sections.categories.size { not @sections.is_empty(section) }
+  tested claim @sections.has_valid_sweeps()
 
 pub fn SectionedArray.new() -> SectionedArray<K, C, V> {
   tested claim result.size() == 0 and every key: K { not result.has(key) }

@@ -35,7 +35,7 @@ pub inline fn Marks.add(edit self, index: Size) {
   @summary[at / 64] |= u64(1) << (at % 64)
 }
 
-pub fn Marks.add_range(edit self, start: Size, end: Size) {
+pub inline fn Marks.add_range(edit self, start: Size, end: Size) {
   tested claim every index: Size {
     @has(index) == (start <= index < end or (old self).has(index))
   }

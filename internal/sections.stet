@@ -13,6 +13,10 @@ pub data Sections<C: Key + Ordered + Copy + Owned> {
   // up to `highest[s]`, which is bound s's sweep, have changed, and needn't be marked one by one.
   lowest: List<u32> = [0],
   highest: List<u32> = [0],
+
+  // Only the bounds with numbers in this range can have swept anything.
+  swept_start: Size = 0,
+  swept_end: Size = 0,
 }
 
 pub fn Sections.count(self) -> Size { @categories.size }
@@ -55,6 +59,7 @@ pub fn Sections.open(edit self, category: read C) -> Size {
     @bounds.insert(section, start)
     @lowest.insert(section, start)
     @highest.insert(section, start)
+    if section < @swept_end { @swept_end += 1 }
   }
 
   section
@@ -73,16 +78,26 @@ pub fn Sections.close_if_empty(edit self, section: Size, edit marks: Marks) {
     _ = @categories.remove(section)
     _ = @bounds.remove(section)
     marks.add_range(@lowest.remove(section), @highest.remove(section))
+    if section < @swept_start { @swept_start -= 1 }
+    if section < @swept_end { @swept_end -= 1 }
   }
 }
 
 // Moves the bounds numbered from `first` to `last` one index up, and adds that to their sweeps.
 pub fn Sections.raise(edit self, first: Size, last: Size) {
   raise_all(edit @bounds[first..=last], edit @highest[first..=last])
+  @note_sweeps(first, last)
 }
 
 pub fn Sections.lower(edit self, first: Size, last: Size) {
   lower_all(edit @bounds[first..=last], edit @lowest[first..=last])
+  @note_sweeps(first, last)
+}
+
+fn Sections.note_sweeps(edit self, first: Size, last: Size) {
+  if @swept_start == @swept_end { (@swept_start, @swept_end) = (first, first) }
+  @swept_start = min(@swept_start, first)
+  @swept_end = max(@swept_end, last + 1)
 }
 
 simd fn raise_all(edit bounds: [u32], edit highest: [u32]) {
@@ -113,37 +128,47 @@ pub fn Sections.step(edit self, number: Size, to: Size, edit marks: Marks) {
 }
 
 pub fn Sections.mark_sweeps(self, edit marks: Marks) {
-  proved require @is_ordered()
+  proved require @has_valid_sweeps()
   tested claim every index: Size {
     marks.has(index) == (@has_swept(index) or (old marks).has(index))
   }
 
-  // This is much quicker than the loop, for a round that only edited values in place.
-  if @lowest == @highest { return }
-  for number, start in @lowest { marks.add_range(start, @highest[number]) }
+  for number in @swept_start..@swept_end { marks.add_range(@lowest[number], @highest[number]) }
 }
 
 pub fn Sections.clear_sweeps(edit self) {
-  proved require @is_ordered()
+  proved require @has_valid_sweeps()
   tested claim identical(@categories, old @categories) and @bounds == old @bounds
   tested claim @lowest == @bounds and @highest == @bounds
 
-  @lowest.copy_from(@bounds)
-  @highest.copy_from(@bounds)
+  for number in @swept_start..@swept_end {
+    @lowest[number] = @bounds[number]
+    @highest[number] = @bounds[number]
+  }
+
+  (@swept_start, @swept_end) = (0, 0)
 }
 
 // The claims above are written in terms of these definitions.
 
 pub spec fn Sections.is_ordered(self) -> Bool {
   @bounds.size == @categories.size + 1
-    and @lowest.size == @bounds.size
-    and @highest.size == @bounds.size
     and @bounds[0] == 0
     and (every b in 0..@bounds.size {
       every a in 0..b { @bounds[a] <= @bounds[b] }
     })
     and every b in 0..@categories.size {
       every a in 0..b { @categories[a] < @categories[b] }
+    }
+}
+
+pub spec fn Sections.has_valid_sweeps(self) -> Bool {
+  @lowest.size == @bounds.size
+    and @highest.size == @bounds.size
+    and @swept_start <= @swept_end <= @bounds.size
+    and every number, bound in @bounds {
+      @lowest[number] <= bound <= @highest[number]
+        and (@swept_start <= number < @swept_end or @lowest[number] == @highest[number])
     }
 }
 
