@@ -1,5 +1,5 @@
-// Laws about several calls, as functions that make them. This file is only here for its proofs.
-import ./sectioned { Costs, SectionedArray }
+// Laws about several calls, as functions that make them. This file is only here for its claims.
+import ./sectioned { Costs, Range, SectionedArray }
 
 type Array = SectionedArray<Int, Int, Int>
 
@@ -16,10 +16,7 @@ pub fn edit_then_sync(edit array: Array, edit mirror: List<Int>, edits: [Edit], 
   tested claim if array.changes(costs) returns left { left.ranges.is_empty() }
   claim terminates
 
-  spec did_match = mirror == array.values()
   for each_edit in edits {
-    invariant if did_match { array.is_tracking(mirror) }
-
     match each_edit {
       :insert(key, category, value) => array.insert(key, category, value) catch _ { continue }
       :remove(key) => _ = array.remove(key)
@@ -33,28 +30,32 @@ pub fn edit_then_sync(edit array: Array, edit mirror: List<Int>, edits: [Edit], 
 }
 
 // So does a mirror that's updated by hand, since it's already right wherever no range reaches.
-pub proof fn unreported_values_match(array: Array, mirror: List<Int>, costs: Costs, index: Size) {
-  require array.is_tracking(mirror), index < array.size()
-  tested claim array.changes(costs).ranges.any(range => range.start <= index < range.end)
-    or mirror.get(index) == array.values()[index]
+pub fn reported_ranges(array: Array, mirror: List<Int>, costs: Costs) -> List<Range> {
+  tested claim if array.is_tracking(mirror) {
+    every index, value in array.values() {
+      result.any(range => range.start <= index < range.end) or mirror.get(index) == value
+    }
+  }
+
+  array.changes(costs).ranges
 }
 
 // A write through `edit_value` changes only that key's value, and is recorded.
 pub fn overwrite(edit array: Array, key: Int, new_value: Int) {
-  tested claim if (old array).has(key) { array.get(key) == new_value }
-  tested claim array.keeps_other_entries(old array, key)
-  tested claim array.records_changes(old array)
+  claim if (old array).has(key) { array.get(key) == new_value }
+  claim array.keeps_other_entries(old array, key)
+  claim array.records_changes(old array)
 
   if edit array.edit_value(key) is some(value) { value = new_value }
 }
 
 // Writes through `edit_section` go to that section, and are recorded.
 pub fn overwrite_section(edit array: Array, category: Int, new_values: [Int]) {
-  tested claim if (old array).section(category).size == new_values.size {
+  claim if (old array).section(category).size == new_values.size {
     array.section(category) == new_values
   }
 
-  tested claim array.records_changes(old array)
+  claim array.records_changes(old array)
 
   edit values = array.edit_section(category)
   if values.size == new_values.size { values.copy_from(new_values) }

@@ -43,12 +43,12 @@ pub type SectionedArray<K: Key + Owned, C: Key + Ordered + Copy + Owned, V: Owne
   marks: Marks,
 }
   // The sections are in order and fill the array, and none is empty.
-  tested claim @sections.is_ordered() and @sections.end() == @entries.values.size
-  tested claim every section in 0..@sections.categories.size { not @sections.is_empty(section) }
-  tested claim @sections.has_valid_sweeps()
+  claim @sections.is_ordered() and @sections.end() == @entries.values.size
+  claim every section in 0..@sections.categories.size { not @sections.is_empty(section) }
+  claim @sections.has_valid_sweeps()
 
 pub fn SectionedArray.new() -> SectionedArray<K, C, V> {
-  tested claim result.size() == 0 and every key: K { not result.has(key) }
+  claim result.size() == 0 and every key: K { not result.has(key) }
 
   SectionedArray { entries: KeyedList.new(), sections: Sections {}, marks: Marks.new() }
 }
@@ -60,8 +60,8 @@ pub fn SectionedArray.values(self) -> [V] { @entries.values }
 
 // The categories that have any values, in ascending order.
 pub fn SectionedArray.categories(self) -> [C] {
-  tested claim every i in 1..result.size { result[i - 1] < result[i] }
-  tested claim every category: C { result.has(category) == (@range_of(category).size() > 0) }
+  claim every i in 1..result.size { result[i - 1] < result[i] }
+  claim every category: C { result.has(category) == (@range_of(category).size() > 0) }
 
   @sections.categories
 }
@@ -69,8 +69,8 @@ pub fn SectionedArray.categories(self) -> [C] {
 // Where a category's values are. If it has none, the range is empty and is where they would go.
 pub fn SectionedArray.range_of(self, category: read C) -> Range {
   // The range has this category's entries, with the lesser categories before it and the rest after.
-  tested claim result.end <= @size()
-  tested claim every key: K {
+  claim result.end <= @size()
+  claim every key: K {
     if @index_of(key) is some(index) and @category_of(key) is some(other) {
       (index < result.start) == (other < category) and (index < result.end) == (other <= category)
     }
@@ -85,8 +85,8 @@ pub fn SectionedArray.range_of(self, category: read C) -> Range {
 // A category's values, as one slice of the array.
 pub fn SectionedArray.section(self, category: read C) -> [V] {
   from self
-  tested claim identical(result, @values()[@range_of(category).start..@range_of(category).end])
-  tested claim never panics
+  claim identical(result, @values()[@range_of(category).start..@range_of(category).end])
+  claim never panics
 
   range = @range_of(category)
   @entries.values[range.start..range.end]
@@ -96,26 +96,26 @@ pub fn SectionedArray.has(self, key: read K) -> Bool { @index_of(key) is not non
 
 pub fn SectionedArray.get(self, key: read K) -> read V? {
   from self
-  tested claim identical(result, @entries.value(key))
-  tested claim if @index_of(key) is some(index) { identical(result, some(@values()[index])) }
-  tested claim (result is not none) == @has(key)
-  tested claim never panics
+  claim identical(result, @entries.value(key))
+  claim if @index_of(key) is some(index) { identical(result, some(@values()[index])) }
+  claim (result is not none) == @has(key)
+  claim never panics
 
   @entries.values[try @index_of(key)]
 }
 
 pub fn SectionedArray.category_of(self, key: read K) -> read C? {
   from self
-  tested claim (result is not none) == @has(key)
-  tested claim never panics
-  tested claim result == @category(key)
+  claim (result is not none) == @has(key)
+  claim never panics
+  claim result == @category(key)
 
   @sections.categories[@sections.containing(try @index_of(key))]
 }
 
 // Where a key's value is now. Adding, removing or recategorizing any entry may change that.
 pub fn SectionedArray.index_of(self, key: read K) -> Size? {
-  tested claim (result else keyed_list.nowhere) == @entries.place(key)
+  claim (result else keyed_list.nowhere) == @entries.place(key)
 
   @entries.index_of(key)
 }
@@ -123,7 +123,7 @@ pub fn SectionedArray.index_of(self, key: read K) -> Size? {
 // The key of the value at an index of the array.
 pub fn SectionedArray.key_at(self, index: Int) -> read K {
   require 0 <= index < @size()
-  tested claim @index_of(result) == index
+  claim @index_of(result) == index
 
   @entries.key_at(index)
 }
@@ -131,16 +131,20 @@ pub fn SectionedArray.key_at(self, index: Int) -> read K {
 // Adds an entry. If the key is already in use, it fails and changes nothing.
 pub fn SectionedArray.insert(edit self, take key: K, category: read C, take value: V)
     fails KeyError {
-  tested claim if (old self).has(old key) {
-    fails and identical(self, old self)
+  claim if (old self).has(old key) {
+    fails
+      and identical(@values(), (old self).values())
+      and @index_of(old key) == (old self).index_of(old key)
+      and identical(@sections, old @sections)
   } else {
     succeeds and identical(@get(old key), some(old value)) and @category_of(old key) == category
   }
 
-  tested claim @keeps_other_entries(old self, old key)
-  tested claim @moves_only_edges(old self, old key)
+  tested claim if fails { identical(self, old self) }
+  claim @keeps_other_entries(old self, old key)
+  claim @moves_only_edges(old self, old key)
   tested claim @records_changes(old self)
-  tested claim never panics
+  claim never panics
 
   index = @size()
   if not @entries.push(key, value) { fail :duplicate }
@@ -151,17 +155,17 @@ pub fn SectionedArray.insert(edit self, take key: K, category: read C, take valu
 
 // Removes an entry and returns its value, or returns none if the key isn't in use.
 pub fn SectionedArray.remove(edit self, key: read K) -> ignorable V? {
-  tested claim (result is not none) == (old self).has(key) and not @has(key)
-  tested claim if result is some(value) {
+  claim (result is not none) == (old self).has(key) and not @has(key)
+  claim if result is some(value) {
     identical(some(value), (old self).get(key))
   } else {
     identical(self, old self)
   }
 
-  tested claim @keeps_other_entries(old self, key)
-  tested claim @moves_only_edges(old self, key)
+  claim @keeps_other_entries(old self, key)
+  claim @moves_only_edges(old self, key)
   tested claim @records_changes(old self)
-  tested claim never panics
+  claim never panics
 
   index = try @index_of(key)
   source = @sections.containing(index)
@@ -172,16 +176,16 @@ pub fn SectionedArray.remove(edit self, key: read K) -> ignorable V? {
 
 // Gives an entry another category. If the key isn't in use, it fails and changes nothing.
 pub fn SectionedArray.recategorize(edit self, key: read K, category: read C) fails KeyError {
-  tested claim if (old self).has(key) {
+  claim if (old self).has(key) {
     succeeds and identical(@get(key), (old self).get(key)) and @category_of(key) == category
   } else {
     fails and identical(self, old self)
   }
 
-  tested claim @keeps_other_entries(old self, key)
-  tested claim @moves_only_edges(old self, key)
+  claim @keeps_other_entries(old self, key)
+  claim @moves_only_edges(old self, key)
   tested claim @records_changes(old self)
-  tested claim never panics
+  claim never panics
 
   index = @index_of(key) else fail :missing
 
@@ -216,7 +220,7 @@ pub fn SectionedArray.edit_section(edit self, category: read C) -> edit [V] {
 // What a mirror needs in order to catch up with this round of edits. The round goes on, so if the
 // copying can fail, call this, and then `clear_changes` once it has worked.
 pub fn SectionedArray.changes(self, costs: Costs) -> Changes {
-  tested claim result.size == @values().size
+  claim result.size == @values().size
   tested claim copies.is_cheapest_cover(result.ranges, @changed(), result.size, costs)
   tested claim never panics
 
@@ -224,7 +228,7 @@ pub fn SectionedArray.changes(self, costs: Costs) -> Changes {
 }
 
 fn SectionedArray.changed(self) -> Marks {
-  tested claim every index: Size { result.has(index) == @is_changed(index) }
+  claim every index: Size { result.has(index) == @is_changed(index) }
 
   var changed = copy @marks
   @sections.mark_sweeps(edit changed)
@@ -233,7 +237,7 @@ fn SectionedArray.changed(self) -> Marks {
 
 // Starts a new round of edits. Call it when the mirror matches the array.
 pub fn SectionedArray.clear_changes(edit self) {
-  tested claim @starts_a_round(old self)
+  claim @starts_a_round(old self)
 
   @marks.clear()
   @sections.clear_sweeps()
@@ -241,8 +245,8 @@ pub fn SectionedArray.clear_changes(edit self) {
 
 // Returns this round's changes, and starts a new round.
 pub fn SectionedArray.take_changes(edit self, costs: Costs) -> Changes {
-  tested claim result == (old self).changes(costs)
-  tested claim @starts_a_round(old self)
+  claim result == (old self).changes(costs)
+  claim @starts_a_round(old self)
 
   // The round is ending, so unlike `changes` this needs no copy of the marks.
   @sections.mark_sweeps(edit @marks)
@@ -262,22 +266,13 @@ pub fn SectionedArray.sync<K, C, V: Owned + Copy>(
     identical(mirror, @values())
   }
 
-  tested claim result == (old self).changes(costs)
-  tested claim @starts_a_round(old self)
+  claim result == (old self).changes(costs)
+  claim @starts_a_round(old self)
   tested claim never panics
 
   changes = @take_changes(costs)
   mirror.truncate(changes.size)
-  for done, range in changes.ranges {
-    invariant if (old self).is_tracking(old mirror) {
-      every index, value in mirror {
-        copies.covers(changes.ranges[done..], index) or identical(value, @entries.values[index])
-      }
-    }
-
-    copies.copy_range(@entries.values, range, edit mirror)
-  }
-
+  for range in changes.ranges { copies.copy_range(@entries.values, range, edit mirror) }
   mirror.extend(@entries.values[mirror.size..])
   changes
 }

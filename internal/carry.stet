@@ -18,10 +18,10 @@ pub fn up<K: Key + Owned, C: Key + Ordered + Copy + Owned, V: Owned>(
   source: Size,
   target: Size,
 ) {
-  proved require can_carry(sections, entries.values.size, index, source)
+  proved require can_carry(sections, entries.values.size, index, source, target)
     and source < target <= sections.categories.size
-  tested claim is_carried(entries, sections, old entries, old sections, index, source, target)
-  tested claim is_recategorized(entries, sections, old entries, old sections, index, target)
+  claim is_carried(entries, sections, old entries, old sections, index, source, target)
+  claim is_recategorized(entries, sections, old entries, old sections, index, target)
 
   if target == source + 1 and index + 1 == sections.bounds[target] {
     sections.step(target, index, edit marks)
@@ -44,9 +44,9 @@ pub fn down<K: Key + Owned, C: Key + Ordered + Copy + Owned, V: Owned>(
   source: Size,
   target: Size,
 ) {
-  proved require can_carry(sections, entries.values.size, index, source) and target < source
-  tested claim is_carried(entries, sections, old entries, old sections, index, source, target)
-  tested claim is_recategorized(entries, sections, old entries, old sections, index, target)
+  proved require can_carry(sections, entries.values.size, index, source, target) and target < source
+  claim is_carried(entries, sections, old entries, old sections, index, source, target)
+  claim is_recategorized(entries, sections, old entries, old sections, index, target)
 
   if source == target + 1 and index == sections.bounds[source] {
     sections.step(source, index + 1, edit marks)
@@ -63,8 +63,11 @@ spec fn can_carry<C: Key + Ordered + Copy + Owned>(
   size: Int,
   index: Int,
   source: Int,
+  target: Int,
 ) -> Bool {
   sections.is_ordered()
+    and sections.has_valid_sweeps()
+    and (every s in 0..sections.categories.size { s == target or not sections.is_empty(s) })
     and sections.end() <= size
     and index < size
     and (sections.spans(source, index)
@@ -101,6 +104,7 @@ pub spec fn is_carried<K: Key + Owned, C: Key + Ordered + Copy + Owned, V: Owned
   old_bounds = old_sections.bounds
   identical(sections.categories, old_sections.categories)
     and sections.is_ordered()
+    and sections.has_valid_sweeps()
     and entries.values.size == old_entries.values.size
     and (every key: K { identical(entries.value(key), old_entries.value(key)) })
     and (every s, bound in sections.bounds {

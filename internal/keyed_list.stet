@@ -14,17 +14,17 @@ pub type KeyedList<K: Key + Owned, V: Owned> {
   // hashed, and no key is stored twice.
   owners: List<u32>,
 }
-  tested claim @is_linked()
+  claim @is_linked()
 
 pub fn KeyedList.new() -> KeyedList<K, V> {
-  tested claim result.values.is_empty() and every key: K { result.place(key) == nowhere }
+  claim result.values.is_empty() and every key: K { result.place(key) == nowhere }
 
   KeyedList { values: [], keys: Set(), indexes: [], owners: [] }
 }
 
 pub fn KeyedList.index_of(self, key: read K) -> Size? {
-  tested claim (result else nowhere) == @place(key) and @place(key) < @values.size
-  tested claim if result is some(index) {
+  claim (result else nowhere) == @place(key) and @place(key) < @values.size
+  claim if result is some(index) {
     every other: K { (@place(other) == index) == (other == key) }
   }
 
@@ -32,21 +32,18 @@ pub fn KeyedList.index_of(self, key: read K) -> Size? {
 }
 
 pub fn KeyedList.key_at(self, index: Int) -> read K {
-  tested claim @place(result) == index
+  claim @place(result) == index
 
   @keys.key_at(@owners[index])
 }
 
 // Adds a value at the end. If its key is already in the list, it returns false and changes nothing.
 pub fn KeyedList.push(edit self, take key: K, take value: V) -> Bool {
-  tested claim result == ((old self).place(old key) == nowhere)
-  tested claim if result {
-    identical(@values, old @values + [old value])
-  } else {
-    identical(self, old self)
-  }
+  claim result == ((old self).place(old key) == nowhere)
+  claim identical(@values, if result { old @values + [old value] } else { old @values })
+  tested claim result or identical(self, old self)
 
-  tested claim every other: K {
+  claim every other: K {
     @place(other)
       == if result and other == old key { old @values.size } else { (old self).place(other) }
   }
@@ -62,9 +59,24 @@ pub fn KeyedList.push(edit self, take key: K, take value: V) -> Bool {
 // Rotates the values at `index` and just before each of `bounds`, so that the first goes last. The
 // bounds are in ascending order, and past `index`.
 pub simd fn KeyedList.rotate_up(edit self, index: Size, bounds: [u32]) {
-  require not bounds.is_empty()
-  tested claim @values.size == old @values.size
-  tested claim every key: K { identical(@value(key), (old self).value(key)) }
+  proved require is_ascending(bounds)
+    and index < bounds[0]
+    and bounds[bounds.size - 1] <= @values.size
+  claim @values.size == old @values.size
+  claim every key: K { identical(@value(key), (old self).value(key)) }
+  claim every key: K {
+    was = (old self).place(key)
+    if was == index {
+      @place(key) == bounds[bounds.size - 1] - 1
+    } else {
+      (@place(key) == was or any bound in bounds { was == bound - 1 })
+        and every i, bound in bounds {
+          if was == bound - 1 {
+            @place(key) == if i == 0 { index } else { bounds[i - 1] - 1 }
+          }
+        }
+    }
+  }
 
   edit values = @values[..]
   edit owners = @owners[..values.size]
@@ -74,7 +86,18 @@ pub simd fn KeyedList.rotate_up(edit self, index: Size, bounds: [u32]) {
   landing = Int(bounds[bounds.size - 1]) - 1
   var owner = owners[landing]
   prefetch(values, owners, landing - lookahead)
-  for bound in reverse bounds[..bounds.size - 1] {
+  for done, bound in reverse bounds[..bounds.size - 1] {
+    invariant owner == (old @owners)[bounds[done] - 1]
+    invariant every i in done + 1..bounds.size {
+      indexes[(old @owners)[bounds[i] - 1]] == bounds[i - 1] - 1
+    }
+
+    invariant every other, was in old @indexes {
+      indexes[other] == was or any i in done + 1..bounds.size { was == bounds[i] - 1 }
+    }
+
+    invariant every at in 0..bounds[done] - 1 { owners[at] == (old @owners)[at] }
+
     edge = Int(bound) - 1
     prefetch(values, owners, edge - lookahead)
     owner = put_down(edit values, edit owners, edit indexes, landing, owner, edge)
@@ -91,9 +114,21 @@ pub simd fn KeyedList.rotate_up(edit self, index: Size, bounds: [u32]) {
 // Rotates the values at each of `bounds` and at `index`, so that the last goes first. The bounds
 // are in ascending order, and none is past `index`.
 pub simd fn KeyedList.rotate_down(edit self, index: Size, bounds: [u32]) {
-  require not bounds.is_empty()
-  tested claim @values.size == old @values.size
-  tested claim every key: K { identical(@value(key), (old self).value(key)) }
+  proved require is_ascending(bounds) and bounds[bounds.size - 1] <= index < @values.size
+  claim @values.size == old @values.size
+  claim every key: K { identical(@value(key), (old self).value(key)) }
+  claim every key: K {
+    was = (old self).place(key)
+    if was == index {
+      @place(key) == bounds[0]
+    } else {
+      (@place(key) == was or any bound in bounds { was == bound }) and every i, bound in bounds {
+        if was == bound {
+          @place(key) == if i + 1 == bounds.size { index } else { bounds[i + 1] }
+        }
+      }
+    }
+  }
 
   edit values = @values[..]
   edit owners = @owners[..values.size]
@@ -103,7 +138,15 @@ pub simd fn KeyedList.rotate_down(edit self, index: Size, bounds: [u32]) {
   landing = Int(bounds[0])
   var owner = owners[landing]
   prefetch(values, owners, landing + lookahead)
-  for edge in bounds[1..] {
+  for done, edge in bounds[1..] {
+    invariant owner == (old @owners)[bounds[done]]
+    invariant every i in 0..done { indexes[(old @owners)[bounds[i]]] == bounds[i + 1] }
+    invariant every other, was in old @indexes {
+      indexes[other] == was or any i in 0..done { was == bounds[i] }
+    }
+
+    invariant every at in bounds[done] + 1..owners.size { owners[at] == (old @owners)[at] }
+
     prefetch(values, owners, Int(edge) + lookahead)
     owner = put_down(edit values, edit owners, edit indexes, landing, owner, edge)
   }
@@ -146,8 +189,8 @@ inline fn prefetch<V: Owned>(values: [V], owners: [u32], index: Int) {
 // Removes the last value, whose key this has to be.
 pub fn KeyedList.pop(edit self, key: read K) -> V {
   proved require @values.size > 0 and @place(key) == @values.size - 1
-  tested claim identical(old @values, @values + [result])
-  tested claim every other: K {
+  claim identical(old @values, @values + [result])
+  claim every other: K {
     @place(other) == if other == key { nowhere } else { (old self).place(other) }
   }
 
@@ -179,14 +222,20 @@ spec fn KeyedList.is_linked(self) -> Bool {
     }
 }
 
+spec fn is_ascending(bounds: [u32]) -> Bool {
+  not bounds.is_empty() and every b in 0..bounds.size {
+    every a in 0..b { bounds[a] < bounds[b] }
+  }
+}
+
 pub const nowhere = -1
 
 // The index of a key's value, or `nowhere`.
 pub spec fn KeyedList.place(self, key: K) -> Int {
   opaque
 
-  tested claim result >= nowhere
-  tested claim if @is_linked() { result < @values.size }
+  claim result >= nowhere
+  claim if @is_linked() { result < @values.size }
 
   if @keys.position(key) is some(owner) and @indexes.get(owner) is some(index) {
     index

@@ -9,8 +9,8 @@ pub type Marks {
   // A bit for each word, which is set if the word isn't 0.
   summary: List<u64>,
 }
-  tested claim @summary.size == @words.size.ceil_div(64)
-  tested claim every at in 0..@summary.size * 64 {
+  claim @summary.size == @words.size.ceil_div(64)
+  claim every at in 0..@summary.size * 64 {
     has_bit(@summary[at / 64], at % 64) == (at < @words.size and @words[at] != 0)
   }
 
@@ -21,13 +21,13 @@ pub spec fn Marks.has(self, index: Int) -> Bool {
 spec fn has_bit(word: u64, bit: Int) -> Bool { 0 <= bit < 64 and ((word >> bit) & 1) == 1 }
 
 pub fn Marks.new() -> Marks {
-  tested claim every index: Size { not result.has(index) }
+  claim every index: Size { not result.has(index) }
 
   Marks { words: [], summary: [] }
 }
 
 pub inline fn Marks.add(edit self, index: Size) {
-  tested claim every other: Size { @has(other) == (other == index or (old self).has(other)) }
+  claim every other: Size { @has(other) == (other == index or (old self).has(other)) }
 
   at = index / 64
   if at >= @words.size { @grow_to(at + 1) }
@@ -36,7 +36,7 @@ pub inline fn Marks.add(edit self, index: Size) {
 }
 
 pub inline fn Marks.add_range(edit self, start: Size, end: Size) {
-  tested claim every index: Size {
+  claim every index: Size {
     @has(index) == (start <= index < end or (old self).has(index))
   }
 
@@ -66,10 +66,12 @@ inline fn set_bits(edit words: [u64], first: Size, last: Size) {
 }
 
 pub fn Marks.clear(edit self) {
-  tested claim every index: Size { not @has(index) }
+  claim every index: Size { not @has(index) }
 
   for group, edit used in @summary {
     while used != 0 {
+      decreases used
+
       @words[group * 64 + used.trailing_zeros()] = 0
       used &= used - 1
     }
@@ -82,12 +84,16 @@ pub inline fn Marks.each_run(self, visit: fn(Size, Size)) {
   for group, all_used in @summary {
     var used = all_used
     while used != 0 {
+      decreases used
+
       at = group * 64 + used.trailing_zeros()
       used &= used - 1
 
       word = @words[at]
       var firsts = word & ~(word <<% 1), lasts = word & ~(word >> 1)
       while firsts != 0 {
+        decreases firsts
+
         visit(at * 64 + firsts.trailing_zeros(), at * 64 + lasts.trailing_zeros() + 1)
         firsts &= firsts - 1
         lasts &= lasts - 1

@@ -24,8 +24,8 @@ pub fn Sections.count(self) -> Size { @categories.size }
 // The number of the category's section, or the number that it would get if it has none.
 pub fn Sections.rank(self, category: read C) -> Size {
   proved require @is_ordered()
-  tested claim result <= @categories.size
-  tested claim every section, other in @categories { (section < result) == (other < category) }
+  claim result <= @categories.size
+  claim every section, other in @categories { (section < result) == (other < category) }
 
   @categories.partition_point(other => other < category)
 }
@@ -37,16 +37,17 @@ pub fn Sections.holds(self, section: Size, category: read C) -> Bool {
 // The number of the section that an index of the array is in.
 pub fn Sections.containing(self, index: Size) -> Size {
   proved require @is_ordered() and index < @end()
-  tested claim @spans(result, index) and @category_at(index) == @categories[result]
+  claim @spans(result, index) and @category_at(index) == @categories[result]
 
   @bounds.partition_point(bound => bound <= index) - 1
 }
 
 // Returns the number of the category's section, after adding an empty one if it had none.
 pub fn Sections.open(edit self, category: read C) -> Size {
-  proved require @is_ordered()
-  tested claim @is_ordered() and @holds(result, category) and @agrees_with(old self)
-  tested claim if (old self).holds(result, category) {
+  proved require @is_ordered() and @has_valid_sweeps()
+  claim @has_valid_sweeps()
+  claim @is_ordered() and @holds(result, category) and @agrees_with(old self)
+  claim if (old self).holds(result, category) {
     identical(self, old self)
   } else {
     @adds_empty(old self, result)
@@ -66,9 +67,10 @@ pub fn Sections.open(edit self, category: read C) -> Size {
 }
 
 pub fn Sections.close_if_empty(edit self, section: Size, edit marks: Marks) {
-  proved require @is_ordered() and section < @categories.size
-  tested claim @is_ordered() and @agrees_with(old self)
-  tested claim if (old self).is_empty(section) {
+  proved require @is_ordered() and @has_valid_sweeps() and section < @categories.size
+  claim @has_valid_sweeps()
+  claim @is_ordered() and @agrees_with(old self)
+  claim if (old self).is_empty(section) {
     (old self).adds_empty(self, section)
   } else {
     identical(self, old self)
@@ -85,11 +87,23 @@ pub fn Sections.close_if_empty(edit self, section: Size, edit marks: Marks) {
 
 // Moves the bounds numbered from `first` to `last` one index up, and adds that to their sweeps.
 pub fn Sections.raise(edit self, first: Size, last: Size) {
+  proved require @has_valid_sweeps() and first <= last < @bounds.size
+  claim @has_valid_sweeps() and @bounds.size == old @bounds.size
+  claim every number, bound in @bounds {
+    bound == (old @bounds)[number] + Int(first <= number <= last)
+  }
+
   raise_all(edit @bounds[first..=last], edit @highest[first..=last])
   @note_sweeps(first, last)
 }
 
 pub fn Sections.lower(edit self, first: Size, last: Size) {
+  proved require @has_valid_sweeps() and first <= last < @bounds.size
+  claim @has_valid_sweeps() and @bounds.size == old @bounds.size
+  claim every number, bound in @bounds {
+    bound == (old @bounds)[number] - Int(first <= number <= last)
+  }
+
   lower_all(edit @bounds[first..=last], edit @lowest[first..=last])
   @note_sweeps(first, last)
 }
@@ -102,6 +116,9 @@ fn Sections.note_sweeps(edit self, first: Size, last: Size) {
 
 simd fn raise_all(edit bounds: [u32], edit highest: [u32]) {
   require highest.size == bounds.size
+  claim every i, bound in bounds {
+    bound == (old bounds)[i] + 1 and highest[i] == max((old highest)[i], bound)
+  }
 
   for i, edit bound in bounds {
     bound += 1
@@ -111,6 +128,9 @@ simd fn raise_all(edit bounds: [u32], edit highest: [u32]) {
 
 simd fn lower_all(edit bounds: [u32], edit lowest: [u32]) {
   require lowest.size == bounds.size
+  claim every i, bound in bounds {
+    bound == (old bounds)[i] - 1 and lowest[i] == min((old lowest)[i], bound)
+  }
 
   for i, edit bound in bounds {
     bound -= 1
@@ -129,7 +149,7 @@ pub fn Sections.step(edit self, number: Size, to: Size, edit marks: Marks) {
 
 pub fn Sections.mark_sweeps(self, edit marks: Marks) {
   proved require @has_valid_sweeps()
-  tested claim every index: Size {
+  claim every index: Size {
     marks.has(index) == (@has_swept(index) or (old marks).has(index))
   }
 
@@ -138,8 +158,8 @@ pub fn Sections.mark_sweeps(self, edit marks: Marks) {
 
 pub fn Sections.clear_sweeps(edit self) {
   proved require @has_valid_sweeps()
-  tested claim identical(@categories, old @categories) and @bounds == old @bounds
-  tested claim @lowest == @bounds and @highest == @bounds
+  claim identical(@categories, old @categories) and @bounds == old @bounds
+  claim @lowest == @bounds and @highest == @bounds and @has_valid_sweeps()
 
   for number in @swept_start..@swept_end {
     @lowest[number] = @bounds[number]
@@ -190,13 +210,13 @@ pub spec fn Sections.spans(self, section: Int, index: Int) -> Bool {
 pub spec fn Sections.category_at(self, index: Int) -> C? {
   opaque
 
-  tested claim if @is_ordered() {
+  claim if @is_ordered() {
     every section, category in @categories {
       if @spans(section, index) { result == category }
     }
   }
 
-  tested claim if @is_ordered() and not 0 <= index < @end() { result is none }
+  claim if @is_ordered() and not 0 <= index < @end() { result is none }
 
   @categories.get(@section_at(index))
 }
@@ -204,7 +224,7 @@ pub spec fn Sections.category_at(self, index: Int) -> C? {
 pub spec fn Sections.section_at(self, index: Int) -> Int {
   opaque
 
-  tested claim if @is_ordered() {
+  claim if @is_ordered() {
     if 0 <= index < @end() { @spans(result, index) } else { result == -1 }
   }
 
