@@ -60,22 +60,37 @@ Copying n values is taken to cost `per_copy + n * per_value`, so two ranges are 
 
 ## Speed
 
-A lookup is one hash. An edit also does one swap, with no hashing, for each section that it crosses, and a report reads one bit for each value. bench/main.stet gave these times for a million values of 32 bytes, with keys in random order:
+A lookup is one hash. An edit also does one swap, with no hashing, for each section that it crosses. A report reads the words of a bit set that have changes, and the bounds from the first that moved to the last. `changes` copies that set first, at one bit for each value, and `take_changes` and `sync` don't. With Int keys, an entry takes about 32 bytes besides its value.
+
+bench/main.stet gave these times for a million values of 32 bytes, with keys in random order:
 
 | Sections | Insert | Recategorize | Remove | Recategorize 100, and sync |
 |-:|-:|-:|-:|-:|
-| 4 | 0.15 µs | 0.3 µs | 0.4 µs | 55 µs |
-| 16 | 0.3 µs | 0.45 µs | 0.55 µs | 75 µs |
-| 256 | 3 µs | 1 µs | 2.4 µs | 130 µs |
+| 4 | 0.11 µs | 0.3 µs | 0.4 µs | 40 µs |
+| 16 | 0.18 µs | 0.4 µs | 0.4 µs | 45 µs |
+| 256 | 0.55 µs | 0.6 µs | 0.75 µs | 75 µs |
+
+bench/scene.stet loads a renderer's scene of 64-byte values, runs its frames and unloads it. Every other frame makes 1,500 inserts, removals and changes of category, and 4,000 lookups and edits in place. Most of this time is spent waiting for memory:
+
+| Values | Categories | Frames | Loading | The frames, with their syncs | Unloading |
+|-:|-:|-:|-:|-:|-:|
+| 1,000,000 | 64 | 2,000 | 0.3 s | 1.9 s | 0.65 s |
+| 200,000 | 1,000 | 500 | 0.3 s | 0.9 s | 0.35 s |
 
 ## What's proved
 
 - Each category is one slice with no holes, and the slices are in the categories' order.
-- `insert`, `remove` and `recategorize` do what's asked, and every other key keeps its value and its category. They refuse only a duplicate or missing key, and then change nothing. They never panic, unless memory runs out.
+- `insert`, `remove` and `recategorize` do what's asked, and every other key keeps its value and its category. They refuse only a duplicate or missing key, and then leave every entry where and as it was. They never panic, unless memory runs out.
 - Each of those moves at most one other entry per section, and that entry was the section's first or last.
-- After any round of edits, copying only the reported ranges into a mirror that matched, once it has the reported size, makes it match again.
-- The ranges are in order and don't touch, and each starts and ends at an index that counts as changed. Joining two of them wouldn't be cheaper, and splitting one would cost more.
+- What's written through `edit_value` or `edit_section` counts as changed.
 
-The proofs are checked for Int keys, categories and values, and for the calls that the demo and the benchmark make with their own types. The claims are in sectioned.stet and proved.stet, and rules.stet defines their terms.
+The proofs are checked for Int keys, categories and values, and for the calls that the demo and the benchmarks make with their own types. The claims are in sectioned.stet and proved.stet, and rules.stet defines their terms.
 
-These are only tested: that indexes which no edit touched don't count as changed, that `edit_section` leaves the other sections' values alone, and that no wholly different set of ranges is cheaper. An index that's out of range for `key_at`, or a negative cost, panics at run time.
+## What's only tested
+
+- After any round of edits, copying only the reported ranges into a mirror that matched, once it has the reported size, makes it match again. That includes that the entries which an edit moves count as changed.
+- The ranges are in order and don't touch, each starts and ends at an index that counts as changed, and no other set of ranges is cheaper.
+- `changes`, `take_changes` and `sync` never panic.
+- Indexes which no edit touched don't count as changed, even after a refused `insert`, and `edit_section` leaves the other sections' values alone.
+
+tests/plain.tests also compares every answer with a plain version's, down to the order inside a section. An index that's out of range for `key_at`, or a negative cost, panics at run time.
