@@ -1,8 +1,6 @@
 // A set of indexes, one bit each. Unlike lib/bitset, it can list its runs of members, and clear
 // itself, without reading the words that have none.
 
-import hint
-
 pub type Marks {
   words: List<u64>,
 
@@ -48,7 +46,6 @@ pub inline fn Marks.add_range(edit self, start: Size, end: Size) {
 }
 
 fn Marks.grow_to(edit self, word_count: Size) {
-  hint.no_inline()
   @words.grow_to(word_count, 0)
   @summary.grow_to(word_count.ceil_div(64), 0)
 }
