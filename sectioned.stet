@@ -134,7 +134,7 @@ pub fn SectionedArray.insert(edit self, take key: K, category: read C, take valu
   claim if (old self).has(old key) {
     fails
       and identical(@values(), (old self).values())
-      and @index_of(old key) == (old self).index_of(old key)
+      and (every other: K { @entries.place(other) == (old @entries).place(other) })
       and identical(@sections, old @sections)
   } else {
     succeeds and identical(@get(old key), some(old value)) and @category_of(old key) == category
