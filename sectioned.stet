@@ -221,8 +221,8 @@ pub fn SectionedArray.edit_section(edit self, category: read C) -> edit [V] {
 // copying can fail, call this, and then `clear_changes` once it has worked.
 pub fn SectionedArray.changes(self, costs: Costs) -> Changes {
   claim result.size == @values().size
-  tested claim copies.is_cheapest_cover(result.ranges, @changed(), result.size, costs)
-  tested claim never panics
+  claim copies.is_cheapest_cover(result.ranges, @changed(), result.size, costs)
+  claim never panics
 
   Changes { size: @size(), ranges: copies.plan(@changed(), @size(), costs) }
 }
@@ -247,6 +247,7 @@ pub fn SectionedArray.clear_changes(edit self) {
 pub fn SectionedArray.take_changes(edit self, costs: Costs) -> Changes {
   claim result == (old self).changes(costs)
   claim @starts_a_round(old self)
+  claim never panics
 
   // The round is ending, so unlike `changes` this needs no copy of the marks.
   @sections.mark_sweeps(edit @marks)
@@ -268,7 +269,7 @@ pub fn SectionedArray.sync<K, C, V: Owned + Copy>(
 
   claim result == (old self).changes(costs)
   claim @starts_a_round(old self)
-  tested claim never panics
+  claim never panics
 
   changes = @take_changes(costs)
   mirror.truncate(changes.size)

@@ -25,14 +25,34 @@ fn Costs.widest_gap(self) -> Int {
 // Returns ranges that cover the changed indexes below `size`, in ascending order. What one join
 // saves doesn't depend on any other, so deciding each gap by itself gives the cheapest plan.
 pub fn plan(changed: Marks, size: Size, costs: Costs) -> List<Range> {
-  tested claim is_cheapest_cover(result, changed, size, costs)
+  claim is_cheapest_cover(result, changed, size, costs)
+  claim never panics
 
   widest_gap = costs.widest_gap()
 
   // The range that's being built. It's only empty until the first run.
   var ranges = List<Range>(), start: Size = 0, end: Size = 0
-  changed.each_run((run_start, run_end) => {
+  changed.each_run((done, run_start, run_end) => {
+    invariant start <= end <= size and (end == done or done > size)
+    invariant changed.has_none(end, min(done, size))
+    invariant is_cheapest_cover(ranges, changed, start, costs)
+    invariant if start == end {
+      end == 0
+    } else {
+      is_best_whole(Range { start, end }, changed, costs)
+    }
+
+    invariant every range in ranges { are_best_apart(range, Range { start, end }, costs) }
+
     if run_start >= size { return }
+    prove if end < run_start {
+      (run_start - end <= widest_gap) == is_cheaper_joined(end, run_start, costs)
+    }
+
+    proof if start < end and run_start - end <= widest_gap {
+      joins_a_run(Range { start, end }, run_start, min(run_end, size), changed, costs)
+    }
+
     if start == end {
       start = run_start
     } else if run_start - end > widest_gap {
@@ -49,6 +69,7 @@ pub fn plan(changed: Marks, size: Size, costs: Costs) -> List<Range> {
 
 // Copies a range into the same indexes of a mirror, as far as the mirror reaches.
 pub fn copy_range<V: Owned + Copy>(values: [V], range: Range, edit mirror: [V]) {
+  proved require range.end <= values.size
   claim every index, value in mirror {
     identical(
       value,
@@ -94,4 +115,25 @@ spec fn is_best_whole(range: Range, changed: Marks, costs: Costs) -> Bool {
 
 spec fn is_cheaper_joined(gap_start: Int, gap_end: Int, costs: Costs) -> Bool {
   (gap_end - gap_start) * costs.per_value < costs.per_copy
+}
+
+// A range that's best whole still is, once it takes in a run that touches it or is cheaper joined.
+proof fn joins_a_run(range: Range, start: Size, end: Size, changed: Marks, costs: Costs) {
+  require is_best_whole(range, changed, costs), range.end <= start < end
+  require every index in start..end { changed.has(index) }
+  require range.end == start or is_cheaper_joined(range.end, start, costs)
+  claim is_best_whole(Range { start: range.start, end }, changed, costs)
+
+  prove every gap_start in range.start..end, gap_end in gap_start + 1..end {
+    is_cheaper_joined(gap_start, gap_end, costs)
+      or any index in gap_start..gap_end { changed.has(index) }
+  } by {
+    if gap_end > start {
+      prove changed.has(gap_end - 1)
+    } else if gap_start >= range.end {
+      prove (gap_end - gap_start) * costs.per_value <= (start - range.end) * costs.per_value
+    } else if gap_end >= range.end {
+      prove changed.has(range.end - 1)
+    }
+  }
 }

@@ -75,26 +75,112 @@ pub fn Marks.clear(edit self) {
   }
 }
 
-// Calls `visit(start, end)` for each run of marked indexes, in ascending order. A run that crosses
-// from one word to the next comes in pieces, which touch.
-pub inline fn Marks.each_run(self, visit: fn(Size, Size)) {
+// Calls `visit(done, start, end)` for each run of marked indexes, in ascending order. A run that
+// crosses from one word to the next comes in pieces, which touch. `done` is where the last run
+// ended, or 0, so that an invariant in the closure can say how far the walk has got.
+pub inline fn Marks.each_run(self, visit: fn(Int, Size, Size)) {
+  var done = 0
   for group, all_used in @summary {
+    invariant 0 <= done <= group * 4096 and @has_none(done, group * 4096)
+
     var used = all_used
+    spec var words_done = 0
     while used != 0 {
       decreases used
+      invariant 0 <= words_done <= 64 and is_rest(used, all_used, words_done)
+      invariant 0 <= done <= (group * 64 + words_done) * 64
+      invariant @has_none(done, (group * 64 + words_done) * 64)
 
+      proof takes_lowest_bit(used)
       at = group * 64 + used.trailing_zeros()
+      prove has_bit(@summary[at / 64], at % 64) and at < @words.size
+      prove every empty in group * 64 + words_done..at { @words[empty] == 0 }
+      prove @has_none(done, at * 64)
+      spec words_done = used.trailing_zeros() + 1
       used &= used - 1
 
       word = @words[at]
       var firsts = word & ~(word <<% 1), lasts = word & ~(word >> 1)
+      spec var bits_done = 0
+      spec var rest = word
       while firsts != 0 {
         decreases firsts
+        invariant 0 <= bits_done <= 64 and is_rest(rest, word, bits_done)
+        invariant firsts == firsts_of(rest) and lasts == lasts_of(rest)
+        invariant 0 <= done <= at * 64 + bits_done and @has_none(done, at * 64 + bits_done)
 
-        visit(at * 64 + firsts.trailing_zeros(), at * 64 + lasts.trailing_zeros() + 1)
+        proof takes_lowest_run(rest)
+        start = at * 64 + firsts.trailing_zeros()
+        end = at * 64 + lasts.trailing_zeros() + 1
+
+        // Each call gets only marked indexes, and none is skipped.
+        prove @is_next_run(done, start, end)
+        visit(done, start, end)
+
+        spec bits_done = lasts.trailing_zeros() + 1
+        spec rest = without_lowest_run(rest)
+        done = end
         firsts &= firsts - 1
         lasts &= lasts - 1
       }
+
+      prove rest == 0
     }
   }
+
+  // Nothing is marked past the last run.
+  prove every index: Size { index < done or not @has(index) }
+}
+
+// The proofs above are written in terms of these definitions.
+
+pub spec fn Marks.has_none(self, start: Int, end: Int) -> Bool {
+  every index in start..end { not @has(index) }
+}
+
+pub spec fn Marks.is_next_run(self, after: Int, start: Int, end: Int) -> Bool {
+  after <= start < end and @has_none(after, start) and every index in start..end { @has(index) }
+}
+
+// `rest` is the word without its first `done` bits.
+spec fn is_rest(rest: u64, word: u64, done: Int) -> Bool {
+  every bit in 0..64 { has_bit(rest, bit) == (bit >= done and has_bit(word, bit)) }
+}
+
+// The first bit of each run, and the last.
+spec fn firsts_of(word: u64) -> u64 { word & ~(word <<% 1) }
+spec fn lasts_of(word: u64) -> u64 { word & ~(word >> 1) }
+spec fn without_lowest_run(word: u64) -> u64 { word & ((word | (word -% 1)) +% 1) }
+
+proof fn takes_lowest_bit(word: u64) {
+  require word != 0
+
+  spec lowest = word.trailing_zeros()
+  claim lowest < 64 and has_bit(word, lowest)
+  claim every bit in 0..64 {
+    if bit < lowest { not has_bit(word, bit) }
+  }
+
+  claim is_rest(word & (word -% 1), word, lowest + 1)
+}
+
+// The lowest of the firsts and of the lasts belong to one run, and dropping both drops that run.
+proof fn takes_lowest_run(word: u64) {
+  require word != 0
+
+  spec first = firsts_of(word).trailing_zeros()
+  spec last = lasts_of(word).trailing_zeros()
+  spec rest = without_lowest_run(word)
+  claim first <= last < 64
+  claim every bit in 0..64 {
+    if bit < first { not has_bit(word, bit) }
+  }
+
+  claim every bit in 0..64 {
+    if first <= bit <= last { has_bit(word, bit) }
+  }
+
+  claim is_rest(rest, word, last + 1)
+  claim firsts_of(rest) == firsts_of(word) & (firsts_of(word) -% 1)
+  claim lasts_of(rest) == lasts_of(word) & (lasts_of(word) -% 1)
 }

@@ -1,7 +1,7 @@
 // The runs, with their pieces put together.
 fn runs(marks: Marks) -> List<(Size, Size)> {
   var found = List<(Size, Size)>()
-  marks.each_run((start, end) => {
+  marks.each_run((_, start, end) => {
     if found.last()?.1 == start { found[found.size - 1].1 = end } else { found.push((start, end)) }
   })
 
