@@ -55,6 +55,11 @@ pub spec fn SectionedArray.records_changes(self, before: SectionedArray<K, C, V>
   }
 }
 
+// An entry's index is recorded as changed just if it already was, or the entry is new to it.
+pub spec fn SectionedArray.records_just_moves(self, before: SectionedArray<K, C, V>) -> Bool {
+  carry.is_recorded(@entries, @sections, @marks, before.entries, before.sections, before.marks)
+}
+
 // The mirror matches the array at every index that isn't recorded as changed.
 pub spec fn SectionedArray.is_tracking(self, mirror: [V]) -> Bool {
   every index, value in @entries.values {
@@ -73,6 +78,4 @@ pub spec fn SectionedArray.starts_a_round(self, before: SectionedArray<K, C, V>)
 
 spec fn SectionedArray.category(self, key: K) -> C? { @sections.category_at(@entries.place(key)) }
 
-spec fn SectionedArray.is_changed(self, index: Int) -> Bool {
-  @marks.has(index) or @sections.has_swept(index)
-}
+spec fn SectionedArray.is_changed(self, index: Int) -> Bool { @sections.is_changed(@marks, index) }

@@ -144,6 +144,7 @@ pub fn SectionedArray.insert(edit self, take key: K, category: read C, take valu
   claim @keeps_other_entries(old self, old key)
   claim @moves_only_edges(old self, old key)
   tested claim @records_changes(old self)
+  claim @records_just_moves(old self)
   claim never panics
 
   index = @size()
@@ -165,6 +166,7 @@ pub fn SectionedArray.remove(edit self, key: read K) -> ignorable V? {
   claim @keeps_other_entries(old self, key)
   claim @moves_only_edges(old self, key)
   tested claim @records_changes(old self)
+  claim @records_just_moves(old self)
   claim never panics
 
   index = try @index_of(key)
@@ -185,6 +187,7 @@ pub fn SectionedArray.recategorize(edit self, key: read K, category: read C) fai
   claim @keeps_other_entries(old self, key)
   claim @moves_only_edges(old self, key)
   tested claim @records_changes(old self)
+  claim @records_just_moves(old self)
   claim never panics
 
   index = @index_of(key) else fail :missing

@@ -5,7 +5,7 @@
 // What's past the last bound counts as one more section. A new entry starts there, and one that's
 // being removed ends there.
 
-import ./keyed_list { KeyedList }
+import ./keyed_list { KeyedList, nowhere }
 import ./marks { Marks }
 import ./sections { Sections }
 
@@ -22,6 +22,7 @@ pub fn up<K: Key + Owned, C: Key + Ordered + Copy + Owned, V: Owned>(
     and source < target <= sections.categories.size
   claim is_carried(entries, sections, old entries, old sections, index, source, target)
   claim is_recategorized(entries, sections, old entries, old sections, index, target)
+  claim is_recorded(entries, sections, marks, old entries, old sections, old marks)
 
   if target == source + 1 and index + 1 == sections.bounds[target] {
     sections.step(target, index, edit marks)
@@ -47,6 +48,7 @@ pub fn down<K: Key + Owned, C: Key + Ordered + Copy + Owned, V: Owned>(
   proved require can_carry(sections, entries.values.size, index, source, target) and target < source
   claim is_carried(entries, sections, old entries, old sections, index, source, target)
   claim is_recategorized(entries, sections, old entries, old sections, index, target)
+  claim is_recorded(entries, sections, marks, old entries, old sections, old marks)
 
   if source == target + 1 and index == sections.bounds[source] {
     sections.step(source, index + 1, edit marks)
@@ -137,5 +139,23 @@ pub spec fn is_recategorized<K: Key + Owned, C: Key + Ordered + Copy + Owned, V:
     was = old_entries.place(key)
     sections.category_at(entries.place(key))
       == if was == index { sections.categories.get(target) } else { old_sections.category_at(was) }
+  }
+}
+
+// An entry's index counts as changed just if it already did, or the entry has moved there.
+pub spec fn is_recorded<K: Key + Owned, C: Key + Ordered + Copy + Owned, V: Owned>(
+  entries: KeyedList<K, V>,
+  sections: Sections<C>,
+  marks: Marks,
+  old_entries: KeyedList<K, V>,
+  old_sections: Sections<C>,
+  old_marks: Marks,
+) -> Bool {
+  every key: K {
+    index = entries.place(key)
+    if index != nowhere {
+      sections.is_changed(marks, index)
+        == (old_sections.is_changed(old_marks, index) or old_entries.place(key) != index)
+    }
   }
 }

@@ -53,6 +53,8 @@ pub fn Sections.open(edit self, category: read C) -> Size {
     @adds_empty(old self, result)
   }
 
+  claim every index: Size { @has_swept(index) == (old self).has_swept(index) }
+
   section = @rank(category)
   if not @holds(section, category) {
     @categories.insert(section, category)
@@ -76,6 +78,8 @@ pub fn Sections.close_if_empty(edit self, section: Size, edit marks: Marks) {
     identical(self, old self)
   }
 
+  claim @keeps_changes(marks, old self, old marks)
+
   if @bounds[section] == @bounds[section + 1] {
     _ = @categories.remove(section)
     _ = @bounds.remove(section)
@@ -93,6 +97,12 @@ pub fn Sections.raise(edit self, first: Size, last: Size) {
     bound == (old @bounds)[number] + Int(first <= number <= last)
   }
 
+  claim every index: Size {
+    @has_swept(index)
+      == ((old self).has_swept(index)
+        or any number in first..last + 1 { index == (old @bounds)[number] })
+  }
+
   raise_all(edit @bounds[first..=last], edit @highest[first..=last])
   @note_sweeps(first, last)
 }
@@ -102,6 +112,12 @@ pub fn Sections.lower(edit self, first: Size, last: Size) {
   claim @has_valid_sweeps() and @bounds.size == old @bounds.size
   claim every number, bound in @bounds {
     bound == (old @bounds)[number] - Int(first <= number <= last)
+  }
+
+  claim every index: Size {
+    @has_swept(index)
+      == ((old self).has_swept(index)
+        or any number in first..last + 1 { index == (old @bounds)[number] - 1 })
   }
 
   lower_all(edit @bounds[first..=last], edit @lowest[first..=last])
@@ -141,6 +157,10 @@ simd fn lower_all(edit bounds: [u32], edit lowest: [u32]) {
 // Moves a bound over an index that wasn't written to. A sweep can't skip one, so the bound's sweep
 // so far goes into `marks`, and it starts another.
 pub fn Sections.step(edit self, number: Size, to: Size, edit marks: Marks) {
+  proved require @has_valid_sweeps() and number < @bounds.size and to <= u32.max_value()
+  claim @has_valid_sweeps() and @bounds == (old @bounds).with_item_at(number, u32(to))
+  claim @keeps_changes(marks, old self, old marks)
+
   marks.add_range(@lowest[number], @highest[number])
   @bounds[number] = u32(to)
   @lowest[number] = u32(to)
@@ -194,6 +214,22 @@ pub spec fn Sections.has_valid_sweeps(self) -> Bool {
 
 pub spec fn Sections.has_swept(self, index: Int) -> Bool {
   any number in 0..min(@lowest.size, @highest.size) { @lowest[number] <= index < @highest[number] }
+}
+
+pub spec fn Sections.is_changed(self, marks: Marks, index: Int) -> Bool {
+  marks.has(index) or @has_swept(index)
+}
+
+// The same indexes count as changed, though some may have gone from a sweep to the marks.
+pub spec fn Sections.keeps_changes(
+  self,
+  marks: Marks,
+  before: Sections<C>,
+  old_marks: Marks,
+) -> Bool {
+  every index: Size {
+    @is_changed(marks, index) == before.is_changed(old_marks, index)
+  }
 }
 
 pub spec fn Sections.end(self) -> Int { @bounds[@categories.size] }
