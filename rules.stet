@@ -79,3 +79,22 @@ pub spec fn SectionedArray.starts_a_round(self, before: SectionedArray<K, C, V>)
 spec fn SectionedArray.category(self, key: K) -> C? { @sections.category_at(@entries.place(key)) }
 
 spec fn SectionedArray.is_changed(self, index: Int) -> Bool { @sections.is_changed(@marks, index) }
+
+// Every index is some key's, so if only moves change values, recording the moves is enough.
+proof fn SectionedArray.moves_are_the_changes(self, before: SectionedArray<K, C, V>) {
+  require @records_just_moves(before)
+  require every key: K {
+    if @entries.place(key) == before.entries.place(key) {
+      identical(@entries.value(key), before.entries.value(key))
+    }
+  }
+
+  claim @records_changes(before)
+
+  prove every index, value in @entries.values {
+    @is_changed(index)
+      or (not before.is_changed(index) and identical(some(value), before.entries.values.get(index)))
+  } by {
+    prove @entries.place(@entries.key_at(index)) == index
+  }
+}

@@ -143,7 +143,7 @@ pub fn SectionedArray.insert(edit self, take key: K, category: read C, take valu
   tested claim if fails { identical(self, old self) }
   claim @keeps_other_entries(old self, old key)
   claim @moves_only_edges(old self, old key)
-  tested claim @records_changes(old self)
+  claim @records_changes(old self) by { @moves_are_the_changes(old self) }
   claim @records_just_moves(old self)
   claim never panics
 
@@ -165,7 +165,7 @@ pub fn SectionedArray.remove(edit self, key: read K) -> ignorable V? {
 
   claim @keeps_other_entries(old self, key)
   claim @moves_only_edges(old self, key)
-  tested claim @records_changes(old self)
+  claim @records_changes(old self) by { @moves_are_the_changes(old self) }
   claim @records_just_moves(old self)
   claim never panics
 
@@ -186,7 +186,7 @@ pub fn SectionedArray.recategorize(edit self, key: read K, category: read C) fai
 
   claim @keeps_other_entries(old self, key)
   claim @moves_only_edges(old self, key)
-  tested claim @records_changes(old self)
+  claim @records_changes(old self) by { @moves_are_the_changes(old self) }
   claim @records_just_moves(old self)
   claim never panics
 
