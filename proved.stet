@@ -12,11 +12,14 @@ pub type Edit =
 
 // A mirror that matched the array matches it again, whatever edits the round had.
 pub fn edit_then_sync(edit array: Array, edit mirror: List<Int>, edits: [Edit], costs: Costs) {
-  tested claim if old mirror == (old array).values() { mirror == array.values() }
-  tested claim if array.changes(costs) returns left { left.ranges.is_empty() }
+  claim if old mirror == (old array).values() { mirror == array.values() }
+  claim if array.changes(costs) returns left { left.ranges.is_empty() }
   claim terminates
 
+  spec did_match = mirror == array.values()
   for each_edit in edits {
+    invariant if did_match { array.is_tracking(mirror) }
+
     match each_edit {
       :insert(key, category, value) => array.insert(key, category, value) catch _ { continue }
       :remove(key) => _ = array.remove(key)
@@ -31,7 +34,7 @@ pub fn edit_then_sync(edit array: Array, edit mirror: List<Int>, edits: [Edit], 
 
 // So does a mirror that's updated by hand, since it's already right wherever no range reaches.
 pub fn reported_ranges(array: Array, mirror: List<Int>, costs: Costs) -> List<Range> {
-  tested claim if array.is_tracking(mirror) {
+  claim if array.is_tracking(mirror) {
     every index, value in array.values() {
       result.any(range => range.start <= index < range.end) or mirror.get(index) == value
     }

@@ -1,4 +1,4 @@
-// Tries the tested claims on arrays with real entries, which generated calls seldom have.
+// Runs the laws on arrays with real entries.
 
 // There are few of these, so that edits often name the same key or category.
 type Few = Int where 0 <= it < 6

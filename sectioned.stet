@@ -225,6 +225,7 @@ pub fn SectionedArray.edit_section(edit self, category: read C) -> edit [V] {
 pub fn SectionedArray.changes(self, costs: Costs) -> Changes {
   claim result.size == @values().size
   claim copies.is_cheapest_cover(result.ranges, @changed(), result.size, costs)
+  claim result.ranges.is_empty() == every index in 0..@size() { not @is_changed(index) }
   claim never panics
 
   Changes { size: @size(), ranges: copies.plan(@changed(), @size(), costs) }
@@ -266,7 +267,7 @@ pub fn SectionedArray.sync<K, C, V: Owned + Copy>(
   edit mirror: List<V>,
   costs: Costs,
 ) -> ignorable Changes {
-  tested claim if (old self).is_tracking(old mirror) or (old mirror).is_empty() {
+  claim if (old self).is_tracking(old mirror) or (old mirror).is_empty() {
     identical(mirror, @values())
   }
 
@@ -276,7 +277,16 @@ pub fn SectionedArray.sync<K, C, V: Owned + Copy>(
 
   changes = @take_changes(costs)
   mirror.truncate(changes.size)
-  for range in changes.ranges { copies.copy_range(@entries.values, range, edit mirror) }
+  for done, range in changes.ranges {
+    invariant if (old self).is_tracking(old mirror) {
+      every index, value in mirror {
+        copies.covers(changes.ranges[done..], index) or identical(value, @entries.values[index])
+      }
+    }
+
+    copies.copy_range(@entries.values, range, edit mirror)
+  }
+
   mirror.extend(@entries.values[mirror.size..])
   changes
 }
