@@ -1,5 +1,5 @@
 // Laws about several calls, as functions that make them. This file is only here for its claims.
-import ./sectioned { Costs, Range, SectionedArray }
+import ./sectioned { Costs, KeyError, Range, SectionedArray }
 
 type Array = SectionedArray<Int, Int, Int>
 
@@ -41,6 +41,15 @@ pub fn reported_ranges(array: Array, mirror: List<Int>, costs: Costs) -> List<Ra
   }
 
   array.changes(costs).ranges
+}
+
+// A refused insert changes nothing at all. The proof leaves out how a hash table is laid out, and
+// no other proof may rest on one that does, so `insert` can't claim this itself.
+pub fn try_insert(edit array: Array, key: Int, category: Int, value: Int) fails KeyError {
+  claim if fails { identical(array, old array) }
+
+  proof maps_go_by_entries()
+  array.insert(key, category, value)
 }
 
 // A write through `edit_value` changes only that key's value, and is recorded.

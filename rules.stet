@@ -76,6 +76,13 @@ pub spec fn SectionedArray.starts_a_round(self, before: SectionedArray<K, C, V>)
     and every index in 0..@entries.values.size { not @is_changed(index) }
 }
 
+// Nothing differs, except perhaps for the layout of a hash table.
+pub spec fn SectionedArray.is_same_as(self, before: SectionedArray<K, C, V>) -> Bool {
+  @entries.is_same_as(before.entries)
+    and identical(@sections, before.sections)
+    and identical(@marks, before.marks)
+}
+
 spec fn SectionedArray.category(self, key: K) -> C? { @sections.category_at(@entries.place(key)) }
 
 spec fn SectionedArray.is_changed(self, index: Int) -> Bool { @sections.is_changed(@marks, index) }

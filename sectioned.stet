@@ -140,7 +140,7 @@ pub fn SectionedArray.insert(edit self, take key: K, category: read C, take valu
     succeeds and identical(@get(old key), some(old value)) and @category_of(old key) == category
   }
 
-  tested claim if fails { identical(self, old self) }
+  claim if fails { @is_same_as(old self) }
   claim @keeps_other_entries(old self, old key)
   claim @moves_only_edges(old self, old key)
   claim @records_changes(old self) by { @moves_are_the_changes(old self) }

@@ -41,7 +41,7 @@ pub fn KeyedList.key_at(self, index: Int) -> read K {
 pub fn KeyedList.push(edit self, take key: K, take value: V) -> Bool {
   claim result == ((old self).place(old key) == nowhere)
   claim identical(@values, if result { old @values + [old value] } else { old @values })
-  tested claim result or identical(self, old self)
+  claim result or @is_same_as(old self)
 
   claim every other: K {
     @place(other)
@@ -220,6 +220,16 @@ spec fn KeyedList.is_linked(self) -> Bool {
     and every owner in 0..@indexes.size {
       @indexes[owner] < @owners.size and @owners[@indexes[owner]] == owner
     }
+}
+
+// The lists are identical, except perhaps for the layout of the keys' hash table, which no code can
+// see. `Set.put` doesn't promise to keep that, even when it adds nothing.
+pub spec fn KeyedList.is_same_as(self, other: KeyedList<K, V>) -> Bool {
+  identical(@values, other.values)
+    and @indexes == other.indexes
+    and @owners == other.owners
+    and @keys.size == other.keys.size
+    and every owner in 0..@keys.size { identical(@keys.key_at(owner), other.keys.key_at(owner)) }
 }
 
 spec fn is_ascending(bounds: [u32]) -> Bool {
