@@ -52,23 +52,54 @@ pub fn try_insert(edit array: Array, key: Int, category: Int, value: Int) fails 
   array.insert(key, category, value)
 }
 
-// A write through `edit_value` changes only that key's value, and is recorded.
+// A write through `edit_value` changes only that key's value, and records only its index.
 pub fn overwrite(edit array: Array, key: Int, new_value: Int) {
   claim if (old array).has(key) { array.get(key) == new_value }
   claim array.keeps_other_entries(old array, key)
+  claim keeps_every_key(array, old array)
   claim array.records_changes(old array)
+  claim if (old array).index_of(key) is some(index) {
+    array.records_just(old array, index, index + 1)
+  } else {
+    identical(array, old array)
+  }
+
+  claim never panics
 
   if edit array.edit_value(key) is some(value) { value = new_value }
 }
 
-// Writes through `edit_section` go to that section, and are recorded.
+// Writes through `edit_section` change only that section's values, and record only its range.
 pub fn overwrite_section(edit array: Array, category: Int, new_values: [Int]) {
   claim if (old array).section(category).size == new_values.size {
     array.section(category) == new_values
   }
 
+  claim every other: Int {
+    other == category or array.section(other) == (old array).section(other)
+  }
+
+  claim every key: Int {
+    (old array).category_of(key) == category or array.get(key) == (old array).get(key)
+  }
+
+  claim keeps_every_key(array, old array)
   claim array.records_changes(old array)
+  claim array.records_just(
+    old array,
+    (old array).range_of(category).start,
+    (old array).range_of(category).end,
+  )
+  claim never panics
 
   edit values = array.edit_section(category)
   if values.size == new_values.size { values.copy_from(new_values) }
+}
+
+// No key has come or gone, and each has the index and the category that it had.
+spec fn keeps_every_key(array: Array, before: Array) -> Bool {
+  array.size() == before.size() and every key: Int {
+    array.index_of(key) == before.index_of(key)
+      and array.category_of(key) == before.category_of(key)
+  }
 }

@@ -60,6 +60,18 @@ pub spec fn SectionedArray.records_just_moves(self, before: SectionedArray<K, C,
   carry.is_recorded(@entries, @sections, @marks, before.entries, before.sections, before.marks)
 }
 
+// An index is recorded as changed just if it already was, or it's from `start` up to `end`.
+pub spec fn SectionedArray.records_just(
+  self,
+  before: SectionedArray<K, C, V>,
+  start: Int,
+  end: Int,
+) -> Bool {
+  every index: Size {
+    @is_changed(index) == (before.is_changed(index) or start <= index < end)
+  }
+}
+
 // The mirror matches the array at every index that isn't recorded as changed.
 pub spec fn SectionedArray.is_tracking(self, mirror: [V]) -> Bool {
   every index, value in @entries.values {
