@@ -79,6 +79,9 @@ pub fn SectionedArray.range_of(self, category: read C) -> Range {
   section = @sections.rank(category)
   start = @sections.bounds[section]
   end = if @sections.holds(section, category) { @sections.bounds[section + 1] } else { start }
+
+  // With the test here, `edit_section` leaves no guard in its caller's program.
+  if end > @size() { never }
   Range { start, end }
 }
 
@@ -115,6 +118,7 @@ pub fn SectionedArray.category_of(self, key: read K) -> read C? {
 
 // Where a key's value is now. Adding, removing or recategorizing any entry may change that.
 pub fn SectionedArray.index_of(self, key: read K) -> Size? {
+  claim if result is some(index) { index < @size() }
   claim (result else keyed_list.nowhere) == @entries.place(key)
 
   @entries.index_of(key)

@@ -23,12 +23,18 @@ pub fn KeyedList.new() -> KeyedList<K, V> {
 }
 
 pub fn KeyedList.index_of(self, key: read K) -> Size? {
+  claim if result is some(index) { index < @values.size }
   claim (result else nowhere) == @place(key) and @place(key) < @values.size
   claim if result is some(index) {
     every other: K { (@place(other) == index) == (other == key) }
   }
 
-  @indexes[try @keys.position(key)]
+  index = @indexes[try @keys.position(key)]
+
+  // A function that lends a value has its guards in its caller's program, whose check can't use
+  // this type's claim. With the test here, `edit_at` needs none.
+  if index >= @values.size { never }
+  index
 }
 
 pub fn KeyedList.key_at(self, index: Int) -> read K {

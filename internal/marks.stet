@@ -6,8 +6,7 @@ pub type Marks {
 
   // A bit for each word, which is set if the word isn't 0.
   summary: List<u64>,
-}
-  claim @summary.size == @words.size.ceil_div(64)
+} where summary.size == words.size.ceil_div(64)
   claim every at in 0..@summary.size * 64 {
     has_bit(@summary[at / 64], at % 64) == (at < @words.size and @words[at] != 0)
   }
@@ -46,11 +45,25 @@ pub inline fn Marks.add_range(edit self, start: Size, end: Size) {
 }
 
 fn Marks.grow_to(edit self, word_count: Size) {
+  claim @words.size >= word_count
+  claim every index: Size { @has(index) == (old self).has(index) }
+
   @words.grow_to(word_count, 0)
   @summary.grow_to(word_count.ceil_div(64), 0)
 }
 
 inline fn set_bits(edit words: [u64], first: Size, last: Size) {
+  proved require first <= last and last / 64 < words.size
+  claim every at, word in words {
+    every bit in 0..64 {
+      has_bit(word, bit) == (first <= at * 64 + bit <= last or has_bit((old words)[at], bit))
+    }
+  }
+
+  claim every at, word in words {
+    (word != 0) == (first / 64 <= at <= last / 64 or (old words)[at] != 0)
+  }
+
   from_first = u64.max_value() <<% (first % 64)
   up_to_last = u64.max_value() >> (63 - last % 64)
   if first / 64 == last / 64 {

@@ -1,0 +1,51 @@
+#!/bin/sh
+# Adds the package to a new program, as a user would. Neither the README's example nor a program
+# that makes every call may be shown a guard inside the package.
+set -e
+package=$PWD
+program=$(mktemp -d)
+trap 'rm -rf "$program"' EXIT
+cd "$program"
+stet new . tool empty
+stet add "$package" local/sectioned
+
+# Without the starter's limits, the program may print.
+sed -i '/^limits/,/may run/d' package.stet
+
+expect_no_guards() {
+  stet check -v > check.txt 2>&1 || { cat check.txt; exit 1; }
+  if grep '^deps/' check.txt; then exit 1; fi
+}
+
+sed -n '/^```stet$/,/^```$/{/^```/!p;}' "$package/README.md" > src/main.stet
+expect_no_guards
+stet run > output.txt
+diff - output.txt <<END
+[3, 25, 20] [25, 20]
+[8] at 0
+END
+
+cat > src/main.stet <<'END'
+import local/sectioned { Costs, SectionedArray }
+
+fn main() {
+  var array = SectionedArray<Text, (Int, Text), F64>.new(), mirror = List<F64>()
+  costs = Costs { per_copy: 16, per_value: 1 }
+  array.insert("oak", (1, "tree"), 20.0)
+  array.insert("elm", (1, "tree"), 25.0)
+  array.sync(edit mirror, costs)
+
+  if edit array.edit_value("oak") is some(value) { value = 8.0 }
+  for edit value in array.edit_section((1, "tree")) { value += 1.0 }
+  array.recategorize("elm", (0, "bush"))
+  array.remove("oak")
+
+  Console.print("{array.has("elm")} {array.get("elm") else 0.0} {array.index_of("elm") else 0}")
+  Console.print("{array.category_of("elm") is none} {array.categories()} {array.values()}")
+  Console.print("{array.section((0, "bush"))} {array.range_of((0, "bush")).size()}")
+  for index in 0..array.size() { Console.print(array.key_at(index)) }
+  Console.print("{array.changes(costs).size} {array.take_changes(costs).size}")
+  array.clear_changes()
+}
+END
+expect_no_guards
