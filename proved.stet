@@ -1,4 +1,9 @@
 // Laws about several calls, as functions that make them. This file is only here for its claims.
+
+// This covers the package's modules too. In sectioned.stet, it would also make each user's release
+// prove their guards again for its own types, and be rejected if it couldn't.
+must not panic
+
 import ./sectioned { Costs, KeyError, Range, SectionedArray }
 
 type Array = SectionedArray<Int, Int, Int>

@@ -54,7 +54,7 @@ pub fn plan(changed: Marks, size: Size, costs: Costs) -> List<Range> {
       joins_a_run(Range { start, end }, run_start, min(run_end, size), changed, costs)
     }
 
-    if start == end {
+    if start >= end {
       start = run_start
     } else if run_start - end > widest_gap {
       ranges.push(Range { start, end })
@@ -70,7 +70,7 @@ pub fn plan(changed: Marks, size: Size, costs: Costs) -> List<Range> {
 
 // Copies a range into the same indexes of a mirror, as far as the mirror reaches.
 pub fn copy_range<V: Owned + Copy>(values: [V], range: Range, edit mirror: [V]) {
-  proved require range.end <= values.size
+  require range.end <= values.size
   claim every index, value in mirror {
     identical(
       value,

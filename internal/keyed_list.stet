@@ -38,6 +38,7 @@ pub fn KeyedList.index_of(self, key: read K) -> Size? {
 }
 
 pub fn KeyedList.key_at(self, index: Int) -> read K {
+  require 0 <= index < @values.size
   claim @place(result) == index
 
   @keys.key_at(@owners[index])

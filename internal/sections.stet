@@ -92,6 +92,7 @@ pub fn Sections.close_if_empty(edit self, section: Size, edit marks: Marks) {
 // Moves the bounds numbered from `first` to `last` one index up, and adds that to their sweeps.
 pub fn Sections.raise(edit self, first: Size, last: Size) {
   proved require @has_valid_sweeps() and first <= last < @bounds.size
+  proved require every number in first..last + 1 { @bounds[number] < u32.max_value() }
   claim @has_valid_sweeps() and @bounds.size == old @bounds.size
   claim every number, bound in @bounds {
     bound == (old @bounds)[number] + Int(first <= number <= last)
@@ -109,6 +110,7 @@ pub fn Sections.raise(edit self, first: Size, last: Size) {
 
 pub fn Sections.lower(edit self, first: Size, last: Size) {
   proved require @has_valid_sweeps() and first <= last < @bounds.size
+  proved require every number in first..last + 1 { @bounds[number] > 0 }
   claim @has_valid_sweeps() and @bounds.size == old @bounds.size
   claim every number, bound in @bounds {
     bound == (old @bounds)[number] - Int(first <= number <= last)
@@ -125,6 +127,8 @@ pub fn Sections.lower(edit self, first: Size, last: Size) {
 }
 
 fn Sections.note_sweeps(edit self, first: Size, last: Size) {
+  proved require last < @bounds.size
+
   if @swept_start == @swept_end { (@swept_start, @swept_end) = (first, first) }
   @swept_start = min(@swept_start, first)
   @swept_end = max(@swept_end, last + 1)
@@ -132,6 +136,7 @@ fn Sections.note_sweeps(edit self, first: Size, last: Size) {
 
 simd fn raise_all(edit bounds: [u32], edit highest: [u32]) {
   require highest.size == bounds.size
+  proved require every bound in bounds { bound < u32.max_value() }
   claim every i, bound in bounds {
     bound == (old bounds)[i] + 1 and highest[i] == max((old highest)[i], bound)
   }
@@ -144,6 +149,7 @@ simd fn raise_all(edit bounds: [u32], edit highest: [u32]) {
 
 simd fn lower_all(edit bounds: [u32], edit lowest: [u32]) {
   require lowest.size == bounds.size
+  proved require every bound in bounds { bound > 0 }
   claim every i, bound in bounds {
     bound == (old bounds)[i] - 1 and lowest[i] == min((old lowest)[i], bound)
   }

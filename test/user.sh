@@ -28,6 +28,8 @@ END
 cat > src/main.stet <<'END'
 import local/sectioned { Costs, SectionedArray }
 
+type Tree = leaf | node(List<Tree>)
+
 fn main() {
   var array = SectionedArray<Text, (Int, Text), F64>.new(), mirror = List<F64>()
   costs = Costs { per_copy: 16, per_value: 1 }
@@ -46,6 +48,14 @@ fn main() {
   for index in 0..array.size() { Console.print(array.key_at(index)) }
   Console.print("{array.changes(costs).size} {array.take_changes(costs).size}")
   array.clear_changes()
+
+  var trees = SectionedArray<Tree, Text, Map<Text, Tree>>.new()
+  trees.insert(:leaf, "bare", Map())
+  trees.recategorize(:leaf, "grown")
+  trees.remove(:leaf)
 }
 END
 expect_no_guards
+
+# A release proves parts of the package again for the program's own types, and that has to pass.
+stet release
