@@ -1,5 +1,7 @@
 // Chooses the cheapest ranges to copy, given which indexes have changed.
 
+part least_cost
+
 import ./marks { Marks }
 
 // The indexes from `start` up to `end`, which is left out.
@@ -26,6 +28,10 @@ fn Costs.widest_gap(self) -> Int {
 // saves doesn't depend on any other, so deciding each gap by itself gives the cheapest plan.
 pub fn plan(changed: Marks, size: Size, costs: Costs) -> List<Range> {
   claim is_cheapest_cover(result, changed, size, costs)
+  claim has_no_cheaper_cover(result, changed, size, costs) by {
+    no_cover_is_cheaper(result, changed, size, costs)
+  }
+
   claim result.is_empty() == changed.has_none(0, size)
   claim never panics
 
@@ -86,11 +92,28 @@ pub fn copy_range<V: Owned + Copy>(values: [V], range: Range, edit mirror: [V]) 
 // The ranges are in order, cover every change, and can't be made cheaper by joining two of them, or
 // by trimming or splitting one.
 pub spec fn is_cheapest_cover(ranges: [Range], changed: Marks, size: Int, costs: Costs) -> Bool {
-  (every index in 0..size {
-    if changed.has(index) { covers(ranges, index) }
-  })
+  covers_changes(ranges, changed, size)
     and (every range in ranges { range.end <= size and is_best_whole(range, changed, costs) })
     and every i in 1..ranges.size { are_best_apart(ranges[i - 1], ranges[i], costs) }
+}
+
+// No ranges that cover the changes cost less, whatever their order, and even if they overlap.
+pub spec fn has_no_cheaper_cover(ranges: [Range], changed: Marks, size: Int, costs: Costs) -> Bool {
+  every others: List<Range> {
+    if covers_changes(others, changed, size) {
+      total_cost(ranges, costs) <= total_cost(others, costs)
+    }
+  }
+}
+
+spec fn total_cost(ranges: [Range], costs: Costs) -> Int { ranges.sum(range => range.cost(costs)) }
+
+spec fn Range.cost(self, costs: Costs) -> Int { costs.per_copy + (@end - @start) * costs.per_value }
+
+spec fn covers_changes(ranges: [Range], changed: Marks, size: Int) -> Bool {
+  every index in 0..size {
+    if changed.has(index) { covers(ranges, index) }
+  }
 }
 
 pub spec fn covers(ranges: [Range], index: Int) -> Bool {
