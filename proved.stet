@@ -78,6 +78,8 @@ pub fn overwrite(edit array: Array, key: Int, new_value: Int) {
 pub fn overwrite_section(edit array: Array, category: Int, new_values: [Int]) {
   claim if (old array).section(category).size == new_values.size {
     array.section(category) == new_values
+  } else {
+    array.values() == (old array).values()
   }
 
   claim every other: Int {
