@@ -152,12 +152,6 @@ proof fn joins_a_run(range: Range, start: Size, end: Size, changed: Marks, costs
     is_cheaper_joined(gap_start, gap_end, costs)
       or any index in gap_start..gap_end { changed.has(index) }
   } by {
-    if gap_end > start {
-      prove changed.has(gap_end - 1)
-    } else if gap_start >= range.end {
-      prove (gap_end - gap_start) * costs.per_value <= (start - range.end) * costs.per_value
-    } else if gap_end >= range.end {
-      prove changed.has(range.end - 1)
-    }
+    if gap_end > start { prove changed.has(gap_end - 1) }
   }
 }

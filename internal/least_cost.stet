@@ -44,16 +44,12 @@ proof fn any_cover_costs_more(ranges: [Range], changed: Marks, size: Size, costs
   claim least_cost(changed, size, costs) <= total_cost(ranges, costs)
   decreases size
 
-  if size == 0 {
-    prove every range in ranges { range.cost(costs) >= 0 }
-  } else if not changed.has(size - 1) {
+  if size > 0 and not changed.has(size - 1) {
     any_cover_costs_more(ranges, changed, size - 1, costs)
   } else if ranges.find_where(range => range.start < size <= range.end) is some(at) {
     spec start = ranges[at].start
-    prove covers_changes(ranges.without(at), changed, start)
     any_cover_costs_more(ranges.without(at), changed, start, costs)
     stretching_is_enough(changed, start, size, costs)
-    prove (size - start) * costs.per_value <= (ranges[at].end - start) * costs.per_value
   }
 }
 
