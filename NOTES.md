@@ -12,3 +12,6 @@
 3. A single edit moves at most one other entry per section, and that entry was at the section's edge.
 4. Copying only the reported ranges into my old mirror makes it match the array.
 5. Nearby ranges are joined exactly when one larger copy is cheaper under my costs.
+6. An index that no edit touched stays out of the changes, unless it's in a gap that was joined.
+7. Editing a value or a section in place leaves the other values alone, and every key's index and
+   category.

@@ -80,17 +80,26 @@ bench/scene.stet loads a renderer's scene of 64-byte values, runs its frames and
 ## What's proved
 
 - Each category is one slice with no holes, and the slices are in the categories' order.
-- `insert`, `remove` and `recategorize` do what's asked, and every other key keeps its value and its category. They refuse only a duplicate or missing key, and then leave every entry where and as it was. They never panic, unless memory runs out.
+- `insert`, `remove` and `recategorize` do what's asked, and every other key keeps its value and its category. They refuse only a duplicate or missing key, and then change nothing.
 - Each of those moves at most one other entry per section, and that entry was the section's first or last.
-- What's written through `edit_value` or `edit_section` counts as changed.
+- Writing through `edit_value` or `edit_section` changes only that key's or that section's values. Every key keeps its index and its category.
+- An index counts as changed just if, in this round, an edit put another entry there, or `edit_value` or `edit_section` lent it.
+- After any round of edits, copying only the reported ranges into a mirror that matched, once it has the reported size, makes it match again. `sync` does that, and also fills a mirror that's empty.
+- The ranges are in order and don't touch, and each starts and ends at an index that counts as changed. A gap is joined exactly when that's cheaper, and no other ranges that cover the changes cost less.
+- No call panics, unless memory runs out or the caller breaks one of the two rules under "What's checked at run time".
 
-The proofs are checked for Int keys, categories and values, and for the calls that the demo and the benchmarks make with their own types. The claims are in sectioned.stet and proved.stet, and rules.stet defines their terms.
+The proofs are checked for Int keys, categories and values, and for the calls that the demo and the benchmarks make with their own types. Those about a whole round, about writing in place, and that a refused `insert` leaves even the hidden state alone, are for Ints only. That last one leaves out the layout of the keys' hash table, which no code can see. They all rely on the claims of Stet's `List` and `Set`.
+
+The claims are in sectioned.stet and proved.stet, and rules.stet and internal/copies.stet define their terms.
 
 ## What's only tested
 
-- After any round of edits, copying only the reported ranges into a mirror that matched, once it has the reported size, makes it match again. That includes that the entries which an edit moves count as changed.
-- The ranges are in order and don't touch, each starts and ends at an index that counts as changed, and no other set of ranges is cheaper.
-- `changes`, `take_changes` and `sync` never panic.
-- Indexes which no edit touched don't count as changed, even after a refused `insert`, and `edit_section` leaves the other sections' values alone.
+- The order of the values inside a section. tests/plain.tests compares every answer with a plain version's, and test/scene.sh checks the benchmark's answers at full size.
+- Other types, such as Text keys, tuple categories and values that can't be copied.
+- The example above prints what it says, and `stet check -v` shows a program that imports the package no unproved guard inside it. test/user.sh checks both.
 
-tests/plain.tests also compares every answer with a plain version's, down to the order inside a section. An index that's out of range for `key_at`, or a negative cost, panics at run time.
+The times under "Speed" were measured by hand, and nothing checks them.
+
+## What's checked at run time
+
+An index that's out of range for `key_at`, or a negative cost, panics. A build also keeps the package's own tests of its indexes, which `stet add` counts as unproved guards. The proofs show that none of those can fail, for the types above.
