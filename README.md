@@ -88,15 +88,15 @@ bench/scene.stet loads a renderer's scene of 64-byte values, runs its frames and
 - The ranges are in order and don't touch, and each starts and ends at an index that counts as changed. A gap is joined exactly when that's cheaper, and no other ranges that cover the changes cost less.
 - No call panics, unless memory runs out or the caller breaks one of the two rules under "What's checked at run time".
 
-The proofs are checked for Int keys, categories and values, and for the calls that the demo and the benchmarks make with their own types. Those about a whole round, about writing in place, and that a refused `insert` leaves even the hidden state alone, are for Ints only. That last one leaves out the layout of the keys' hash table, which no code can see. They all rely on the claims of Stet's `List` and `Set`.
+The proofs are checked for Int keys, categories and values, and for the calls that the demo and the benchmarks make with their own types. Those about a whole round, about writing in place, that no other ranges cost less, and that a refused `insert` leaves even the hidden state alone, are for Ints only. That last one leaves out the layout of the keys' hash table, which no code can see. They all rely on the claims of Stet's `List` and `Set`.
 
-The claims are in sectioned.stet and proved.stet, and rules.stet and internal/copies.stet define their terms.
+The claims are in sectioned.stet, rules.stet and proved.stet. Their terms are defined in rules.stet and internal/copies.stet.
 
 ## What's only tested
 
 - The order of the values inside a section. tests/plain.tests compares every answer with a plain version's, and test/scene.sh checks the benchmark's answers at full size.
 - Other types, such as Text keys, tuple categories and values that can't be copied.
-- The example above prints what it says, and `stet check -v` shows a program that imports the package no unproved guard inside it. test/user.sh checks both.
+- The example above prints what it says, `stet check -v` shows a program that imports the package no unproved guard inside it, and such a program can be released. test/user.sh checks those.
 
 The times under "Speed" were measured by hand, and nothing checks them.
 

@@ -99,6 +99,14 @@ spec fn SectionedArray.category(self, key: K) -> C? { @sections.category_at(@ent
 
 spec fn SectionedArray.is_changed(self, index: Int) -> Bool { @sections.is_changed(@marks, index) }
 
+// No other ranges that cover the changes cost less than the reported ones. As a claim of `changes`,
+// this would be part of each user's release, where Stet couldn't prove it (see test/user.sh).
+pub proof fn SectionedArray.reports_the_cheapest(self, costs: Costs) {
+  claim copies.has_no_cheaper_cover(@changes(costs).ranges, @changed(), @size(), costs)
+
+  copies.no_cover_is_cheaper(@changes(costs).ranges, @changed(), @size(), costs)
+}
+
 // Every index is some key's, so if only moves change values, recording the moves is enough.
 proof fn SectionedArray.moves_are_the_changes(self, before: SectionedArray<K, C, V>) {
   require @records_just_moves(before)

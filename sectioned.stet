@@ -229,7 +229,6 @@ pub fn SectionedArray.edit_section(edit self, category: read C) -> edit [V] {
 pub fn SectionedArray.changes(self, costs: Costs) -> Changes {
   claim result.size == @values().size
   claim copies.is_cheapest_cover(result.ranges, @changed(), result.size, costs)
-  claim copies.has_no_cheaper_cover(result.ranges, @changed(), result.size, costs)
   claim result.ranges.is_empty() == every index in 0..@size() { not @is_changed(index) }
   claim never panics
 

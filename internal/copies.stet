@@ -28,10 +28,6 @@ fn Costs.widest_gap(self) -> Int {
 // saves doesn't depend on any other, so deciding each gap by itself gives the cheapest plan.
 pub fn plan(changed: Marks, size: Size, costs: Costs) -> List<Range> {
   claim is_cheapest_cover(result, changed, size, costs)
-  claim has_no_cheaper_cover(result, changed, size, costs) by {
-    no_cover_is_cheaper(result, changed, size, costs)
-  }
-
   claim result.is_empty() == changed.has_none(0, size)
   claim never panics
 
