@@ -79,6 +79,12 @@ test "a section goes when its last value does" {
   expect array.categories() == ['a', 'b'] and layout(array) == "d1 | b1"
 }
 
+test "a key that the array gave out can be passed back to it" {
+  var array = array_of("a1 b1")
+  expect array.index_of(array.key_at(1)) == 1
+  expect array.remove(array.key_at(0)) == "a1"
+}
+
 unique type Texture { id: Int }
 
 test "a value needn't be one that can be copied" {
