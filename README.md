@@ -60,7 +60,7 @@ Copying n values is taken to cost `per_copy + n * per_value`, so two ranges are 
 
 ## Speed
 
-A lookup is one hash. An edit also does one swap, with no hashing, for each section that it crosses. A report reads the words of a bit set that have changes, and the bounds from the first that moved to the last. `changes` copies that set first, at one bit for each value, and `take_changes` and `sync` don't. With Int keys, an entry takes about 32 bytes besides its value.
+A lookup is one hash. If you pass a Str for a Text, or a slice for a List, it's copied first. An edit also does one swap, with no hashing, for each section that it crosses. A report reads the words of a bit set that have changes, and the bounds from the first that moved to the last. `changes` copies that set first, at one bit for each value, and `take_changes` and `sync` don't. With Int keys, an entry takes about 32 bytes besides its value.
 
 bench/main.stet gave these times for a million values of 32 bytes, with keys in random order:
 
@@ -95,7 +95,7 @@ The claims are in sectioned.stet, rules.stet and proved.stet. Their terms are de
 ## What's only tested
 
 - The order of the values inside a section. tests/plain.tests compares every answer with a plain version's, and test/scene.sh checks the benchmark's answers at full size.
-- Other types, such as Text keys, tuple categories and values that can't be copied.
+- Other types, such as Text keys, tuple categories and values that can't be copied, and that every call takes a Str for a Text, or a slice for a List.
 - The example above prints what it says, `stet check -v` shows a program that imports the package no unproved guard inside it, and such a program can be released. test/user.sh checks those.
 
 The times under "Speed" were measured by hand, and nothing checks them.

@@ -67,7 +67,7 @@ pub fn SectionedArray.categories(self) -> [C] {
 }
 
 // Where a category's values are. If it has none, the range is empty and is where they would go.
-pub fn SectionedArray.range_of(self, category: read C) -> Range {
+pub fn SectionedArray.range_of(self, category: C) -> Range {
   // The range has this category's entries, with the lesser categories before it and the rest after.
   claim result.end <= @size()
   claim every key: K {
@@ -86,7 +86,7 @@ pub fn SectionedArray.range_of(self, category: read C) -> Range {
 }
 
 // A category's values, as one slice of the array.
-pub fn SectionedArray.section(self, category: read C) -> [V] {
+pub fn SectionedArray.section(self, category: C) -> [V] {
   from self
   claim identical(result, @values()[@range_of(category).start..@range_of(category).end])
   claim never panics
@@ -95,9 +95,9 @@ pub fn SectionedArray.section(self, category: read C) -> [V] {
   @entries.values[range.start..range.end]
 }
 
-pub fn SectionedArray.has(self, key: read K) -> Bool { @index_of(key) is not none }
+pub fn SectionedArray.has(self, key: K) -> Bool { @index_of(key) is not none }
 
-pub fn SectionedArray.get(self, key: read K) -> read V? {
+pub fn SectionedArray.get(self, key: K) -> read V? {
   from self
   claim identical(result, @entries.value(key))
   claim if @index_of(key) is some(index) { identical(result, some(@values()[index])) }
@@ -107,7 +107,7 @@ pub fn SectionedArray.get(self, key: read K) -> read V? {
   @entries.values[try @index_of(key)]
 }
 
-pub fn SectionedArray.category_of(self, key: read K) -> read C? {
+pub fn SectionedArray.category_of(self, key: K) -> read C? {
   from self
   claim (result is not none) == @has(key)
   claim never panics
@@ -117,7 +117,7 @@ pub fn SectionedArray.category_of(self, key: read K) -> read C? {
 }
 
 // Where a key's value is now. Adding, removing or recategorizing any entry may change that.
-pub fn SectionedArray.index_of(self, key: read K) -> Size? {
+pub fn SectionedArray.index_of(self, key: K) -> Size? {
   claim if result is some(index) { index < @size() }
   claim (result else keyed_list.nowhere) == @entries.place(key)
 
@@ -133,8 +133,7 @@ pub fn SectionedArray.key_at(self, index: Int) -> read K {
 }
 
 // Adds an entry. If the key is already in use, it fails and changes nothing.
-pub fn SectionedArray.insert(edit self, take key: K, category: read C, take value: V)
-    fails KeyError {
+pub fn SectionedArray.insert(edit self, take key: K, category: C, take value: V) fails KeyError {
   claim if (old self).has(old key) {
     fails
       and identical(@values(), (old self).values())
@@ -159,7 +158,7 @@ pub fn SectionedArray.insert(edit self, take key: K, category: read C, take valu
 }
 
 // Removes an entry and returns its value, or returns none if the key isn't in use.
-pub fn SectionedArray.remove(edit self, key: read K) -> ignorable V? {
+pub fn SectionedArray.remove(edit self, key: K) -> ignorable V? {
   claim (result is not none) == (old self).has(key) and not @has(key)
   claim if result is some(value) {
     identical(some(value), (old self).get(key))
@@ -181,7 +180,7 @@ pub fn SectionedArray.remove(edit self, key: read K) -> ignorable V? {
 }
 
 // Gives an entry another category. If the key isn't in use, it fails and changes nothing.
-pub fn SectionedArray.recategorize(edit self, key: read K, category: read C) fails KeyError {
+pub fn SectionedArray.recategorize(edit self, key: K, category: C) fails KeyError {
   claim if (old self).has(key) {
     succeeds and identical(@get(key), (old self).get(key)) and @category_of(key) == category
   } else {
@@ -210,7 +209,7 @@ pub fn SectionedArray.recategorize(edit self, key: read K, category: read C) fai
 
 // Lends a key's value to be changed in place, as in `if edit array.edit_value(key) is some(value)`.
 // The value counts as changed, whether or not it's written to.
-pub fn SectionedArray.edit_value(edit self, key: read K) -> edit V? {
+pub fn SectionedArray.edit_value(edit self, key: K) -> edit V? {
   index = try @index_of(key)
   @marks.add(index)
   @entries.edit_at(index)
@@ -218,7 +217,7 @@ pub fn SectionedArray.edit_value(edit self, key: read K) -> edit V? {
 
 // Lends a category's values to be changed in place, and counts them all as changed. Each key stays
 // with its index, so sorting the slice would give the keys one another's values.
-pub fn SectionedArray.edit_section(edit self, category: read C) -> edit [V] {
+pub fn SectionedArray.edit_section(edit self, category: C) -> edit [V] {
   range = @range_of(category)
   @marks.add_range(range.start, range.end)
   @entries.edit_range(range.start, range.end)

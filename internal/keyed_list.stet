@@ -22,7 +22,7 @@ pub fn KeyedList.new() -> KeyedList<K, V> {
   KeyedList { values: [], keys: Set(), indexes: [], owners: [] }
 }
 
-pub fn KeyedList.index_of(self, key: read K) -> Size? {
+pub fn KeyedList.index_of(self, key: K) -> Size? {
   claim if result is some(index) { index < @values.size }
   claim (result else nowhere) == @place(key) and @place(key) < @values.size
   claim if result is some(index) {
@@ -194,7 +194,7 @@ inline fn prefetch<V: Owned>(values: [V], owners: [u32], index: Int) {
 }
 
 // Removes the last value, whose key this has to be.
-pub fn KeyedList.pop(edit self, key: read K) -> V {
+pub fn KeyedList.pop(edit self, key: K) -> V {
   proved require @values.size > 0 and @place(key) == @values.size - 1
   claim identical(old @values, @values + [result])
   claim every other: K {

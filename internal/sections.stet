@@ -22,7 +22,7 @@ pub data Sections<C: Key + Ordered + Copy + Owned> {
 pub fn Sections.count(self) -> Size { @categories.size }
 
 // The number of the category's section, or the number that it would get if it has none.
-pub fn Sections.rank(self, category: read C) -> Size {
+pub fn Sections.rank(self, category: C) -> Size {
   proved require @is_ordered()
   claim result <= @categories.size
   claim every section, other in @categories { (section < result) == (other < category) }
@@ -30,7 +30,7 @@ pub fn Sections.rank(self, category: read C) -> Size {
   @categories.partition_point(other => other < category)
 }
 
-pub fn Sections.holds(self, section: Size, category: read C) -> Bool {
+pub fn Sections.holds(self, section: Size, category: C) -> Bool {
   section < @categories.size and @categories[section] == category
 }
 
@@ -43,7 +43,7 @@ pub fn Sections.containing(self, index: Size) -> Size {
 }
 
 // Returns the number of the category's section, after adding an empty one if it had none.
-pub fn Sections.open(edit self, category: read C) -> Size {
+pub fn Sections.open(edit self, category: C) -> Size {
   proved require @is_ordered() and @has_valid_sweeps()
   claim @has_valid_sweeps()
   claim @is_ordered() and @holds(result, category) and @agrees_with(old self)
