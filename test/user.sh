@@ -30,6 +30,9 @@ import local/sectioned { Costs, SectionedArray }
 
 type Tree = leaf | node(List<Tree>)
 
+data Layer { depth: Int, sublayers: List<Layer> }
+Layer is Ordered
+
 fn main() {
   var array = SectionedArray<Text, (Int, Text), F64>.new(), mirror = List<F64>()
   costs = Costs { per_copy: 16, per_value: 1 }
@@ -53,6 +56,9 @@ fn main() {
   trees.insert(:leaf, "bare", Map())
   trees.recategorize(:leaf, "grown")
   trees.remove(:leaf)
+
+  var layers = SectionedArray<Int, Layer, Int>.new()
+  layers.insert(1, Layer { depth: 0, sublayers: [] }, 1)
 }
 END
 expect_no_guards
