@@ -63,5 +63,6 @@ fn main() {
 END
 expect_no_guards
 
-# A release proves parts of the package again for the program's own types, and that has to pass.
-stet release
+# The program claims nothing, so its release mustn't wait on any proof about its types.
+stet release > release.txt 2>&1 || { cat release.txt; exit 1; }
+if grep '^Proved' release.txt; then exit 1; fi
