@@ -90,7 +90,7 @@ bench/scene.stet loads a renderer's scene of 64-byte values, runs its frames and
 
 The proofs are checked for Int keys, categories and values, and for the calls that the demo and the benchmarks make with their own types. Those about a whole round, about writing in place, that no other ranges cost less, and that a refused `insert` leaves even the hidden state alone, are for Ints only. That last one leaves out the layout of the keys' hash table, which no code can see. They all rely on the claims of Stet's `List` and `Set`.
 
-The claims are in sectioned.stet, rules.stet and proved.stet. Their terms are defined in rules.stet and internal/copies.stet.
+The claims are in sectioned.stet, rules.stet and proved.stet. Their terms are defined in rules.stet and copies.stet.
 
 ## What's only tested
 

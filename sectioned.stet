@@ -4,11 +4,11 @@ pub module
 
 part rules
 
-import ./internal/carry
-import ./internal/copies
-import ./internal/keyed_list { KeyedList }
-import ./internal/marks { Marks }
-import ./internal/sections { Sections }
+import ./carry
+import ./copies
+import ./keyed_list { KeyedList }
+import ./marks { Marks }
+import ./sections { Sections }
 
 // The indexes from `start` up to `end`, which is left out.
 pub type Range = copies.Range
