@@ -10,7 +10,7 @@ import ./marks { Marks }
 import ./sections { Sections }
 
 // Carries the entry at `index` toward the end of the array.
-pub fn up<K: Key + Owned, C: Key + Ordered + Copy + Owned, V: Owned>(
+internal fn up<K: Key + Owned, C: Key + Ordered + Copy + Owned, V: Owned>(
   edit entries: KeyedList<K, V>,
   edit sections: Sections<C>,
   edit marks: Marks,
@@ -37,7 +37,7 @@ pub fn up<K: Key + Owned, C: Key + Ordered + Copy + Owned, V: Owned>(
 }
 
 // Carries the entry at `index` toward the start of the array.
-pub fn down<K: Key + Owned, C: Key + Ordered + Copy + Owned, V: Owned>(
+internal fn down<K: Key + Owned, C: Key + Ordered + Copy + Owned, V: Owned>(
   edit entries: KeyedList<K, V>,
   edit sections: Sections<C>,
   edit marks: Marks,
@@ -77,7 +77,7 @@ spec fn can_carry<C: Key + Ordered + Copy + Owned>(
 }
 
 // Where the carried entry ends up.
-pub spec fn landing(old_bounds: [u32], index: Int, source: Int, target: Int) -> Int {
+internal spec fn landing(old_bounds: [u32], index: Int, source: Int, target: Int) -> Int {
   if source < target {
     old_bounds[target] - 1
   } else if target < source {
@@ -94,7 +94,7 @@ spec fn is_in_the_way(old_bounds: [u32], source: Int, target: Int, section: Int,
     or (target < section <= source and at == old_bounds[section])
 }
 
-pub spec fn is_carried<K: Key + Owned, C: Key + Ordered + Copy + Owned, V: Owned>(
+internal spec fn is_carried<K: Key + Owned, C: Key + Ordered + Copy + Owned, V: Owned>(
   entries: KeyedList<K, V>,
   sections: Sections<C>,
   old_entries: KeyedList<K, V>,
@@ -127,7 +127,7 @@ pub spec fn is_carried<K: Key + Owned, C: Key + Ordered + Copy + Owned, V: Owned
 }
 
 // The carried entry has the target's category, and every other has the one that it had.
-pub spec fn is_recategorized<K: Key + Owned, C: Key + Ordered + Copy + Owned, V: Owned>(
+internal spec fn is_recategorized<K: Key + Owned, C: Key + Ordered + Copy + Owned, V: Owned>(
   entries: KeyedList<K, V>,
   sections: Sections<C>,
   old_entries: KeyedList<K, V>,
@@ -143,7 +143,7 @@ pub spec fn is_recategorized<K: Key + Owned, C: Key + Ordered + Copy + Owned, V:
 }
 
 // An entry's index counts as changed just if it already did, or the entry has moved there.
-pub spec fn is_recorded<K: Key + Owned, C: Key + Ordered + Copy + Owned, V: Owned>(
+internal spec fn is_recorded<K: Key + Owned, C: Key + Ordered + Copy + Owned, V: Owned>(
   entries: KeyedList<K, V>,
   sections: Sections<C>,
   marks: Marks,

@@ -26,7 +26,7 @@ fn Costs.widest_gap(self) -> Int {
 
 // Returns ranges that cover the changed indexes below `size`, in ascending order. What one join
 // saves doesn't depend on any other, so deciding each gap by itself gives the cheapest plan.
-pub fn plan(changed: Marks, size: Size, costs: Costs) -> List<Range> {
+internal fn plan(changed: Marks, size: Size, costs: Costs) -> List<Range> {
   claim is_cheapest_cover(result, changed, size, costs)
   claim result.is_empty() == changed.has_none(0, size)
   claim never panics
@@ -71,7 +71,7 @@ pub fn plan(changed: Marks, size: Size, costs: Costs) -> List<Range> {
 }
 
 // Copies a range into the same indexes of a mirror, as far as the mirror reaches.
-pub fn copy_range<V: Owned + Copy>(values: [V], range: Range, edit mirror: [V]) {
+internal fn copy_range<V: Owned + Copy>(values: [V], range: Range, edit mirror: [V]) {
   require range.end <= values.size
   claim every index, value in mirror {
     identical(
@@ -87,14 +87,24 @@ pub fn copy_range<V: Owned + Copy>(values: [V], range: Range, edit mirror: [V]) 
 
 // The ranges are in order, cover every change, and can't be made cheaper by joining two of them, or
 // by trimming or splitting one.
-pub spec fn is_cheapest_cover(ranges: [Range], changed: Marks, size: Int, costs: Costs) -> Bool {
+internal spec fn is_cheapest_cover(
+  ranges: [Range],
+  changed: Marks,
+  size: Int,
+  costs: Costs,
+) -> Bool {
   covers_changes(ranges, changed, size)
     and (every range in ranges { range.end <= size and is_best_whole(range, changed, costs) })
     and every i in 1..ranges.size { are_best_apart(ranges[i - 1], ranges[i], costs) }
 }
 
 // No ranges that cover the changes cost less, whatever their order, and even if they overlap.
-pub spec fn has_no_cheaper_cover(ranges: [Range], changed: Marks, size: Int, costs: Costs) -> Bool {
+internal spec fn has_no_cheaper_cover(
+  ranges: [Range],
+  changed: Marks,
+  size: Int,
+  costs: Costs,
+) -> Bool {
   every others: List<Range> {
     if covers_changes(others, changed, size) {
       total_cost(ranges, costs) <= total_cost(others, costs)
@@ -112,7 +122,7 @@ spec fn covers_changes(ranges: [Range], changed: Marks, size: Int) -> Bool {
   }
 }
 
-pub spec fn covers(ranges: [Range], index: Int) -> Bool {
+internal spec fn covers(ranges: [Range], index: Int) -> Bool {
   any range in ranges { range.start <= index < range.end }
 }
 

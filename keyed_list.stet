@@ -1,7 +1,7 @@
 // A list whose values can also be found by key. It knows nothing about sections.
 
-pub type KeyedList<K: Key + Owned, V: Owned> {
-  pub readonly values: List<V>,
+internal type KeyedList<K: Key + Owned, V: Owned> {
+  internal readonly values: List<V>,
 
   // A Set has room for fewer than 2^32 keys, so any position or index fits in a u32.
   keys: Set<K>,
@@ -16,13 +16,13 @@ pub type KeyedList<K: Key + Owned, V: Owned> {
 }
   claim @is_linked()
 
-pub fn KeyedList.new() -> KeyedList<K, V> {
+internal fn KeyedList.new() -> KeyedList<K, V> {
   claim result.values.is_empty() and every key: K { result.place(key) == nowhere }
 
   KeyedList { values: [], keys: Set(), indexes: [], owners: [] }
 }
 
-pub fn KeyedList.index_of(self, key: K) -> Size? {
+internal fn KeyedList.index_of(self, key: K) -> Size? {
   claim if result is some(index) { index < @values.size }
   claim (result else nowhere) == @place(key) and @place(key) < @values.size
   claim if result is some(index) {
@@ -37,7 +37,7 @@ pub fn KeyedList.index_of(self, key: K) -> Size? {
   index
 }
 
-pub fn KeyedList.key_at(self, index: Int) -> read K {
+internal fn KeyedList.key_at(self, index: Int) -> read K {
   require 0 <= index < @values.size
   claim @place(result) == index
 
@@ -45,7 +45,7 @@ pub fn KeyedList.key_at(self, index: Int) -> read K {
 }
 
 // Adds a value at the end. If its key is already in the list, it returns false and changes nothing.
-pub fn KeyedList.push(edit self, take key: K, take value: V) -> Bool {
+internal fn KeyedList.push(edit self, take key: K, take value: V) -> Bool {
   claim result == ((old self).place(old key) == nowhere)
   claim identical(@values, if result { old @values + [old value] } else { old @values })
   claim result or @is_same_as(old self)
@@ -65,7 +65,7 @@ pub fn KeyedList.push(edit self, take key: K, take value: V) -> Bool {
 
 // Rotates the values at `index` and just before each of `bounds`, so that the first goes last. The
 // bounds are in ascending order, and past `index`.
-pub simd fn KeyedList.rotate_up(edit self, index: Size, bounds: [u32]) {
+internal simd fn KeyedList.rotate_up(edit self, index: Size, bounds: [u32]) {
   proved require is_ascending(bounds)
     and index < bounds[0]
     and bounds[bounds.size - 1] <= @values.size
@@ -120,7 +120,7 @@ pub simd fn KeyedList.rotate_up(edit self, index: Size, bounds: [u32]) {
 
 // Rotates the values at each of `bounds` and at `index`, so that the last goes first. The bounds
 // are in ascending order, and none is past `index`.
-pub simd fn KeyedList.rotate_down(edit self, index: Size, bounds: [u32]) {
+internal simd fn KeyedList.rotate_down(edit self, index: Size, bounds: [u32]) {
   proved require is_ascending(bounds) and bounds[bounds.size - 1] <= index < @values.size
   claim @values.size == old @values.size
   claim every key: K { identical(@value(key), (old self).value(key)) }
@@ -194,7 +194,7 @@ inline fn prefetch<V: Owned>(values: [V], owners: [u32], index: Int) {
 }
 
 // Removes the last value, whose key this has to be.
-pub fn KeyedList.pop(edit self, key: K) -> V {
+internal fn KeyedList.pop(edit self, key: K) -> V {
   proved require @values.size > 0 and @place(key) == @values.size - 1
   claim identical(old @values, @values + [result])
   claim every other: K {
@@ -210,9 +210,11 @@ pub fn KeyedList.pop(edit self, key: K) -> V {
   @values.remove(@values.size - 1)
 }
 
-pub fn KeyedList.edit_at(edit self, index: Size) -> edit V { @values[index] }
+internal fn KeyedList.edit_at(edit self, index: Size) -> edit V { @values[index] }
 
-pub fn KeyedList.edit_range(edit self, start: Size, end: Size) -> edit [V] { @values[start..end] }
+internal fn KeyedList.edit_range(edit self, start: Size, end: Size) -> edit [V] {
+  @values[start..end]
+}
 
 // The claims above are written in terms of these definitions.
 
@@ -231,7 +233,7 @@ spec fn KeyedList.is_linked(self) -> Bool {
 
 // The lists are identical, except perhaps for the layout of the keys' hash table, which no code can
 // see. `Set.put` doesn't promise to keep that, even when it adds nothing.
-pub spec fn KeyedList.is_same_as(self, other: KeyedList<K, V>) -> Bool {
+internal spec fn KeyedList.is_same_as(self, other: KeyedList<K, V>) -> Bool {
   identical(@values, other.values)
     and @indexes == other.indexes
     and @owners == other.owners
@@ -245,10 +247,10 @@ spec fn is_ascending(bounds: [u32]) -> Bool {
   }
 }
 
-pub const nowhere = -1
+internal const nowhere = -1
 
 // The index of a key's value, or `nowhere`.
-pub spec fn KeyedList.place(self, key: K) -> Int {
+internal spec fn KeyedList.place(self, key: K) -> Int {
   opaque
 
   claim result >= nowhere
@@ -261,4 +263,4 @@ pub spec fn KeyedList.place(self, key: K) -> Int {
   }
 }
 
-pub spec fn KeyedList.value(self, key: K) -> V? { @values.get(@place(key)) }
+internal spec fn KeyedList.value(self, key: K) -> V? { @values.get(@place(key)) }

@@ -3,7 +3,7 @@
 
 part of copies
 
-pub proof fn no_cover_is_cheaper(ranges: [Range], changed: Marks, size: Size, costs: Costs) {
+internal proof fn no_cover_is_cheaper(ranges: [Range], changed: Marks, size: Size, costs: Costs) {
   require is_cheapest_cover(ranges, changed, size, costs)
   claim has_no_cheaper_cover(ranges, changed, size, costs)
 

@@ -1,7 +1,7 @@
 // A set of indexes, one bit each. Unlike lib/bitset, it can list its runs of members, and clear
 // itself, without reading the words that have none.
 
-pub type Marks {
+internal type Marks {
   words: List<u64>,
 
   // A bit for each word, which is set if the word isn't 0.
@@ -11,19 +11,19 @@ pub type Marks {
     has_bit(@summary[at / 64], at % 64) == (at < @words.size and @words[at] != 0)
   }
 
-pub spec fn Marks.has(self, index: Int) -> Bool {
+internal spec fn Marks.has(self, index: Int) -> Bool {
   0 <= index and index / 64 < @words.size and has_bit(@words[index / 64], index % 64)
 }
 
 spec fn has_bit(word: u64, bit: Int) -> Bool { 0 <= bit < 64 and ((word >> bit) & 1) == 1 }
 
-pub fn Marks.new() -> Marks {
+internal fn Marks.new() -> Marks {
   claim every index: Size { not result.has(index) }
 
   Marks { words: [], summary: [] }
 }
 
-pub inline fn Marks.add(edit self, index: Size) {
+internal inline fn Marks.add(edit self, index: Size) {
   claim every other: Size { @has(other) == (other == index or (old self).has(other)) }
 
   at = index / 64
@@ -32,7 +32,7 @@ pub inline fn Marks.add(edit self, index: Size) {
   @summary[at / 64] |= u64(1) << (at % 64)
 }
 
-pub inline fn Marks.add_range(edit self, start: Size, end: Size) {
+internal inline fn Marks.add_range(edit self, start: Size, end: Size) {
   claim every index: Size {
     @has(index) == (start <= index < end or (old self).has(index))
   }
@@ -75,7 +75,7 @@ inline fn set_bits(edit words: [u64], first: Size, last: Size) {
   }
 }
 
-pub fn Marks.clear(edit self) {
+internal fn Marks.clear(edit self) {
   claim every index: Size { not @has(index) }
 
   for group, edit used in @summary {
@@ -91,7 +91,7 @@ pub fn Marks.clear(edit self) {
 // Calls `visit(done, start, end)` for each run of marked indexes, in ascending order. A run that
 // crosses from one word to the next comes in pieces, which touch. `done` is where the last run
 // ended, or 0, so that an invariant in the closure can say how far the walk has got.
-pub inline fn Marks.each_run(self, visit: fn(Int, Size, Size)) {
+internal inline fn Marks.each_run(self, visit: fn(Int, Size, Size)) {
   var done = 0
   for group, all_used in @summary {
     invariant 0 <= done <= group * 4096 and @has_none(done, group * 4096)
@@ -147,11 +147,11 @@ pub inline fn Marks.each_run(self, visit: fn(Int, Size, Size)) {
 
 // The proofs above are written in terms of these definitions.
 
-pub spec fn Marks.has_none(self, start: Int, end: Int) -> Bool {
+internal spec fn Marks.has_none(self, start: Int, end: Int) -> Bool {
   every index in start..end { not @has(index) }
 }
 
-pub spec fn Marks.is_next_run(self, after: Int, start: Int, end: Int) -> Bool {
+internal spec fn Marks.is_next_run(self, after: Int, start: Int, end: Int) -> Bool {
   after <= start < end and @has_none(after, start) and every index in start..end { @has(index) }
 }
 

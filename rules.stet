@@ -100,7 +100,7 @@ spec fn SectionedArray.category(self, key: K) -> C? { @sections.category_at(@ent
 spec fn SectionedArray.is_changed(self, index: Int) -> Bool { @sections.is_changed(@marks, index) }
 
 // No other ranges that cover the changes cost less than the reported ones. As a claim of `changes`,
-// this would be part of each user's release, where Stet couldn't prove it (see test/user.sh).
+// this would be part of a user's release that relies on those, where Stet couldn't prove it.
 pub proof fn SectionedArray.reports_the_cheapest(self, costs: Costs) {
   claim copies.has_no_cheaper_cover(@changes(costs).ranges, @changed(), @size(), costs)
 

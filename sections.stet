@@ -5,7 +5,7 @@ import ./marks { Marks }
 
 // Section s holds `categories[s]`, and runs from `bounds[s]` up to `bounds[s + 1]`. An index fits
 // in a u32, as KeyedList explains.
-pub data Sections<C: Key + Ordered + Copy + Owned> {
+internal data Sections<C: Key + Ordered + Copy + Owned> {
   categories: List<C> = [],
   bounds: List<u32> = [0],
 
@@ -19,10 +19,10 @@ pub data Sections<C: Key + Ordered + Copy + Owned> {
   swept_end: Size = 0,
 }
 
-pub fn Sections.count(self) -> Size { @categories.size }
+internal fn Sections.count(self) -> Size { @categories.size }
 
 // The number of the category's section, or the number that it would get if it has none.
-pub fn Sections.rank(self, category: C) -> Size {
+internal fn Sections.rank(self, category: C) -> Size {
   proved require @is_ordered()
   claim result <= @categories.size
   claim every section, other in @categories { (section < result) == (other < category) }
@@ -30,12 +30,12 @@ pub fn Sections.rank(self, category: C) -> Size {
   @categories.partition_point(other => other < category)
 }
 
-pub fn Sections.holds(self, section: Size, category: C) -> Bool {
+internal fn Sections.holds(self, section: Size, category: C) -> Bool {
   section < @categories.size and @categories[section] == category
 }
 
 // The number of the section that an index of the array is in.
-pub fn Sections.containing(self, index: Size) -> Size {
+internal fn Sections.containing(self, index: Size) -> Size {
   proved require @is_ordered() and index < @end()
   claim @spans(result, index) and @category_at(index) == @categories[result]
 
@@ -43,7 +43,7 @@ pub fn Sections.containing(self, index: Size) -> Size {
 }
 
 // Returns the number of the category's section, after adding an empty one if it had none.
-pub fn Sections.open(edit self, category: C) -> Size {
+internal fn Sections.open(edit self, category: C) -> Size {
   proved require @is_ordered() and @has_valid_sweeps()
   claim @has_valid_sweeps()
   claim @is_ordered() and @holds(result, category) and @agrees_with(old self)
@@ -68,7 +68,7 @@ pub fn Sections.open(edit self, category: C) -> Size {
   section
 }
 
-pub fn Sections.close_if_empty(edit self, section: Size, edit marks: Marks) {
+internal fn Sections.close_if_empty(edit self, section: Size, edit marks: Marks) {
   proved require @is_ordered() and @has_valid_sweeps() and section < @categories.size
   claim @has_valid_sweeps()
   claim @is_ordered() and @agrees_with(old self)
@@ -90,7 +90,7 @@ pub fn Sections.close_if_empty(edit self, section: Size, edit marks: Marks) {
 }
 
 // Moves the bounds numbered from `first` to `last` one index up, and adds that to their sweeps.
-pub fn Sections.raise(edit self, first: Size, last: Size) {
+internal fn Sections.raise(edit self, first: Size, last: Size) {
   proved require @has_valid_sweeps() and first <= last < @bounds.size
   proved require every number in first..last + 1 { @bounds[number] < u32.max_value() }
   claim @has_valid_sweeps() and @bounds.size == old @bounds.size
@@ -108,7 +108,7 @@ pub fn Sections.raise(edit self, first: Size, last: Size) {
   @note_sweeps(first, last)
 }
 
-pub fn Sections.lower(edit self, first: Size, last: Size) {
+internal fn Sections.lower(edit self, first: Size, last: Size) {
   proved require @has_valid_sweeps() and first <= last < @bounds.size
   proved require every number in first..last + 1 { @bounds[number] > 0 }
   claim @has_valid_sweeps() and @bounds.size == old @bounds.size
@@ -162,7 +162,7 @@ simd fn lower_all(edit bounds: [u32], edit lowest: [u32]) {
 
 // Moves a bound over an index that wasn't written to. A sweep can't skip one, so the bound's sweep
 // so far goes into `marks`, and it starts another.
-pub fn Sections.step(edit self, number: Size, to: Size, edit marks: Marks) {
+internal fn Sections.step(edit self, number: Size, to: Size, edit marks: Marks) {
   proved require @has_valid_sweeps() and number < @bounds.size and to <= u32.max_value()
   claim @has_valid_sweeps() and @bounds == (old @bounds).with_item_at(number, u32(to))
   claim @keeps_changes(marks, old self, old marks)
@@ -173,7 +173,7 @@ pub fn Sections.step(edit self, number: Size, to: Size, edit marks: Marks) {
   @highest[number] = u32(to)
 }
 
-pub fn Sections.mark_sweeps(self, edit marks: Marks) {
+internal fn Sections.mark_sweeps(self, edit marks: Marks) {
   proved require @has_valid_sweeps()
   claim every index: Size {
     marks.has(index) == (@has_swept(index) or (old marks).has(index))
@@ -182,7 +182,7 @@ pub fn Sections.mark_sweeps(self, edit marks: Marks) {
   for number in @swept_start..@swept_end { marks.add_range(@lowest[number], @highest[number]) }
 }
 
-pub fn Sections.clear_sweeps(edit self) {
+internal fn Sections.clear_sweeps(edit self) {
   proved require @has_valid_sweeps()
   claim identical(@categories, old @categories) and @bounds == old @bounds
   claim @lowest == @bounds and @highest == @bounds and @has_valid_sweeps()
@@ -197,7 +197,7 @@ pub fn Sections.clear_sweeps(edit self) {
 
 // The claims above are written in terms of these definitions.
 
-pub spec fn Sections.is_ordered(self) -> Bool {
+internal spec fn Sections.is_ordered(self) -> Bool {
   @bounds.size == @categories.size + 1
     and @bounds[0] == 0
     and (every b in 0..@bounds.size {
@@ -208,7 +208,7 @@ pub spec fn Sections.is_ordered(self) -> Bool {
     }
 }
 
-pub spec fn Sections.has_valid_sweeps(self) -> Bool {
+internal spec fn Sections.has_valid_sweeps(self) -> Bool {
   @lowest.size == @bounds.size
     and @highest.size == @bounds.size
     and @swept_start <= @swept_end <= @bounds.size
@@ -218,16 +218,16 @@ pub spec fn Sections.has_valid_sweeps(self) -> Bool {
     }
 }
 
-pub spec fn Sections.has_swept(self, index: Int) -> Bool {
+internal spec fn Sections.has_swept(self, index: Int) -> Bool {
   any number in 0..min(@lowest.size, @highest.size) { @lowest[number] <= index < @highest[number] }
 }
 
-pub spec fn Sections.is_changed(self, marks: Marks, index: Int) -> Bool {
+internal spec fn Sections.is_changed(self, marks: Marks, index: Int) -> Bool {
   marks.has(index) or @has_swept(index)
 }
 
 // The same indexes count as changed, though some may have gone from a sweep to the marks.
-pub spec fn Sections.keeps_changes(
+internal spec fn Sections.keeps_changes(
   self,
   marks: Marks,
   before: Sections<C>,
@@ -238,18 +238,18 @@ pub spec fn Sections.keeps_changes(
   }
 }
 
-pub spec fn Sections.end(self) -> Int { @bounds[@categories.size] }
+internal spec fn Sections.end(self) -> Int { @bounds[@categories.size] }
 
-pub spec fn Sections.is_empty(self, section: Int) -> Bool {
+internal spec fn Sections.is_empty(self, section: Int) -> Bool {
   @bounds[section] == @bounds[section + 1]
 }
 
-pub spec fn Sections.spans(self, section: Int, index: Int) -> Bool {
+internal spec fn Sections.spans(self, section: Int, index: Int) -> Bool {
   0 <= section < @categories.size and @bounds[section] <= index < @bounds[section + 1]
 }
 
 // The category of the section that spans an index, if any does.
-pub spec fn Sections.category_at(self, index: Int) -> C? {
+internal spec fn Sections.category_at(self, index: Int) -> C? {
   opaque
 
   claim if @is_ordered() {
@@ -263,7 +263,7 @@ pub spec fn Sections.category_at(self, index: Int) -> C? {
   @categories.get(@section_at(index))
 }
 
-pub spec fn Sections.section_at(self, index: Int) -> Int {
+internal spec fn Sections.section_at(self, index: Int) -> Int {
   opaque
 
   claim if @is_ordered() {
@@ -273,13 +273,13 @@ pub spec fn Sections.section_at(self, index: Int) -> Int {
   (@bounds.find_where(bound => bound > index) else 0) - 1
 }
 
-pub spec fn Sections.agrees_with(self, other: Sections<C>) -> Bool {
+internal spec fn Sections.agrees_with(self, other: Sections<C>) -> Bool {
   @end() == other.end()
     and every index in 0..@end() { @category_at(index) == other.category_at(index) }
 }
 
 // This table is `fewer` with one more section, which is empty and has the number `added`.
-pub spec fn Sections.adds_empty(self, fewer: Sections<C>, added: Int) -> Bool {
+internal spec fn Sections.adds_empty(self, fewer: Sections<C>, added: Int) -> Bool {
   @categories.size == fewer.categories.size + 1
     and (every s, category in @categories {
       s == added or category == fewer.categories[if s < added { s } else { s - 1 }]

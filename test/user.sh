@@ -63,6 +63,7 @@ fn main() {
 END
 expect_no_guards
 
-# The program claims nothing, so its release mustn't wait on any proof about its types.
+# The program claims nothing, so its release mustn't wait on any proof about its types. It would if a
+# function with a `proved require` were `pub`, and not `internal`.
 stet release > release.txt 2>&1 || { cat release.txt; exit 1; }
 if grep '^Proved' release.txt; then exit 1; fi
