@@ -274,6 +274,11 @@ pub fn SectionedArray.sync<K, C, V: Owned + Copy>(
     identical(mirror, @values())
   }
 
+  // Of the values that the mirror had, it writes only to those in the ranges.
+  claim every index in 0..min(mirror.size, (old mirror).size) {
+    copies.covers(result.ranges, index) or identical(mirror[index], (old mirror)[index])
+  }
+
   claim result == (old self).changes(costs)
   claim @starts_a_round(old self)
   claim never panics
@@ -285,6 +290,10 @@ pub fn SectionedArray.sync<K, C, V: Owned + Copy>(
       every index, value in mirror {
         copies.covers(changes.ranges[done..], index) or identical(value, @entries.values[index])
       }
+    }
+
+    invariant every index, value in mirror {
+      copies.covers(changes.ranges, index) or identical(value, (old mirror)[index])
     }
 
     copies.copy_range(@entries.values, range, edit mirror)

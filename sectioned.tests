@@ -162,3 +162,11 @@ test "sync fills a new mirror, even after earlier rounds" {
   array.sync(edit mirror, never_join)
   expect mirror == array.values()
 }
+
+test "sync leaves a mirror alone outside the ranges" {
+  var array = array_of("a1 a2 a3"), mirror: List<Text> = ["x", "y", "z"]
+  array.clear_changes()
+  array.remove("a1")
+  array.sync(edit mirror, never_join)
+  expect mirror.join(" ") == "a3 y"
+}
