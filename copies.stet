@@ -7,7 +7,11 @@ import ./marks { Marks }
 // The indexes from `start` up to `end`, which is left out.
 pub data Range { start: Size, end: Size } where start <= end
 
-pub fn Range.size(self) -> Size { @end - @start }
+pub fn Range.size(self) -> Size {
+  claim @start + result == @end
+
+  @end - @start
+}
 
 pub type Cost = Int where it >= 0
 

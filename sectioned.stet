@@ -135,7 +135,7 @@ pub fn SectionedArray.key_at(self, index: Int) -> read K {
 // Adds an entry. If the key is already in use, it fails and changes nothing.
 pub fn SectionedArray.insert(edit self, take key: K, category: C, take value: V) fails KeyError {
   claim if (old self).has(old key) {
-    fails
+    fails :duplicate
       and identical(@values(), (old self).values())
       and (every other: K { @entries.place(other) == (old @entries).place(other) })
       and identical(@sections, old @sections)
@@ -184,7 +184,7 @@ pub fn SectionedArray.recategorize(edit self, key: K, category: C) fails KeyErro
   claim if (old self).has(key) {
     succeeds and identical(@get(key), (old self).get(key)) and @category_of(key) == category
   } else {
-    fails and identical(self, old self)
+    fails :missing and identical(self, old self)
   }
 
   claim @keeps_other_entries(old self, key)
