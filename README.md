@@ -95,6 +95,7 @@ The claims are in sectioned.stet, rules.stet and proved.stet. Their terms are de
 ## What's only tested
 
 - The order of the values inside a section. tests/plain.tests compares every answer with a plain version's, and test/scene.sh checks the benchmark's answers at full size.
+- A mirror catches up after an upload that failed partway, even if more edits came before the next try.
 - Other types, such as Text keys, tuple categories and values that can't be copied, and that every call takes a Str for a Text, or a slice for a List.
 - The example above prints what it says, `stet check -v` shows a program that imports the package no unproved guard inside it, and such a program can be released without proving anything for its own types. test/user.sh checks those.
 

@@ -17,6 +17,7 @@ type Step<K, C> =
   | overwrite(K, Int)
   | invert_section(C)
   | sync(Costs)
+  | fail_to_upload(Costs, Id)
 
 fn widened(step: Step<Id, Category>) -> Step<Int, Int> {
   match step {
@@ -26,6 +27,7 @@ fn widened(step: Step<Id, Category>) -> Step<Int, Int> {
     :overwrite(key, value) => :overwrite(key, value)
     :invert_section(category) => :invert_section(category)
     :sync(costs) => :sync(costs)
+    :fail_to_upload(costs, count) => :fail_to_upload(costs, count)
   }
 }
 
@@ -77,6 +79,11 @@ fn World.apply(edit self, step: Step<Int, Int>) {
       }
     }
     :sync(costs) => @sync(costs)
+    :fail_to_upload(costs, count) => {
+      // It stops after `count` ranges, and the round goes on.
+      changes = @array.changes(costs)
+      upload(@array, changes.size, changes.ranges.first_items(count), edit @mirror)
+    }
   }
 
   for index in 0..@array.size() {
@@ -88,15 +95,18 @@ fn World.apply(edit self, step: Step<Int, Int>) {
   @expect_keys_find_values()
 }
 
+fn upload(array: Array, size: Size, ranges: [sectioned.Range], edit mirror: List<Int>) {
+  mirror.truncate(size)
+  mirror.grow_to(size, 0)
+  for range in ranges {
+    mirror[range.start..range.end].copy_from(array.values()[range.start..range.end])
+  }
+}
+
 fn World.sync(edit self, costs: Costs) {
   var by_hand = copy @mirror
   changes = @array.sync(edit @mirror, costs)
-  by_hand.truncate(changes.size)
-  by_hand.grow_to(changes.size, 0)
-  for range in changes.ranges {
-    by_hand[range.start..range.end].copy_from(@array.values()[range.start..range.end])
-  }
-
+  upload(@array, changes.size, changes.ranges, edit by_hand)
   expect @mirror == @array.values() and by_hand == @array.values()
 
   // Two written indexes share a copy if they touch, or if one copy of both is cheaper than two.
