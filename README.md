@@ -104,3 +104,5 @@ The times under "Speed" were measured by hand, and nothing checks them.
 ## What's checked at run time
 
 An index that's out of range for `key_at`, or a negative cost, panics. A build also keeps the package's own tests of its indexes, which `stet add` counts as unproved guards. The proofs show that none of those can fail, for the types above.
+
+Stet refuses a program that says `must not panic` and calls this package, since that line doesn't use the package's claims. Put `claim never panics` on your own function instead, as test/user.sh does. Your release then proves it for your types, unless your key or category is a recursive type.

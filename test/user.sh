@@ -67,3 +67,27 @@ expect_no_guards
 # function with a `proved require` were `pub`, and not `internal`.
 stet release > release.txt 2>&1 || { cat release.txt; exit 1; }
 if grep '^Proved' release.txt; then exit 1; fi
+
+# A program can still ask for a proof that its calls don't panic, for its own types.
+cat > src/main.stet <<'END'
+import local/sectioned { Costs, SectionedArray }
+
+fn frame(edit array: SectionedArray<Text, (Int, Text), F64>, edit uploads: List<F64>) {
+  claim never panics
+
+  array.insert("oak", (1, "tree"), 20.0)
+  if edit array.edit_value("oak") is some(value) { value = 8.0 }
+  for edit value in array.edit_section((1, "tree")) { value += 1.0 }
+  array.recategorize("oak", (0, "bush"))
+  array.remove("elm")
+
+  changes = array.take_changes(Costs { per_copy: 16, per_value: 1 })
+  for range in changes.ranges { uploads.extend(array.values()[range.start..range.end]) }
+}
+
+fn main() {
+  var array = SectionedArray<Text, (Int, Text), F64>.new(), uploads = List<F64>()
+  frame(edit array, edit uploads)
+}
+END
+stet release
