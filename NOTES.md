@@ -5,6 +5,17 @@
   exists for as long as it has items, so categories needn't be declared first.
 - SPEC.md doesn't say what "the user's costs" are. Here they're two whole numbers: a fixed cost for
   each copy, and a cost for each item that's copied.
+- Is "an old mirror" any old one? Here it's one that matched the array when the round began. `sync`
+  leaves any other wrong, with no error, as it does the second of two mirrors that are synced in
+  turn. The alternative is a mirror type that remembers its round, and is copied whole if it's behind.
+- Should a round's end be tied to its report? Here `clear_changes` also forgets any edit that came
+  after `changes`, so the mirror misses it. The alternative is for it to take the report, and keep
+  what has changed since.
+- May a caller reorder a section? Here `edit_section` lends a plain slice, and sorting it gives the
+  keys one another's values. The alternatives are to lend one value at a time, which rules out
+  working on the whole slice, or to add a `sort_section` that moves the keys too.
+- Should a refused `insert` give its value back? Here it's dropped, which closes a file or the like.
+  A caller can ask `has` first.
 
 ## Rules that must always hold
 1. Each category is one slice with no holes, and the slices are in the categories' order.

@@ -44,23 +44,23 @@ A category can be an integer, a text, a tuple such as `(layer, material)`, or an
 
 | Call | What it does |
 |-|-|
-| `insert(key, category, value)` | Adds an entry, or fails with `:duplicate`. |
+| `insert(key, category, value)` | Adds an entry, or fails with `:duplicate` and drops the value. |
 | `remove(key)` | Takes the value out and returns it, or returns none. |
 | `recategorize(key, category)` | Moves an entry to another section, or fails with `:missing`. |
 | `edit_value(key)`, `edit_section(category)` | Lend values to be changed in place, and count them as changed. Keys stay with their indexes, so don't sort the slice. |
 | `has(key)`, `get(key)`, `category_of(key)`, `index_of(key)`, `key_at(index)` | Look up one entry. |
 | `values()`, `size()`, `categories()`, `section(category)`, `range_of(category)` | Read the array or a section, without copying it. |
 | `take_changes(costs)` | Returns the array's size and the ranges to copy, and starts a new round. |
-| `changes(costs)`, `clear_changes()` | Do the same in two steps, for an upload that can fail. |
-| `sync(edit mirror, costs)` | Takes the changes and applies them to a List, or fills one that's empty. |
+| `changes(costs)`, `clear_changes()` | Do the same in two steps, for an upload that can fail. An edit between the two is never reported. |
+| `sync(edit mirror, costs)` | Takes the changes and applies them to a List, or fills one that's empty. Either way, it returns just this round's changes. |
 
-A round's ranges suit a mirror that matched the array when the round began. For any other, such as one that missed a round, copy all of `values()`. An index counts as changed once it's written to, even if it ends the round with its old value.
+A round's ranges suit a mirror that matched the array when the round began. For any other, such as one that missed a round, copy all of `values()`. `sync` can't tell that a mirror is out of date, so to keep a second one, copy the same ranges into it yourself. An index counts as changed once it's written to, even if it ends the round with its old value.
 
 Copying n values is taken to cost `per_copy + n * per_value`, so two ranges are joined when `gap * per_value < per_copy`. For a GPU, `per_value` might be a value's size in bytes, and `per_copy` the bytes that could be sent in the time that one call takes.
 
 ## Speed
 
-A lookup is one hash. If you pass a Str for a Text, or a slice for a List, it's copied first. An edit also does one swap, with no hashing, for each section that it crosses. A report reads the words of a bit set that have changes, and the bounds from the first that moved to the last. `changes` copies that set first, at one bit for each value, and `take_changes` and `sync` don't. With Int keys, an entry takes about 32 bytes besides its value.
+A lookup is one hash. If you pass a Str for a Text, or a slice for a List, it's copied first. An edit also does one swap, with no hashing, for each section that it crosses. A report reads a summary of a bit set, the set's words that have changes, and the bounds from the first that moved to the last. The set has a bit for each index that the array has ever had, and the summary has one for every 64. `changes` copies both first, and `take_changes` and `sync` don't. With Int keys, an entry takes about 32 bytes besides its value.
 
 bench/main.stet gave these times for a million values of 32 bytes, with keys in random order:
 
@@ -86,7 +86,7 @@ bench/scene.stet loads a renderer's scene of 64-byte values, runs its frames and
 - An index counts as changed just if, in this round, an edit put another entry there, or `edit_value` or `edit_section` lent it.
 - After any round of edits, copying only the reported ranges into a mirror that matched, once it has the reported size, makes it match again. `sync` does that, and also fills a mirror that's empty.
 - The ranges are in order and don't touch, and each starts and ends at an index that counts as changed. A gap is joined exactly when that's cheaper, and no other ranges that cover the changes cost less.
-- No call panics, unless memory runs out or the caller breaks one of the two rules under "What's checked at run time".
+- No call panics, unless memory runs out or the caller breaks one of the rules under "What's checked at run time".
 
 The proofs are checked for Int keys, categories and values, and for the calls that the demo and the benchmarks make with their own types. Those about a whole round, about writing in place, that no other ranges cost less, and that a refused `insert` leaves even the hidden state alone, are for Ints only. That last one leaves out the layout of the keys' hash table, which no code can see. They all rely on the claims of Stet's `List` and `Set`.
 
@@ -103,6 +103,6 @@ The times under "Speed" were measured by hand, and nothing checks them.
 
 ## What's checked at run time
 
-An index that's out of range for `key_at`, or a negative cost, panics. A build also keeps the package's own tests of its indexes, which `stet add` counts as unproved guards. The proofs show that none of those can fail, for the types above.
+An index that's out of range for `key_at`, or a negative cost, panics. An array has room for 2^32 - 1 entries, as a `Set` does, and the proofs count going past that as running out of memory. A build also keeps the package's own tests of its indexes, which `stet add` counts as unproved guards. The proofs show that none of those can fail, for the types above.
 
 Stet refuses a program that says `must not panic` and calls this package, since that line doesn't use the package's claims. Put `claim never panics` on your own function instead, as test/user.sh does. Your release then proves it for your types, unless your key or category is a recursive type.
