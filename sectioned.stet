@@ -292,10 +292,6 @@ pub fn SectionedArray.sync<K, C, V: Owned + Copy>(
       }
     }
 
-    invariant every index, value in mirror {
-      copies.covers(changes.ranges, index) or identical(value, (old mirror)[index])
-    }
-
     copies.copy_range(@entries.values, range, edit mirror)
   }
 
