@@ -46,6 +46,11 @@ pub type SectionedArray<K: Key + Owned, C: Key + Ordered + Copy + Owned, V: Owne
   claim @sections.is_ordered() and @sections.end() == @entries.values.size
   claim every section in 0..@sections.categories.size { not @sections.is_empty(section) }
   claim @sections.has_valid_sweeps()
+  // No change is forgotten, except by a call that returns it in a report. What's written through a
+  // lent value comes after the call, so proved.stet covers the two calls that lend.
+  claim every pub method except [take_changes, sync, edit_value, edit_section] {
+    @records_changes(old self)
+  }
 
 pub fn SectionedArray.new() -> SectionedArray<K, C, V> {
   claim result.size() == 0 and every key: K { not result.has(key) }
