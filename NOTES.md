@@ -8,9 +8,6 @@
 - Is "an old mirror" any old one? Here it's one that matched the array when the round began. `sync`
   leaves any other wrong, with no error, as it does the second of two mirrors that are synced in
   turn. The alternative is a mirror type that remembers its round, and is copied whole if it's behind.
-- Should a round's end be tied to its report? Here `clear_changes` also forgets any edit that came
-  after `changes`, so the mirror misses it. The alternative is for it to take the report, and keep
-  what has changed since.
 - May a caller reorder a section? Here `edit_section` lends a plain slice, and sorting it gives the
   keys one another's values. The alternatives are to lend one value at a time, which rules out
   working on the whole slice, or to add a `sort_section` that moves the keys too.
@@ -23,6 +20,9 @@
 3. A single edit moves at most one other entry per section, and that entry was at the section's edge.
 4. Copying only the reported ranges into my old mirror makes it match the array.
 5. Nearby ranges are joined exactly when one larger copy is cheaper under my costs.
-6. An index that no edit touched stays out of the changes, unless it's in a gap that was joined.
+6. An index that no edit touched stays out of the changes, unless it's in a gap that was joined, or
+   in a report that I gave back.
 7. Editing a value or a section in place leaves the other values alone, and every key's index and
    category.
+8. If I upload or give back every report, in any mix with edits, then after my next good upload my
+   buffer matches the array.

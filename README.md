@@ -51,12 +51,29 @@ A category can be an integer, a text, a tuple such as `(layer, material)`, or an
 | `has(key)`, `get(key)`, `category_of(key)`, `index_of(key)`, `key_at(index)` | Look up one entry. |
 | `values()`, `size()`, `categories()`, `section(category)`, `range_of(category)` | Read the array or a section, without copying it. |
 | `take_changes(costs)` | Returns the array's size and the ranges to copy, and starts a new round. |
-| `changes(costs)`, `clear_changes()` | Do the same in two steps, for an upload that can fail. An edit between the two is never reported. |
+| `changes(costs)` | Returns the same report, but alters nothing. |
+| `give_back(report)` | Counts a report's ranges as changed again, after an upload that failed. |
 | `sync(edit mirror, costs)` | Takes the changes and applies them to a List, or fills one that's empty. Either way, it returns just this round's changes. |
 
 A round's ranges suit a mirror that matched the array when the round began. For any other, such as one that missed a round, copy all of `values()`. `sync` can't tell that a mirror is out of date, so to keep a second one, copy the same ranges into it yourself. An index counts as changed once it's written to, even if it ends the round with its old value.
 
 Copying n values is taken to cost `per_copy + n * per_value`, so two ranges are joined when `gap * per_value < per_copy`. For a GPU, `per_value` might be a value's size in bytes, and `per_copy` the bytes that could be sent in the time that one call takes.
+
+### An upload that can fail
+
+Take the report, and give it back if the upload fails. Read its values before the next edit, which may move them or shrink the array. So if the upload runs while you go on editing, have it work from a copy of them.
+
+```stet
+fn upload_changes(edit heights: SectionedArray<Text, Text, Int>, costs: Costs) {
+  report = heights.take_changes(costs)
+  parts = report.ranges.map(range => (range.start, copy heights.values()[range.start..range.end]))
+
+  // From here on it's safe to edit. Those edits will be in the next report.
+  upload(report.size, parts) catch _ { heights.give_back(report) }
+}
+```
+
+Every index in the report's ranges that's still inside the array then counts as changed, joined gaps included. You can give reports back after further edits and rounds, in any order, and more than once. Once each one has been uploaded or given back, the next good upload makes your buffer match. Uploads have to reach the buffer in the order that their reports were taken, or older values would overwrite newer ones.
 
 ## Speed
 

@@ -228,8 +228,7 @@ pub fn SectionedArray.edit_section(edit self, category: C) -> edit [V] {
   @entries.edit_range(range.start, range.end)
 }
 
-// What a mirror needs in order to catch up with this round of edits. The round goes on, so if the
-// copying can fail, call this, and then `clear_changes` once it has worked.
+// What `take_changes` would return now. This is only a look, and the round goes on.
 pub fn SectionedArray.changes(self, costs: Costs) -> Changes {
   claim result.size == @values().size
   claim copies.is_cheapest_cover(result.ranges, @changed(), result.size, costs)
@@ -247,15 +246,8 @@ fn SectionedArray.changed(self) -> Marks {
   changed
 }
 
-// Starts a new round of edits. Call it when the mirror matches the array.
-pub fn SectionedArray.clear_changes(edit self) {
-  claim @starts_a_round(old self)
-
-  @marks.clear()
-  @sections.clear_sweeps()
-}
-
-// Returns this round's changes, and starts a new round.
+// Returns this round's changes, and starts a new round. Read the ranges' values before the next
+// edit. If they then can't be uploaded, pass the report to `give_back`.
 pub fn SectionedArray.take_changes(edit self, costs: Costs) -> Changes {
   claim result == (old self).changes(costs)
   claim @starts_a_round(old self)
@@ -264,8 +256,23 @@ pub fn SectionedArray.take_changes(edit self, costs: Costs) -> Changes {
   // The round is ending, so unlike `changes` this needs no copy of the marks.
   @sections.mark_sweeps(edit @marks)
   changes = Changes { size: @size(), ranges: copies.plan(@marks, @size(), costs) }
-  @clear_changes()
+  @marks.clear()
+  @sections.clear_sweeps()
   changes
+}
+
+// Counts every index in a report's ranges as changed again, if it's still inside the array. Reports
+// can be given back after further edits and rounds, in any order, and more than once.
+pub fn SectionedArray.give_back(edit self, report: Changes) {
+  claim every index: Size {
+    @is_changed(index)
+      == ((old self).is_changed(index) or (index < @size() and copies.covers(report.ranges, index)))
+  }
+
+  claim identical(self, SectionedArray { ..old self, marks: @marks })
+  claim never panics
+
+  for range in report.ranges { @marks.add_range(range.start, min(range.end, @size())) }
 }
 
 // Takes this round's changes and applies them to a list, which has to hold what the array did when

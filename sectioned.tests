@@ -112,7 +112,7 @@ test "an insert reports the edges that it moved, joined as the costs say" {
 
 test "moving a bound or dropping the last value needs no copy" {
   var array = array_of("a1 a2 b1 b2")
-  array.clear_changes()
+  _ = array.take_changes(never_join)
   array.recategorize("a2", 'b')
   array.remove("b2")
   expect array.changes(never_join) == Changes { size: 3, ranges: [] }
@@ -120,7 +120,7 @@ test "moving a bound or dropping the last value needs no copy" {
 
 test "a bound that moves with no copy, between edits that need one, leaves a gap in the ranges" {
   var array = array_of("a1 b1 b2 b3 b4 b5")
-  array.clear_changes()
+  _ = array.take_changes(never_join)
   array.insert("a2", 'a', "a2")
   array.recategorize("b2", 'a')
   array.insert("a3", 'a', "a3")
@@ -129,7 +129,7 @@ test "a bound that moves with no copy, between edits that need one, leaves a gap
 
 test "what changed at a section's edges is still reported once the section has gone" {
   var array = array_of("a1 a2 a3 b1 c1 c2 c3")
-  array.clear_changes()
+  _ = array.take_changes(never_join)
   array.remove("a1")
   array.remove("b1")
   expect layout(array) == "a3 a2 | c2 c3 c1" and ends(array.changes(never_join)) == "0..1 2..4"
@@ -147,7 +147,7 @@ test "a mirror follows an array that shrinks and grows in one round" {
 
 test "values that are edited in place are reported" {
   var array = array_of("a1 a2 b1 b2 c1")
-  array.clear_changes()
+  _ = array.take_changes(never_join)
   if edit array.edit_value("a1") is some(value) { value = "new" }
   for edit value in array.edit_section('b') { value.add("!") }
   expect array.edit_value("z1") is none and array.edit_section('z').is_empty()
@@ -157,7 +157,7 @@ test "values that are edited in place are reported" {
 
 test "sync fills a new mirror, even after earlier rounds" {
   var array = array_of("a1 a2"), mirror = List<Text>()
-  array.clear_changes()
+  _ = array.take_changes(never_join)
   if each(true, false) { array.insert("b1", 'b', "b1") }
   array.sync(edit mirror, never_join)
   expect mirror == array.values()
@@ -165,7 +165,7 @@ test "sync fills a new mirror, even after earlier rounds" {
 
 test "sync leaves a mirror alone outside the ranges" {
   var array = array_of("a1 a2 a3"), mirror: List<Text> = ["x", "y", "z"]
-  array.clear_changes()
+  _ = array.take_changes(never_join)
   array.remove("a1")
   array.sync(edit mirror, never_join)
   expect mirror.join(" ") == "a3 y"

@@ -17,7 +17,12 @@ expect_no_guards() {
   if grep '^deps/' check.txt; then exit 1; fi
 }
 
+# The README's examples make one program, but for the upload, which it leaves to the reader.
 sed -n '/^```stet$/,/^```$/{/^```/!p;}' "$package/README.md" > src/main.stet
+cat >> src/main.stet <<'END'
+type Offline {}
+fn upload(size: Size, parts: [(Size, List<Int>)]) { if parts.size > size { fail Offline {} } }
+END
 expect_no_guards
 stet run > output.txt
 diff - output.txt <<END
@@ -50,7 +55,7 @@ fn main() {
   Console.print("{array.section((0, "bush"))} {array.range_of((0, "bush")).size()}")
   for index in 0..array.size() { Console.print(array.key_at(index)) }
   Console.print("{array.changes(costs).size} {array.take_changes(costs).size}")
-  array.clear_changes()
+  array.give_back(array.take_changes(costs))
 
   var trees = SectionedArray<Tree, Text, Map<Text, Tree>>.new()
   trees.insert(:leaf, "bare", Map())
@@ -83,6 +88,7 @@ fn frame(edit array: SectionedArray<Text, (Int, Text), F64>, edit uploads: List<
 
   changes = array.take_changes(Costs { per_copy: 16, per_value: 1 })
   for range in changes.ranges { uploads.extend(array.values()[range.start..range.end]) }
+  array.give_back(changes)
 }
 
 fn main() {

@@ -1,5 +1,5 @@
 // The owner's worked examples. They all begin from the same five entries.
-import sectioned { Changes, Costs, SectionedArray }
+import sectioned { Changes, Costs, Range, SectionedArray }
 
 type Array = SectionedArray<Char, Int, Int>
 
@@ -27,8 +27,41 @@ fn expect_report(changes: Changes, ranges: Str, size: Int = 5) {
 test "an edit that's made during an upload is in the next report" {
   var array = start()
   set(edit array, 'a', 31)
-  expect_report(array.changes(never_join), "0..1")
+  expect_report(array.take_changes(never_join), "0..1")
   set(edit array, 'e', 41)
-  array.clear_changes()
-  expect_report(array.take_changes(never_join), "4..5")
+  set(edit array, 'a', 32)
+  expect_report(array.take_changes(never_join), "0..1 4..5")
+  expect_report(array.take_changes(never_join), "")
+}
+
+test "reports can be given back late, in any order and more than once" {
+  var array = start()
+  set(edit array, 'a', 31)
+  first = array.take_changes(never_join)
+  expect_report(first, "0..1")
+  set(edit array, 'e', 41)
+  second = array.take_changes(never_join)
+  expect_report(second, "4..5")
+  set(edit array, 'c', 21)
+  for report in [second, first, first] { array.give_back(report) }
+  expect_report(array.take_changes(never_join), "0..1 2..3 4..5")
+}
+
+test "giving back takes in a joined gap, but not an index that has gone" {
+  var array = start()
+  set(edit array, 'c', 21)
+  set(edit array, 'e', 41)
+  report = array.take_changes(Costs { per_copy: 2, per_value: 1 })
+  expect_report(report, "2..5")
+  array.remove('e')
+  array.give_back(report)
+  expect_report(array.take_changes(never_join), "2..4", size: 4)
+}
+
+test "giving back costs nothing for indexes that are far past the end" {
+  var array = start()
+  far = 1 << 55
+  ranges: List<Range> = [Range { start: far - 1, end: far }, Range { start: 3, end: far }]
+  array.give_back(Changes { size: far, ranges })
+  expect_report(array.take_changes(never_join), "3..5")
 }

@@ -80,9 +80,13 @@ fn World.apply(edit self, step: Step<Int, Int>) {
     }
     :sync(costs) => @sync(costs)
     :fail_to_upload(costs, count) => {
-      // It stops after `count` ranges, and the round goes on.
-      changes = @array.changes(costs)
+      // It stops after `count` ranges, and the report is given back.
+      changes = @array.take_changes(costs)
       upload(@array, changes.size, changes.ranges.first_items(count), edit @mirror)
+      @array.give_back(changes)
+      for range in changes.ranges {
+        for index in range.start..range.end { @written.add(index) }
+      }
     }
   }
 

@@ -82,10 +82,17 @@ fn PlainArray.changes(self, costs: Costs) -> Changes {
   Changes { size: @entries.size, ranges }
 }
 
+fn PlainArray.give_back(edit self, report: Changes) {
+  for index in 0..@entries.size {
+    if report.ranges.any(range => range.start <= index < range.end) { @written.add(index) }
+  }
+}
+
 type Pair {
   array: SectionedArray<Int, Int, Int> = SectionedArray.new(),
   plain: PlainArray = PlainArray {},
   mirror: List<Int> = [],
+  reports: List<Changes> = [],
 }
 
 fn Pair.insert(edit self, key: Int, category: Int, value: Int) {
@@ -133,6 +140,21 @@ fn Pair.expect_same(self, costs: Costs) {
   expect @array.changes(costs) == @plain.changes(costs)
 }
 
+fn Pair.take_changes(edit self, costs: Costs) {
+  report = @array.take_changes(costs)
+  expect report == @plain.changes(costs)
+  @plain.written.clear()
+  @reports.push(report)
+}
+
+// Gives back one of the reports so far, which stays on the list to be given back again.
+fn Pair.give_back(edit self, choice: Size) {
+  if @reports.is_empty() { return }
+  report = @reports[choice % @reports.size]
+  @array.give_back(report)
+  @plain.give_back(report)
+}
+
 fn Pair.sync(edit self, costs: Costs) {
   @expect_same(costs)
   expect @array.sync(edit @mirror, costs) == @plain.changes(costs)
@@ -153,7 +175,8 @@ type Step =
   | invert_value(Id)
   | invert_section(Category)
   | sync(Costs)
-  | start_again
+  | take_changes(Costs)
+  | give_back(Id)
 
 test "any edits give the plain version's answers" (first: [Category; 7], steps: List<Step>) {
   var pair = Pair {}
@@ -167,11 +190,11 @@ test "any edits give the plain version's answers" (first: [Category; 7], steps: 
       :invert_value(key) => pair.invert_value(key)
       :invert_section(category) => pair.invert_section(category)
       :sync(costs) => pair.sync(costs)
-      :start_again => {
-        pair.array.clear_changes()
-        pair.plain.written.clear()
+      :take_changes(costs) => {
+        pair.take_changes(costs)
         pair.mirror.clear()
       }
+      :give_back(choice) => pair.give_back(choice)
     }
 
     pair.expect_same(never_join)
