@@ -4,7 +4,8 @@
 // prove their guards again for its own types, and be rejected if it couldn't.
 must not panic
 
-import ./sectioned { Costs, KeyError, Range, SectionedArray }
+import ./copies
+import ./sectioned { Changes, Costs, KeyError, Range, SectionedArray }
 
 type Array = SectionedArray<Int, Int, Int>
 
@@ -14,6 +15,21 @@ pub type Edit =
   | recategorize(Int, Int)
   | overwrite(Int, Int)
   | overwrite_section(Int, List<Int>)
+  | give_back(Changes)
+
+fn apply(edit array: Array, one_edit: Edit) {
+  claim array.records_changes(old array)
+  claim terminates
+
+  match one_edit {
+    :insert(key, category, value) => array.insert(key, category, value) catch _ { return }
+    :remove(key) => _ = array.remove(key)
+    :recategorize(key, category) => array.recategorize(key, category) catch _ { return }
+    :overwrite(key, value) => overwrite(edit array, key, value)
+    :overwrite_section(category, values) => overwrite_section(edit array, category, values)
+    :give_back(report) => array.give_back(report)
+  }
+}
 
 // A mirror that matched the array matches it again, whatever edits the round had.
 pub fn edit_then_sync(edit array: Array, edit mirror: List<Int>, edits: [Edit], costs: Costs) {
@@ -25,13 +41,7 @@ pub fn edit_then_sync(edit array: Array, edit mirror: List<Int>, edits: [Edit], 
   for each_edit in edits {
     invariant if did_match { array.is_tracking(mirror) }
 
-    match each_edit {
-      :insert(key, category, value) => array.insert(key, category, value) catch _ { continue }
-      :remove(key) => _ = array.remove(key)
-      :recategorize(key, category) => array.recategorize(key, category) catch _ { continue }
-      :overwrite(key, value) => overwrite(edit array, key, value)
-      :overwrite_section(category, values) => overwrite_section(edit array, category, values)
-    }
+    apply(edit array, each_edit)
   }
 
   array.sync(edit mirror, costs)
@@ -46,6 +56,74 @@ pub fn reported_ranges(array: Array, mirror: List<Int>, costs: Costs) -> List<Ra
   }
 
   array.changes(costs).ranges
+}
+
+pub type UploadStep =
+  | change(Edit)
+  | upload(Costs)
+  | fail_to_upload(Costs, Size)  // It stops after this many ranges, and its report is held.
+  | give_back_held(Size)
+
+// If every report is uploaded or given back, in any mix with edits, then a buffer matches the array
+// after the next good upload.
+pub fn upload_or_give_back(
+  edit array: Array,
+  edit buffer: List<Int>,
+  steps: [UploadStep],
+  costs: Costs,
+) {
+  claim if old buffer == (old array).values() { buffer == array.values() }
+  claim terminates
+
+  spec did_match = buffer == array.values()
+  var held = List<Changes>()
+  for step in steps {
+    invariant if did_match { is_accounted_for(array, buffer, held) }
+
+    match step {
+      :change(one_edit) => apply(edit array, one_edit)
+      :upload(its_costs) => {
+        report = array.take_changes(its_costs)
+        upload(array.values(), report.ranges, edit buffer)
+      }
+      :fail_to_upload(its_costs, count) => {
+        report = array.take_changes(its_costs)
+        upload(array.values(), report.ranges.first_items(count), edit buffer)
+        held.push(report)
+      }
+      :give_back_held(at) => if at < held.size { array.give_back(held.remove(at)) }
+    }
+  }
+
+  for done, report in held {
+    invariant if did_match { is_accounted_for(array, buffer, held[done..]) }
+
+    array.give_back(report)
+  }
+
+  report = array.take_changes(costs)
+  upload(array.values(), report.ranges, edit buffer)
+}
+
+fn upload(values: [Int], ranges: [Range], edit buffer: List<Int>) {
+  proved require every range in ranges { range.end <= values.size }
+  claim buffer.size == values.size
+  claim every index, value in values {
+    if copies.covers(ranges, index) or (old buffer).get(index) == value { buffer[index] == value }
+  }
+
+  buffer.truncate(values.size)
+  buffer.grow_to(values.size, 0)
+  for range in ranges { copies.copy_range(values, range, edit buffer) }
+}
+
+// Wherever the buffer is wrong, the index counts as changed or is in a report that's being held.
+spec fn is_accounted_for(array: Array, buffer: [Int], held: [Changes]) -> Bool {
+  every index, value in array.values() {
+    buffer.get(index) == value
+      or array.is_changed(index)
+      or any report in held { copies.covers(report.ranges, index) }
+  }
 }
 
 // A refused insert changes nothing at all. The proof leaves out how a hash table is laid out, and

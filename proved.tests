@@ -3,21 +3,23 @@
 // There are few of these, so that edits often name the same key or category.
 type Few = Int where 0 <= it < 6
 
+fn edit_of(kind: Few, key: Few, category: Few, value: Int) -> Edit {
+  match kind {
+    0 | 1 => :insert(key, category, value)
+    2 => :remove(key)
+    3 => :recategorize(key, category)
+    4 => :overwrite(key, value)
+    else => :overwrite_section(category, [value])
+  }
+}
+
 test "a mirror catches up after any edits" (first: [Few; 5], steps: List<[Few; 3]>, costs: Costs) {
   var array = Array.new(), mirror = List<Int>()
   for key, category in first { array.insert(key, category, key) }
   array.sync(edit mirror, costs)
 
   var edits = List<Edit>()
-  for turn, [kind, key, category] in steps {
-    edits.push(match kind {
-      0 | 1 => :insert(key, category, 10 + turn)
-      2 => :remove(key)
-      3 => :recategorize(key, category)
-      4 => :overwrite(key, 10 + turn)
-      else => :overwrite_section(category, [10 + turn])
-    })
-  }
+  for turn, [kind, key, category] in steps { edits.push(edit_of(kind, key, category, 10 + turn)) }
 
   edit_then_sync(edit array, edit mirror, edits, costs)
   expect mirror == array.values()
@@ -34,4 +36,19 @@ test "a mirror is right outside the ranges" (first: [Few; 6], key: Few, to: Few,
   for index, value in array.values() {
     expect mirror[index] == value or ranges.any(range => range.start <= index < range.end)
   }
+}
+
+test "a buffer catches up after failed uploads" (first: [Few; 5], drawn: List<[Few; 4]>) {
+  var array = Array.new(), buffer = List<Int>(), steps = List<UploadStep>()
+  for key, category in first { steps.push(:change(:insert(key, category, key))) }
+  for turn, [then, kind, a, b] in drawn {
+    steps.push(:change(edit_of(kind, a, b, 10 + turn)))
+    costs = Costs { per_copy: a, per_value: 1 }
+    if then == 0 { steps.push(:upload(costs)) }
+    if then is 1 | 2 { steps.push(:fail_to_upload(costs, b / 2)) }
+    if then == 3 { steps.push(:give_back_held(b / 2)) }
+  }
+
+  upload_or_give_back(edit array, edit buffer, steps, Costs { per_copy: 0, per_value: 1 })
+  expect buffer == array.values()
 }

@@ -97,7 +97,9 @@ pub spec fn SectionedArray.is_same_as(self, before: SectionedArray<K, C, V>) -> 
 
 spec fn SectionedArray.category(self, key: K) -> C? { @sections.category_at(@entries.place(key)) }
 
-spec fn SectionedArray.is_changed(self, index: Int) -> Bool { @sections.is_changed(@marks, index) }
+internal spec fn SectionedArray.is_changed(self, index: Int) -> Bool {
+  @sections.is_changed(@marks, index)
+}
 
 // No other ranges that cover the changes cost less than the reported ones. As a claim of `changes`,
 // this would be part of a user's release that relies on those, where Stet couldn't prove it.
