@@ -65,3 +65,14 @@ test "giving back costs nothing for indexes that are far past the end" {
   array.give_back(Changes { size: far, ranges })
   expect_report(array.take_changes(never_join), "3..5")
 }
+
+test "a mirror that missed a round is copied whole" {
+  var array = start(), first = List<Int>(), second = List<Int>()
+  array.sync(edit first, never_join)
+  array.sync(edit second, never_join)
+  set(edit array, 'a', 31)
+  array.sync(edit first, never_join)
+  set(edit array, 'e', 41)
+  array.sync(edit second, never_join)
+  expect second == [31, 10, 20, 50, 41]
+}
