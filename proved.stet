@@ -47,7 +47,28 @@ pub fn edit_then_sync(edit array: Array, edit mirror: List<Int>, edits: [Edit], 
   array.sync(edit mirror, costs)
 }
 
-// So does a mirror that's updated by hand, since it's already right wherever no range reaches.
+pub type MirrorStep = change(Edit) | take_changes(Costs) | sync(Costs) | sync_another(Costs)
+
+// A mirror that's only used with one array matches it after a sync, whatever rounds it missed.
+pub fn sync_after_any_rounds(edit array: Array, steps: [MirrorStep], costs: Costs) -> List<Int> {
+  claim result == array.values()
+  claim terminates
+
+  var mirror = List<Int>(), another = List<Int>()
+  for step in steps {
+    match step {
+      :change(one_edit) => apply(edit array, one_edit)
+      :take_changes(its_costs) => _ = array.take_changes(its_costs)
+      :sync(its_costs) => array.sync(edit mirror, its_costs)
+      :sync_another(its_costs) => array.sync(edit another, its_costs)
+    }
+  }
+
+  array.sync(edit mirror, costs)
+  mirror
+}
+
+// A mirror that's updated by hand is already right wherever no range reaches.
 pub fn reported_ranges(array: Array, mirror: List<Int>, costs: Costs) -> List<Range> {
   claim if array.is_tracking(mirror) {
     every index, value in array.values() {

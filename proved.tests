@@ -52,3 +52,18 @@ test "a buffer catches up after failed uploads" (first: [Few; 5], drawn: List<[F
   upload_or_give_back(edit array, edit buffer, steps, Costs { per_copy: 0, per_value: 1 })
   expect buffer == array.values()
 }
+
+test "a mirror catches up whatever rounds it missed" (first: [Few; 5], drawn: List<[Few; 4]>) {
+  var array = Array.new(), steps = List<MirrorStep>()
+  for key, category in first { array.insert(key, category, key) }
+  for turn, [then, kind, a, b] in drawn {
+    steps.push(:change(edit_of(kind, a, b, 10 + turn)))
+    costs = Costs { per_copy: a, per_value: 1 }
+    if then is 0 | 1 { steps.push(:sync(costs)) }
+    if then == 2 { steps.push(:sync_another(costs)) }
+    if then == 3 { steps.push(:take_changes(costs)) }
+  }
+
+  mirror = sync_after_any_rounds(edit array, steps, Costs { per_copy: 0, per_value: 1 })
+  expect mirror == array.values()
+}
