@@ -5,9 +5,6 @@
   exists for as long as it has items, so categories needn't be declared first.
 - SPEC.md doesn't say what "the user's costs" are. Here they're two whole numbers: a fixed cost for
   each copy, and a cost for each item that's copied.
-- Is "an old mirror" any old one? Here it's one that matched the array when the round began. `sync`
-  leaves any other wrong, with no error, as it does the second of two mirrors that are synced in
-  turn. The alternative is a mirror type that remembers its round, and is copied whole if it's behind.
 - May a caller reorder a section? Here `edit_section` lends a plain slice, and sorting it gives the
   keys one another's values. The alternatives are to lend one value at a time, which rules out
   working on the whole slice, or to add a `sort_section` that moves the keys too.
@@ -18,7 +15,8 @@
 1. Each category is one slice with no holes, and the slices are in the categories' order.
 2. Every key finds its own value, in the category that I gave it.
 3. A single edit moves at most one other entry per section, and that entry was at the section's edge.
-4. Copying only the reported ranges into my old mirror makes it match the array.
+4. Copying only the reported ranges into a buffer that matched when the round began makes it match
+   the array again.
 5. Nearby ranges are joined exactly when one larger copy is cheaper under my costs.
 6. An index that no edit touched stays out of the changes, unless it's in a gap that was joined, or
    in a report that I gave back.
@@ -26,3 +24,4 @@
    category.
 8. If I upload or give back every report, in any mix with edits, then after my next good upload my
    buffer matches the array.
+9. After `sync`, that mirror matches its array, whatever rounds it missed.

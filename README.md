@@ -14,7 +14,7 @@ That's a frame of demo/main.stet, which is a program to start from. Build it wit
 In your project, run `stet add PATH/TO/THIS/FOLDER local/sectioned`.
 
 ```stet
-import local/sectioned { Costs, SectionedArray }
+import local/sectioned { Costs, Mirror, SectionedArray }
 
 fn main() {
   // The types are those of a key, a category and a value.
@@ -26,13 +26,14 @@ fn main() {
 
   // Starting a copy costs as much as copying 16 values.
   costs = Costs { per_copy: 16, per_value: 1 }
-  var mirror = List<Int>()
+  var mirror = Mirror<Int>.new()
   heights.sync(edit mirror, costs)
+  Console.print("{mirror.values()}")  // [3, 25, 20]
 
   if edit heights.edit_value("hazel") is some(height) { height = 8 }
   heights.recategorize("hazel", "tree")
 
-  // If the mirror isn't a List, give it changes.size values, and copy the ranges yourself.
+  // For a buffer of your own, give it changes.size values, and copy the ranges yourself.
   changes = heights.take_changes(costs)
   for range in changes.ranges {
     Console.print("{heights.values()[range.start..range.end]} at {range.start}")  // [8] at 0
@@ -53,11 +54,18 @@ A category can be an integer, a text, a tuple such as `(layer, material)`, or an
 | `take_changes(costs)` | Returns the array's size and the ranges to copy, and starts a new round. |
 | `changes(costs)` | Returns the same report, but alters nothing. |
 | `give_back(report)` | Counts a report's ranges as changed again, after an upload that failed. |
-| `sync(edit mirror, costs)` | Takes the changes and applies them to a List, or fills one that's empty. Either way, it returns just this round's changes. |
+| `sync(edit mirror, costs)` | Makes a `Mirror` match the array, starts a new round, and returns what it copied. |
+| `Mirror.new()`, `mirror.values()` | Make an empty mirror, and read one as a slice, without copying it. |
 
-A round's ranges suit a mirror that matched the array when the round began. For any other, such as one that missed a round, copy all of `values()`. `sync` can't tell that a mirror is out of date, so to keep a second one, copy the same ranges into it yourself. An index counts as changed once it's written to, even if it ends the round with its old value.
+A round's ranges suit a buffer that matched the array when the round began. For any other, copy all of `values()`. `sync` ends a round too, so if you keep both a mirror and a buffer of your own, upload or give back what `sync` returns as well. An index counts as changed once it's written to, even if it ends the round with its old value.
 
 Copying n values is taken to cost `per_copy + n * per_value`, so two ranges are joined when `gap * per_value < per_copy`. For a GPU, `per_value` might be a value's size in bytes, and `per_copy` the bytes that could be sent in the time that one call takes.
+
+### Mirrors
+
+After `sync`, a mirror matches its array, however old it was. It's behind if a round ended without it, by `take_changes` or another mirror's `sync`, while some index of the array counted as changed. A new mirror has missed every round so far. One that's behind is copied whole, and `sync` returns one range over the whole array, or none if that's empty. Any other gets just this round's ranges. So if you sync two mirrors after each round of edits, the second is copied whole every time.
+
+**A mirror belongs to one array.** Using it with another isn't detected, and can leave it wrong with no error. A copy of an array is another array, and so is an earlier copy that you put back, as for an undo. Give each a new mirror.
 
 ### An upload that can fail
 

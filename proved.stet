@@ -5,7 +5,7 @@
 must not panic
 
 import ./copies
-import ./sectioned { Changes, Costs, KeyError, Range, SectionedArray }
+import ./sectioned { Changes, Costs, KeyError, Mirror, Range, SectionedArray }
 
 type Array = SectionedArray<Int, Int, Int>
 
@@ -32,14 +32,14 @@ fn apply(edit array: Array, one_edit: Edit) {
 }
 
 // A mirror that matched the array matches it again, whatever edits the round had.
-pub fn edit_then_sync(edit array: Array, edit mirror: List<Int>, edits: [Edit], costs: Costs) {
-  claim if old mirror == (old array).values() { mirror == array.values() }
+pub fn edit_then_sync(edit array: Array, edit mirror: Mirror<Int>, edits: [Edit], costs: Costs) {
+  claim if (old mirror).values() == (old array).values() { mirror.values() == array.values() }
   claim if array.changes(costs) returns left { left.ranges.is_empty() }
   claim terminates
 
-  spec did_match = mirror == array.values()
+  spec did_match = mirror.values() == array.values()
   for each_edit in edits {
-    invariant if did_match { array.is_tracking(mirror) }
+    invariant if did_match { array.is_tracking(mirror.values()) }
 
     apply(edit array, each_edit)
   }
@@ -50,12 +50,14 @@ pub fn edit_then_sync(edit array: Array, edit mirror: List<Int>, edits: [Edit], 
 pub type MirrorStep = change(Edit) | take_changes(Costs) | sync(Costs) | sync_another(Costs)
 
 // A mirror that's only used with one array matches it after a sync, whatever rounds it missed.
-pub fn sync_after_any_rounds(edit array: Array, steps: [MirrorStep], costs: Costs) -> List<Int> {
-  claim result == array.values()
+pub fn sync_after_any_rounds(edit array: Array, steps: [MirrorStep], costs: Costs) -> Mirror<Int> {
+  claim result.values() == array.values()
   claim terminates
 
-  var mirror = List<Int>(), another = List<Int>()
+  var mirror = Mirror<Int>.new(), another = Mirror<Int>.new()
   for step in steps {
+    invariant array.can_sync(mirror)
+
     match step {
       :change(one_edit) => apply(edit array, one_edit)
       :take_changes(its_costs) => _ = array.take_changes(its_costs)

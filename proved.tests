@@ -14,7 +14,7 @@ fn edit_of(kind: Few, key: Few, category: Few, value: Int) -> Edit {
 }
 
 test "a mirror catches up after any edits" (first: [Few; 5], steps: List<[Few; 3]>, costs: Costs) {
-  var array = Array.new(), mirror = List<Int>()
+  var array = Array.new(), mirror = Mirror<Int>.new()
   for key, category in first { array.insert(key, category, key) }
   array.sync(edit mirror, costs)
 
@@ -22,19 +22,19 @@ test "a mirror catches up after any edits" (first: [Few; 5], steps: List<[Few; 3
   for turn, [kind, key, category] in steps { edits.push(edit_of(kind, key, category, 10 + turn)) }
 
   edit_then_sync(edit array, edit mirror, edits, costs)
-  expect mirror == array.values()
+  expect mirror.values() == array.values()
 }
 
 test "a mirror is right outside the ranges" (first: [Few; 6], key: Few, to: Few, costs: Costs) {
-  var array = Array.new(), mirror = List<Int>()
+  var array = Array.new(), mirror = Mirror<Int>.new()
   for id, category in first { array.insert(id, category, id) }
   array.sync(edit mirror, costs)
 
   array.insert(9, to, 9)
   array.remove(key)
-  ranges = reported_ranges(array, mirror, costs)
+  ranges = reported_ranges(array, mirror.values(), costs)
   for index, value in array.values() {
-    expect mirror[index] == value or ranges.any(range => range.start <= index < range.end)
+    expect mirror.values()[index] == value or ranges.any(range => range.start <= index < range.end)
   }
 }
 
@@ -65,5 +65,5 @@ test "a mirror catches up whatever rounds it missed" (first: [Few; 5], drawn: Li
   }
 
   mirror = sync_after_any_rounds(edit array, steps, Costs { per_copy: 0, per_value: 1 })
-  expect mirror == array.values()
+  expect mirror.values() == array.values()
 }

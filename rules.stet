@@ -79,13 +79,32 @@ pub spec fn SectionedArray.is_tracking(self, mirror: [V]) -> Bool {
   }
 }
 
-// The entries are as they were, and none is recorded as changed.
+// This is true of a new mirror, and stays true for as long as it's only synced with this array.
+pub spec fn SectionedArray.can_sync(self, mirror: Mirror<V>) -> Bool {
+  mirror.version < @version
+    or (mirror.version == @version and (@version == last_version or @is_tracking(mirror.items)))
+}
+
+// One range over the whole array, or none if it's empty.
+spec fn Changes.is_whole(self, size: Int) -> Bool {
+  @size == size
+    and @ranges.size == min(size, 1)
+    and every range in @ranges { range.start == 0 and range.end == size }
+}
+
+// The entries are as they were, and none is recorded as changed. The version goes up just if one
+// was.
 pub spec fn SectionedArray.starts_a_round(self, before: SectionedArray<K, C, V>) -> Bool {
   identical(@sections.categories, before.sections.categories)
     and @sections.bounds == before.sections.bounds
     and identical(@entries.values, before.entries.values)
     and (every key: K { @entries.place(key) == before.entries.place(key) })
-    and every index in 0..@entries.values.size { not @is_changed(index) }
+    and (every index in 0..@entries.values.size { not @is_changed(index) })
+    and if any index in 0..@entries.values.size { before.is_changed(index) } {
+      @version == min(before.version + 1, last_version)
+    } else {
+      @version == before.version
+    }
 }
 
 // Nothing differs, except perhaps for the layout of a hash table.
@@ -93,6 +112,7 @@ pub spec fn SectionedArray.is_same_as(self, before: SectionedArray<K, C, V>) -> 
   @entries.is_same_as(before.entries)
     and identical(@sections, before.sections)
     and identical(@marks, before.marks)
+    and @version == before.version
 }
 
 spec fn SectionedArray.category(self, key: K) -> C? { @sections.category_at(@entries.place(key)) }

@@ -32,6 +32,12 @@ KeyError is Shown {
   }
 }
 
+type Version = Int where it >= 1
+
+// It would take centuries to get this far. If an array did, it would stay at this version, and
+// every mirror would be copied whole. So no call has to panic, and no mirror is ever left wrong.
+const last_version = Int.max_value()
+
 // Holds values of type V under keys of type K, sorted into sections by categories of type C. The
 // values inside a section are in no particular order.
 pub type SectionedArray<K: Key + Owned, C: Key + Ordered + Copy + Owned, V: Owned> {
@@ -41,6 +47,9 @@ pub type SectionedArray<K: Key + Owned, C: Key + Ordered + Copy + Owned, V: Owne
   // An index counts as changed if it's here or in the sweep of a section's bound. A removal may
   // leave either past the end, where it means nothing.
   marks: Marks,
+
+  // This goes up whenever a round ends with changes, so a mirror can tell that it missed some.
+  version: Version,
 }
   // The sections are in order and fill the array, and none is empty.
   claim @sections.is_ordered() and @sections.end() == @entries.values.size
@@ -49,13 +58,13 @@ pub type SectionedArray<K: Key + Owned, C: Key + Ordered + Copy + Owned, V: Owne
   // No change is forgotten, except by a call that returns it in a report. What's written through a
   // lent value comes after the call, so proved.stet covers the two calls that lend.
   claim every pub method except [take_changes, sync, edit_value, edit_section] {
-    @records_changes(old self)
+    @records_changes(old self) and @version == old @version
   }
 
 pub fn SectionedArray.new() -> SectionedArray<K, C, V> {
   claim result.size() == 0 and every key: K { not result.has(key) }
 
-  SectionedArray { entries: KeyedList.new(), sections: Sections {}, marks: Marks.new() }
+  SectionedArray { entries: KeyedList.new(), sections: Sections {}, marks: Marks.new(), version: 1 }
 }
 
 pub fn SectionedArray.size(self) -> Size { @entries.values.size }
@@ -258,6 +267,7 @@ pub fn SectionedArray.take_changes(edit self, costs: Costs) -> Changes {
   changes = Changes { size: @size(), ranges: copies.plan(@marks, @size(), costs) }
   @marks.clear()
   @sections.clear_sweeps()
+  if not changes.ranges.is_empty() and @version < last_version { @version += 1 }
   changes
 }
 
@@ -275,38 +285,71 @@ pub fn SectionedArray.give_back(edit self, report: Changes) {
   for range in report.ranges { @marks.add_range(range.start, min(range.end, @size())) }
 }
 
-// Takes this round's changes and applies them to a list, which has to hold what the array did when
-// the round began, or else be empty.
+// Makes a mirror match the array, starts a new round, and returns what it copied. That's this
+// round's changes, or the whole array if the mirror missed a round that had any.
 pub fn SectionedArray.sync<K, C, V: Owned + Copy>(
   edit self,
-  edit mirror: List<V>,
+  edit mirror: Mirror<V>,
   costs: Costs,
 ) -> ignorable Changes {
-  claim if (old self).is_tracking(old mirror) or (old mirror).is_empty() {
-    identical(mirror, @values())
+  claim if (old mirror).is_behind(old @version) or (old self).is_tracking((old mirror).items) {
+    identical(mirror.items, @values())
   }
+
+  claim mirror.version == @version
 
   // Of the values that the mirror had, it writes only to those in the ranges.
-  claim every index in 0..min(mirror.size, (old mirror).size) {
-    copies.covers(result.ranges, index) or identical(mirror[index], (old mirror)[index])
+  claim every index in 0..min(mirror.items.size, (old mirror).items.size) {
+    copies.covers(result.ranges, index) or identical(mirror.items[index], (old mirror).items[index])
   }
 
-  claim result == (old self).changes(costs)
+  claim if (old mirror).is_behind(old @version) {
+    result.is_whole(@size())
+  } else {
+    result == (old self).changes(costs)
+  }
+
   claim @starts_a_round(old self)
   claim never panics
 
-  changes = @take_changes(costs)
-  mirror.truncate(changes.size)
-  for done, range in changes.ranges {
-    invariant if (old self).is_tracking(old mirror) {
-      every index, value in mirror {
-        copies.covers(changes.ranges[done..], index) or identical(value, @entries.values[index])
+  is_behind = mirror.is_behind(@version)
+  var changes = @take_changes(costs)
+  mirror.version = @version
+  if is_behind {
+    mirror.items.clear()
+    changes.ranges.clear()
+    if changes.size > 0 { changes.ranges.push(Range { start: 0, end: changes.size }) }
+  } else {
+    mirror.items.truncate(changes.size)
+    for done, range in changes.ranges {
+      invariant if (old self).is_tracking((old mirror).items) {
+        every index, value in mirror.items {
+          copies.covers(changes.ranges[done..], index) or identical(value, @entries.values[index])
+        }
       }
-    }
 
-    copies.copy_range(@entries.values, range, edit mirror)
+      copies.copy_range(@entries.values, range, edit mirror.items)
+    }
   }
 
-  mirror.extend(@entries.values[mirror.size..])
+  mirror.items.extend(@entries.values[mirror.items.size..])
   changes
+}
+
+// A copy of an array's values, which `sync` keeps up to date. Use it with just one array, since it
+// can't tell one from another.
+pub type Mirror<V: Owned> {
+  items: List<V>,
+
+  // The array's version when this was last synced, or 0 if it never was.
+  version: Int,
+}
+
+pub fn Mirror.new() -> Mirror<V> { Mirror { items: [], version: 0 } }
+
+// What the array held at this mirror's last sync.
+pub fn Mirror.values(self) -> [V] { @items }
+
+fn Mirror.is_behind(self, version: Version) -> Bool {
+  @version != version or version == last_version
 }

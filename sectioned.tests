@@ -136,13 +136,13 @@ test "what changed at a section's edges is still reported once the section has g
 }
 
 test "a mirror follows an array that shrinks and grows in one round" {
-  var array = array_of("a1 a2 a3"), mirror = List<Text>()
+  var array = array_of("a1 a2 a3"), mirror = Mirror<Text>.new()
   array.sync(edit mirror, never_join)
   array.remove("a3")
   for word in ["b1", "b2", "b3"] { array.insert(word, 'b', word) }
   array.remove("b3")
   expect ends(array.sync(edit mirror, never_join)) == "2..4"
-  expect mirror.join(" ") == "a1 a2 b1 b2"
+  expect mirror.values().join(" ") == "a1 a2 b1 b2"
 }
 
 test "values that are edited in place are reported" {
@@ -156,17 +156,31 @@ test "values that are edited in place are reported" {
 }
 
 test "sync fills a new mirror, even after earlier rounds" {
-  var array = array_of("a1 a2"), mirror = List<Text>()
+  var array = array_of("a1 a2"), mirror = Mirror<Text>.new()
   _ = array.take_changes(never_join)
   if each(true, false) { array.insert("b1", 'b', "b1") }
   array.sync(edit mirror, never_join)
-  expect mirror == array.values()
+  expect mirror.values() == array.values()
 }
 
 test "sync leaves a mirror alone outside the ranges" {
-  var array = array_of("a1 a2 a3"), mirror: List<Text> = ["x", "y", "z"]
-  _ = array.take_changes(never_join)
+  var array = array_of("a1 a2 a3"), mirror = Mirror<Text>.new()
+  array.sync(edit mirror, never_join)
+  mirror.items = ["x", "y", "z"]
   array.remove("a1")
   array.sync(edit mirror, never_join)
-  expect mirror.join(" ") == "a3 y"
+  expect mirror.values().join(" ") == "a3 y"
+}
+
+test "mirrors still match once the versions have run out" {
+  var array = array_of("a1"), first = Mirror<Text>.new(), second = Mirror<Text>.new()
+  array.version = last_version - 2
+  for word in ["a2", "a3", "a4", "a5"] {
+    array.sync(edit first, never_join)
+    expect first.values() == array.values()
+    for edit value in array.edit_section('a') { value.add("!") }
+    array.sync(edit second, never_join)
+    expect second.values() == array.values()
+    array.insert(word, 'a', word)
+  }
 }

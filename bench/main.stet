@@ -1,6 +1,6 @@
 // Times each kind of edit on a million values of 32 bytes, with the keys in random order.
 import random
-import sectioned { Costs, SectionedArray }
+import sectioned { Costs, Mirror, SectionedArray }
 
 const value_count = 1_000_000
 const frame_count = 1000
@@ -17,7 +17,7 @@ fn time<E>(name: Str, count: Int, work: fn() fails E) fails E {
 
 fn run(section_count: Int) {
   Console.print("{section_count} sections")
-  var array = SectionedArray<Int, Int, Instance>.new(), mirror = List<Instance>()
+  var array = SectionedArray<Int, Int, Instance>.new(), mirror = Mirror<Instance>.new()
   var rng = random.new(1), keys = List.filled_by(value_count, key => key)
 
   rng.shuffle(edit keys)
@@ -54,7 +54,7 @@ fn run(section_count: Int) {
     }
   })
 
-  if mirror != array.values() { panic("the mirror doesn't match") }
+  if mirror.values() != array.values() { panic("the mirror doesn't match") }
   time("remove", value_count, () => {
     for key in keys {
       value = array.remove(key) else panic("a key was lost")

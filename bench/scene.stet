@@ -4,7 +4,7 @@
 // With no arguments it runs the two scenes of the README. For another, give it the numbers of
 // values, categories and frames, and then `mixed` if a frame's kinds of edit should take turns.
 import random
-import sectioned { Costs, SectionedArray }
+import sectioned { Costs, Mirror, SectionedArray }
 
 const costs = Costs { per_copy: 4096, per_value: 64 }
 
@@ -13,7 +13,7 @@ type Instance = [F32; 16]
 
 type Scene {
   array: SectionedArray<Int, Int, Instance> = SectionedArray.new(),
-  mirror: List<Instance> = [],
+  mirror: Mirror<Instance> = Mirror.new(),
   keys: List<Int> = [],
   rng: random.Rng = random.new(1),
   keys_made: u64 = 0,
@@ -114,7 +114,10 @@ fn run(value_count: Int, category_count: Int, frame_count: Int, turns: Int = 1) 
     }
   }
 
-  if frame_count > 0 and scene.mirror != scene.array.values() { panic("the mirror doesn't match") }
+  if frame_count > 0 and scene.mirror.values() != scene.array.values() {
+    panic("the mirror doesn't match")
+  }
+
   for index in 0..scene.array.size() { scene.note(scene.array.key_at(index)) }
   time(edit unloading, () => {
     while not scene.keys.is_empty() { scene.remove() }

@@ -1,6 +1,6 @@
 // A campfire's particles, kept by kind so that each kind could be drawn in one call. Each frame
 // prints the array, with a ^ under every particle that has to be uploaded.
-import sectioned { Costs, SectionedArray }
+import sectioned { Costs, Mirror, SectionedArray }
 
 type Kind = ember | flame | smoke
 data Particle { label: Char, height: Int = 0 }
@@ -15,7 +15,7 @@ fn spawn(edit fire: Fire, kind: Kind, labels: Str) {
   for label in labels.chars { fire.insert(label, Int(kind), Particle { label }) }
 }
 
-fn end_frame(title: Str, edit fire: Fire, edit gpu_buffer: List<Particle>) {
+fn end_frame(title: Str, edit fire: Fire, edit gpu_buffer: Mirror<Particle>) {
   changes = fire.sync(edit gpu_buffer, upload_costs)
 
   var kinds = "", labels = "", uploads = ""
@@ -34,7 +34,7 @@ fn end_frame(title: Str, edit fire: Fire, edit gpu_buffer: List<Particle>) {
 }
 
 fn main() {
-  var fire = Fire.new(), gpu_buffer = List<Particle>()
+  var fire = Fire.new(), gpu_buffer = Mirror<Particle>.new()
   spawn(edit fire, :ember, "abcdefgh")
   spawn(edit fire, :flame, "ijklmnop")
   spawn(edit fire, :smoke, "qrstuvwx")
@@ -52,5 +52,5 @@ fn main() {
   for edit particle in fire.edit_section(Int(Kind.smoke)) { particle.height += 1 }
   end_frame("The smoke rises", edit fire, edit gpu_buffer)
 
-  Console.print("The buffer matches the array: {gpu_buffer == fire.values()}")
+  Console.print("The buffer matches the array: {gpu_buffer.values() == fire.values()}")
 }

@@ -27,11 +27,12 @@ expect_no_guards
 stet run > output.txt
 diff - output.txt <<END
 [3, 25, 20] [25, 20]
+[3, 25, 20]
 [8] at 0
 END
 
 cat > src/main.stet <<'END'
-import local/sectioned { Costs, SectionedArray }
+import local/sectioned { Costs, Mirror, SectionedArray }
 
 type Tree = leaf | node(List<Tree>)
 
@@ -39,11 +40,12 @@ data Layer { depth: Int, sublayers: List<Layer> }
 Layer is Ordered
 
 fn main() {
-  var array = SectionedArray<Text, (Int, Text), F64>.new(), mirror = List<F64>()
+  var array = SectionedArray<Text, (Int, Text), F64>.new(), mirror = Mirror<F64>.new()
   costs = Costs { per_copy: 16, per_value: 1 }
   array.insert("oak", (1, "tree"), 20.0)
   array.insert("elm", (1, "tree"), 25.0)
   array.sync(edit mirror, costs)
+  Console.print("{mirror.values()}")
 
   if edit array.edit_value("oak") is some(value) { value = 8.0 }
   for edit value in array.edit_section((1, "tree")) { value += 1.0 }
@@ -75,7 +77,7 @@ if grep '^Proved' release.txt; then exit 1; fi
 
 # A program can still ask for a proof that its calls don't panic, for its own types.
 cat > src/main.stet <<'END'
-import local/sectioned { Costs, SectionedArray }
+import local/sectioned { Costs, Mirror, SectionedArray }
 
 fn frame(edit array: SectionedArray<Text, (Int, Text), F64>, edit uploads: List<F64>) {
   claim never panics
@@ -89,6 +91,9 @@ fn frame(edit array: SectionedArray<Text, (Int, Text), F64>, edit uploads: List<
   changes = array.take_changes(Costs { per_copy: 16, per_value: 1 })
   for range in changes.ranges { uploads.extend(array.values()[range.start..range.end]) }
   array.give_back(changes)
+
+  var mirror = Mirror<F64>.new()
+  array.sync(edit mirror, Costs { per_copy: 16, per_value: 1 })
 }
 
 fn main() {

@@ -1,5 +1,5 @@
 // The owner's worked examples. They all begin from the same five entries.
-import sectioned { Changes, Costs, Range, SectionedArray }
+import sectioned { Changes, Costs, Mirror, Range, SectionedArray }
 
 type Array = SectionedArray<Char, Int, Int>
 
@@ -67,12 +67,46 @@ test "giving back costs nothing for indexes that are far past the end" {
 }
 
 test "a mirror that missed a round is copied whole" {
-  var array = start(), first = List<Int>(), second = List<Int>()
-  array.sync(edit first, never_join)
-  array.sync(edit second, never_join)
+  var array = start(), first = Mirror<Int>.new(), second = Mirror<Int>.new()
+  expect_report(array.sync(edit first, never_join), "0..5")
+  expect_report(array.sync(edit second, never_join), "0..5")
   set(edit array, 'a', 31)
-  array.sync(edit first, never_join)
+  expect_report(array.sync(edit first, never_join), "0..1")
   set(edit array, 'e', 41)
-  array.sync(edit second, never_join)
-  expect second == [31, 10, 20, 50, 41]
+  expect_report(array.sync(edit second, never_join), "0..5")
+  expect second.values() == [31, 10, 20, 50, 41]
+  set(edit array, 'b', 11)
+  expect_report(array.sync(edit second, never_join), "1..2")
+  expect_report(array.sync(edit first, never_join), "0..5")
+  expect first.values() == [31, 11, 20, 50, 41]
+}
+
+test "taking the changes leaves a mirror behind only if there were some" {
+  var array = start(), mirror = Mirror<Int>.new()
+  array.sync(edit mirror, never_join)
+  expect_report(array.take_changes(never_join), "")
+  set(edit array, 'b', 11)
+  expect_report(array.sync(edit mirror, never_join), "1..2")
+
+  set(edit array, 'a', 31)
+  _ = array.take_changes(never_join)
+  expect_report(array.sync(edit mirror, never_join), "0..5")
+  expect mirror.values() == [31, 11, 20, 50, 40]
+
+  set(edit array, 'a', 32)
+  _ = array.take_changes(never_join)
+  for key in "abcde".chars { array.remove(key) }
+  expect_report(array.sync(edit mirror, never_join), "", size: 0)
+  expect mirror.values().is_empty()
+}
+
+test "a round that only shrank the array leaves no mirror behind" {
+  var array = start(), mirror = Mirror<Int>.new()
+  array.sync(edit mirror, never_join)
+  set(edit array, 'e', 41)
+  array.remove('e')
+  expect_report(array.take_changes(never_join), "", size: 4)
+  array.insert('f', 2, 60)
+  expect_report(array.sync(edit mirror, never_join), "4..5")
+  expect mirror.values() == [30, 10, 20, 50, 60]
 }

@@ -1,7 +1,7 @@
 // Runs edits on an array and on a plain Map, and checks the rules of NOTES.md after each. It sees
 // only what a user of the package would.
 import random
-import sectioned { Costs, SectionedArray }
+import sectioned { Costs, Mirror, SectionedArray }
 
 type Array = SectionedArray<Int, Int, Int>
 data Entry { category: Int, value: Int }
@@ -34,7 +34,11 @@ fn widened(step: Step<Id, Category>) -> Step<Int, Int> {
 type World {
   array: Array = Array.new(),
   model: Map<Int, Entry> = Map(),
-  mirror: List<Int> = [],
+  mirror: Mirror<Int> = Mirror.new(),
+  by_hand: List<Int> = [],
+
+  // Whether a round with changes has ended without the mirror.
+  is_behind: Bool = false,
 
   // The indexes that some step has been seen to change since the last sync.
   written: Set<Int> = Set(),
@@ -82,7 +86,8 @@ fn World.apply(edit self, step: Step<Int, Int>) {
     :fail_to_upload(costs, count) => {
       // It stops after `count` ranges, and the report is given back.
       changes = @array.take_changes(costs)
-      upload(@array, changes.size, changes.ranges.first_items(count), edit @mirror)
+      upload(@array, changes.size, changes.ranges.first_items(count), edit @by_hand)
+      if not changes.ranges.is_empty() { @is_behind = true }
       @array.give_back(changes)
       for range in changes.ranges {
         for index in range.start..range.end { @written.add(index) }
@@ -108,14 +113,16 @@ fn upload(array: Array, size: Size, ranges: [sectioned.Range], edit mirror: List
 }
 
 fn World.sync(edit self, costs: Costs) {
-  var by_hand = copy @mirror
-  changes = @array.sync(edit @mirror, costs)
-  upload(@array, changes.size, changes.ranges, edit by_hand)
-  expect @mirror == @array.values() and by_hand == @array.values()
+  changes = @array.changes(costs)
+  copied = @array.sync(edit @mirror, costs)
+  upload(@array, changes.size, changes.ranges, edit @by_hand)
+  expect @mirror.values() == @array.values() and @by_hand == @array.values()
+  expect @is_behind or copied == changes
+  @is_behind = false
 
   // Two written indexes share a copy if they touch, or if one copy of both is cheaper than two.
   var expected = List<sectioned.Range>()
-  for index in @written.filter(index => index < @mirror.size).keys().sorted() {
+  for index in @written.filter(index => index < @array.size()).keys().sorted() {
     var range = sectioned.Range { start: index, end: index + 1 }
     if expected.pop() is some(last) {
       both = sectioned.Range { start: last.start, end: range.end }

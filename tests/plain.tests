@@ -1,14 +1,20 @@
 // Compares the array with a plain version of it, which does one swap at a time. They have to agree
 // on every answer, down to the order inside a section and the ranges to copy.
 import random
-import sectioned { Changes, Costs, Range, SectionedArray }
+import sectioned { Changes, Costs, Mirror, Range, SectionedArray }
 
 data Entry { key: Int, category: Int, value: Int }
+
+// There are three mirrors.
+type Which = Int where 0 <= it < 3
 
 type PlainArray {
   entries: List<Entry> = [],
   indexes: Map<Int, Size> = Map(),
   written: Set<Size> = Set(),
+
+  // For each mirror, whether a round has ended without it while some index counted as changed.
+  is_behind: [Bool; 3] = [false; 3],
 }
 
 fn PlainArray.swap(edit self, a: Size, b: Size) {
@@ -82,6 +88,22 @@ fn PlainArray.changes(self, costs: Costs) -> Changes {
   Changes { size: @entries.size, ranges }
 }
 
+fn PlainArray.take_changes(edit self, costs: Costs) -> Changes {
+  changes = @changes(costs)
+  if @written.any(index => index < @entries.size) { @is_behind = [true; 3] }
+  @written.clear()
+  changes
+}
+
+fn PlainArray.sync(edit self, mirror: Which, costs: Costs) -> Changes {
+  was_behind = @is_behind[mirror]
+  changes = @take_changes(costs)
+  @is_behind[mirror] = false
+  if not was_behind { return changes }
+  size = @entries.size
+  Changes { size, ranges: if size == 0 { [] } else { [Range { start: 0, end: size }] } }
+}
+
 fn PlainArray.give_back(edit self, report: Changes) {
   for index in 0..@entries.size {
     if report.ranges.any(range => range.start <= index < range.end) { @written.add(index) }
@@ -91,7 +113,7 @@ fn PlainArray.give_back(edit self, report: Changes) {
 type Pair {
   array: SectionedArray<Int, Int, Int> = SectionedArray.new(),
   plain: PlainArray = PlainArray {},
-  mirror: List<Int> = [],
+  mirrors: List<Mirror<Int>> = List.filled_by(3, _ => Mirror<Int>.new()),
   reports: List<Changes> = [],
 }
 
@@ -142,8 +164,7 @@ fn Pair.expect_same(self, costs: Costs) {
 
 fn Pair.take_changes(edit self, costs: Costs) {
   report = @array.take_changes(costs)
-  expect report == @plain.changes(costs)
-  @plain.written.clear()
+  expect report == @plain.take_changes(costs)
   @reports.push(report)
 }
 
@@ -155,11 +176,12 @@ fn Pair.give_back(edit self, choice: Size) {
   @plain.give_back(report)
 }
 
-fn Pair.sync(edit self, costs: Costs) {
+fn Pair.sync(edit self, costs: Costs, mirror: Which = 0) {
   @expect_same(costs)
-  expect @array.sync(edit @mirror, costs) == @plain.changes(costs)
-  expect @mirror == @array.values()
-  @plain.written.clear()
+  report = @array.sync(edit @mirrors[mirror], costs)
+  expect report == @plain.sync(mirror, costs)
+  expect @mirrors[mirror].values() == @array.values()
+  @reports.push(report)
 }
 
 const never_join = Costs { per_copy: 0, per_value: 1 }
@@ -174,7 +196,7 @@ type Step =
   | recategorize(Id, Category)
   | invert_value(Id)
   | invert_section(Category)
-  | sync(Costs)
+  | sync(Costs, Which)
   | take_changes(Costs)
   | give_back(Id)
 
@@ -189,11 +211,8 @@ test "any edits give the plain version's answers" (first: [Category; 7], steps: 
       :recategorize(key, category) => pair.recategorize(key, category)
       :invert_value(key) => pair.invert_value(key)
       :invert_section(category) => pair.invert_section(category)
-      :sync(costs) => pair.sync(costs)
-      :take_changes(costs) => {
-        pair.take_changes(costs)
-        pair.mirror.clear()
-      }
+      :sync(costs, mirror) => pair.sync(costs, mirror)
+      :take_changes(costs) => pair.take_changes(costs)
       :give_back(choice) => pair.give_back(choice)
     }
 
