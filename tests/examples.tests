@@ -110,3 +110,9 @@ test "a round that only shrank the array leaves no mirror behind" {
   expect_report(array.sync(edit mirror, never_join), "4..5")
   expect mirror.values() == [30, 10, 20, 50, 60]
 }
+
+test "sorting a section moves each key with its value" {
+  var array = start()
+  array.edit_section(1).sort()
+  expect array.values() == [10, 20, 30, 50, 40] and array.get('a') == 30
+}
