@@ -204,6 +204,16 @@ pub fn overwrite_section(edit array: Array, category: Int, new_values: [Int]) {
   if values.size == new_values.size { values.copy_from(new_values) }
 }
 
+// Sorting never changes any key's value or category, whatever it's sorted by.
+pub fn sort(edit array: Array, category: Int, depths: Map<Int, Int>) {
+  claim every key: Int {
+    array.get(key) == (old array).get(key)
+      and array.category_of(key) == (old array).category_of(key)
+  }
+
+  array.edit_section(category).sort_by(value => depths.get(value) else 0)
+}
+
 // No key has come or gone, and each has the index and the category that it had.
 spec fn keeps_every_key(array: Array, before: Array) -> Bool {
   array.size() == before.size() and every key: Int {
