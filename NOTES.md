@@ -5,16 +5,14 @@
   exists for as long as it has items, so categories needn't be declared first.
 - SPEC.md doesn't say what "the user's costs" are. Here they're two whole numbers: a fixed cost for
   each copy, and a cost for each item that's copied.
-- May a caller reorder a section? Here `edit_section` lends a plain slice, and sorting it gives the
-  keys one another's values. The alternatives are to lend one value at a time, which rules out
-  working on the whole slice, or to add a `sort_section` that moves the keys too.
 - Should a refused `insert` give its value back? Here it's dropped, which closes a file or the like.
   A caller can ask `has` first.
 
 ## Rules that must always hold
 1. Each category is one slice with no holes, and the slices are in the categories' order.
 2. Every key finds its own value, in the category that I gave it.
-3. A single edit moves at most one other entry per section, and that entry was at the section's edge.
+3. An `insert`, `remove` or `recategorize` moves at most one other entry per section, and that entry
+   was at the section's edge.
 4. Copying only the reported ranges into a buffer that matched when the round began makes it match
    the array again.
 5. Nearby ranges are joined exactly when one larger copy is cheaper under my costs.
@@ -25,3 +23,4 @@
 8. If I upload or give back every report, in any mix with edits, then after my next good upload my
    buffer matches the array.
 9. After `sync`, that mirror matches its array, whatever rounds it missed.
+10. Sorting never changes any key's value or category.

@@ -41,14 +41,15 @@ fn main() {
 }
 ```
 
-A category can be an integer, a text, a tuple such as `(layer, material)`, or any other ordered key. For a variant, pass `Int(kind)`. Sections come and go as they're needed, and the values inside one are in no particular order.
+A category can be an integer, a text, a tuple such as `(layer, material)`, or any other ordered key. For a variant, pass `Int(kind)`. Sections come and go as they're needed, and the values inside one are in no particular order until you sort it.
 
 | Call | What it does |
 |-|-|
 | `insert(key, category, value)` | Adds an entry, or fails with `:duplicate` and drops the value. |
 | `remove(key)` | Takes the value out and returns it, or returns none. |
 | `recategorize(key, category)` | Moves an entry to another section, or fails with `:missing`. |
-| `edit_value(key)`, `edit_section(category)` | Lend values to be changed in place, and count them as changed. Keys stay with their indexes, so don't sort the slice. |
+| `edit_value(key)`, `edit_section(category)` | Lend values to be changed in place, and count them as changed. Keys stay with their indexes, so don't sort the slice: use `sort_section`. |
+| `sort_section(category, sort_key)` | Sorts one section by what `sort_key` gives for each value, and moves each key with its value. |
 | `has(key)`, `get(key)`, `category_of(key)`, `index_of(key)`, `key_at(index)` | Look up one entry. |
 | `values()`, `size()`, `categories()`, `section(category)`, `range_of(category)` | Read the array or a section, without copying it. |
 | `take_changes(costs)` | Returns the array's size and the ranges to copy, and starts a new round. |
@@ -60,6 +61,12 @@ A category can be an integer, a text, a tuple such as `(layer, material)`, or an
 A round's ranges suit a buffer that matched the array when the round began. For any other, copy all of `values()`. `sync` ends a round too, so if you keep both a mirror and a buffer of your own, upload or give back what `sync` returns as well. An index counts as changed once it's written to, even if it ends the round with its old value.
 
 Copying n values is taken to cost `per_copy + n * per_value`, so two ranges are joined when `gap * per_value < per_copy`. For a GPU, `per_value` might be a value's size in bytes, and `per_copy` the bytes that could be sent in the time that one call takes.
+
+### Sorting a section
+
+`sprites.sort_section(category, sprite => sprite.depth)` puts the least depth first, and `-sprite.depth` would put it last. As with a List's `sort_by`, you can sort by a number, a text or a tuple, ties keep their present order, and a NaN goes last. Just the indexes that now hold another entry become changed. Other sections don't move, and a category with no values is left alone.
+
+A sort may move every entry in its section. The limit of one moved entry per section is for `insert`, `remove` and `recategorize`, and those needn't keep the sorted order, even of a section that they only cross. So sort after a frame's edits, and before you take its changes.
 
 ### Mirrors
 

@@ -44,6 +44,14 @@ internal fn KeyedList.key_at(self, index: Int) -> read K {
   @keys.key_at(@owners[index])
 }
 
+// `must not panic` won't use claims to prove an index in a function that takes its caller's
+// closure, but it will to prove this call's requirement.
+internal fn KeyedList.value_at(self, index: Size) -> read V {
+  proved require index < @values.size
+
+  @values[index]
+}
+
 // Adds a value at the end. If its key is already in the list, it returns false and changes nothing.
 internal fn KeyedList.push(edit self, take key: K, take value: V) -> Bool {
   claim result == ((old self).place(old key) == nowhere)
@@ -193,6 +201,40 @@ inline fn prefetch<V: Owned>(values: [V], owners: [u32], index: Int) {
   owners.prefetch(index)
 }
 
+// Moves the entry at `sources[i]` to `start + i`, for each i. The sources are those same indexes,
+// in any order.
+internal fn KeyedList.rearrange(edit self, start: Size, sources: [u32]) {
+  spec end = start + sources.size
+  proved require end <= @values.size and is_ordering_of(sources, start)
+  claim @values.size == old @values.size
+  claim every key: K { identical(@value(key), (old self).value(key)) }
+  claim every key: K {
+    was = (old self).place(key)
+    if start <= was < end {
+      start <= @place(key) < end and sources[@place(key) - start] == was
+    } else {
+      @place(key) == was
+    }
+  }
+
+  arrivals = sources.map(source => @owners[source])
+  for done, owner in arrivals {
+    invariant @is_linked() and identical(@keys, old @keys) and @values.size == old @values.size
+    invariant every i in 0..done { @owners[start + i] == arrivals[i] }
+    invariant every other, was in old @indexes {
+      identical(@values[@indexes[other]], (old @values)[was])
+        and if start <= was < end { start <= @indexes[other] < end } else { @indexes[other] == was }
+    }
+
+    (from, to) = (Int(@indexes[owner]), start + done)
+    if from == to { continue }
+    @values.swap(from, to)
+    @owners.swap(from, to)
+    @indexes[@owners[from]] = u32(from)
+    @indexes[owner] = u32(to)
+  }
+}
+
 // Removes the last value, whose key this has to be.
 internal fn KeyedList.pop(edit self, key: K) -> V {
   proved require @values.size > 0 and @place(key) == @values.size - 1
@@ -244,6 +286,13 @@ internal spec fn KeyedList.is_same_as(self, other: KeyedList<K, V>) -> Bool {
 spec fn is_ascending(bounds: [u32]) -> Bool {
   not bounds.is_empty() and every b in 0..bounds.size {
     every a in 0..b { bounds[a] < bounds[b] }
+  }
+}
+
+// Each index from `start` up to `start + sources.size` is in `sources` once.
+internal spec fn is_ordering_of(sources: [u32], start: Int) -> Bool {
+  every b, source in sources {
+    start <= source < start + sources.size and every a in 0..b { sources[a] != source }
   }
 }
 

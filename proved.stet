@@ -15,6 +15,7 @@ pub type Edit =
   | recategorize(Int, Int)
   | overwrite(Int, Int)
   | overwrite_section(Int, List<Int>)
+  | sort(Int, Map<Int, Int>)
   | give_back(Changes)
 
 fn apply(edit array: Array, one_edit: Edit) {
@@ -27,6 +28,7 @@ fn apply(edit array: Array, one_edit: Edit) {
     :recategorize(key, category) => array.recategorize(key, category) catch _ { return }
     :overwrite(key, value) => overwrite(edit array, key, value)
     :overwrite_section(category, values) => overwrite_section(edit array, category, values)
+    :sort(category, depths) => sort(edit array, category, depths)
     :give_back(report) => array.give_back(report)
   }
 }
@@ -211,8 +213,29 @@ pub fn sort(edit array: Array, category: Int, depths: Map<Int, Int>) {
       and array.category_of(key) == (old array).category_of(key)
   }
 
-  array.edit_section(category).sort_by(value => depths.get(value) else 0)
+  // The section is in order, and of two entries that tie, the first is the one that was first.
+  claim every a: Int, b: Int {
+    if array.category_of(a) == category
+        and array.category_of(b) == category
+        and array.get(a) is some(a_value)
+        and array.get(b) is some(b_value)
+        and array.index_of(a) is some(a_index)
+        and array.index_of(b) is some(b_index)
+        and (old array).index_of(a) is some(a_was)
+        and (old array).index_of(b) is some(b_was) {
+      (a_index < b_index)
+        == (depth(depths, a_value) < depth(depths, b_value)
+          or (depth(depths, a_value) == depth(depths, b_value) and a_was < b_was))
+    }
+  }
+
+  claim never panics
+
+  array.sort_section(category, value => depth(depths, value))
 }
+
+// The depths stand for any way of ordering Ints.
+fn depth(depths: Map<Int, Int>, value: Int) -> Int { depths.get(value) else 0 }
 
 // No key has come or gone, and each has the index and the category that it had.
 spec fn keeps_every_key(array: Array, before: Array) -> Bool {

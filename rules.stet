@@ -44,6 +44,20 @@ spec fn SectionedArray.leaves_in_place(
   }
 }
 
+// Every key has the value and the category that it had, and only those in the range have moved.
+pub spec fn SectionedArray.only_reorders(
+  self,
+  before: SectionedArray<K, C, V>,
+  range: Range,
+) -> Bool {
+  identical(@sections, before.sections) and every key: K {
+    was = before.entries.place(key)
+    identical(@entries.value(key), before.entries.value(key))
+      and @category(key) == before.category(key)
+      and (range.start <= was < range.end or @entries.place(key) == was)
+  }
+}
+
 // Every index that's new, or has another value, is recorded as changed, and no record is lost.
 pub spec fn SectionedArray.records_changes(self, before: SectionedArray<K, C, V>) -> Bool {
   every index, value in @entries.values {

@@ -39,7 +39,7 @@ type Version = Int where it >= 1
 const last_version = Int.max_value()
 
 // Holds values of type V under keys of type K, sorted into sections by categories of type C. The
-// values inside a section are in no particular order.
+// values inside a section are in no particular order, except just after `sort_section`.
 pub type SectionedArray<K: Key + Owned, C: Key + Ordered + Copy + Owned, V: Owned> {
   entries: KeyedList<K, V>,
   sections: Sections<C>,
@@ -230,11 +230,40 @@ pub fn SectionedArray.edit_value(edit self, key: K) -> edit V? {
 }
 
 // Lends a category's values to be changed in place, and counts them all as changed. Each key stays
-// with its index, so sorting the slice would give the keys one another's values.
+// with its index, so sorting the slice would give the keys one another's values. Use
+// `sort_section`.
 pub fn SectionedArray.edit_section(edit self, category: C) -> edit [V] {
   range = @range_of(category)
   @marks.add_range(range.start, range.end)
   @entries.edit_range(range.start, range.end)
+}
+
+// Sorts a category's entries by what `sort_key` gives for their values, least first, as in
+// `array.sort_section(category, sprite => sprite.depth)`. Ties keep their order, and a NaN goes
+// last. Only the indexes that now hold another entry count as changed.
+pub fn SectionedArray.sort_section<K, C, V, O: Ordered>(
+  edit self,
+  category: C,
+  sort_key: fn(V) -> O,
+) {
+  claim @only_reorders(old self, (old self).range_of(category))
+  claim @records_changes(old self) by { @moves_are_the_changes(old self) }
+  claim @records_just_moves(old self)
+
+  range = @range_of(category)
+  var sources = List.filled_by(range.size(), offset => u32(range.start + offset))
+  sources.sort_by(source => sort_key(@entries.value_at(source)))
+  @entries.rearrange(range.start, sources)
+  for offset, source in sources {
+    invariant every index: Size {
+      @marks.has(index)
+        == ((old @marks).has(index)
+          or (range.start <= index < range.start + offset
+            and sources[index - range.start] != index))
+    }
+
+    if source != range.start + offset { @marks.add(range.start + offset) }
+  }
 }
 
 // What `take_changes` would return now. This is only a look, and the round goes on.

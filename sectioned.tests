@@ -94,6 +94,30 @@ test "a value needn't be one that can be copied" {
   expect array.remove(2)?.id == 20 and array.get(1)?.id == 10
 }
 
+test "values that can't be copied can be sorted" {
+  var array = SectionedArray<Int, Int, Texture>.new()
+  for id in [2, 3, 1] { array.insert(id, 0, Texture { id }) }
+  array.sort_section(0, texture => -texture.id)
+  expect array.values().map(texture => texture.id) == [3, 2, 1] and array.get(2)?.id == 2
+}
+
+test "a section can be sorted by a depth, with both zeros tied and each NaN last" {
+  var array = SectionedArray<Int, Int, F64>.new()
+  nan = 0.0 / 0.0
+  for key, depth in [nan, 0.0, F64.infinity(), -0.0, -nan, -1.5, 0.0] {
+    array.insert(key, 0, depth)
+  }
+
+  array.sort_section(0, depth => depth)
+  expect List.filled_by(7, index => array.key_at(index)) == [5, 1, 3, 6, 2, 0, 4]
+}
+
+test "a section can be sorted by several things, which may be borrowed from the value" {
+  var array = array_of("b2 b10 a2 b1 a1 b11")
+  array.sort_section('b', word => (-word.size, word[..]))
+  expect layout(array) == "a2 a1 | b10 b11 b1 b2" and array.get("b2") == "b2"
+}
+
 const never_join = Costs { per_copy: 0, per_value: 1 }
 
 fn ends(changes: Changes) -> Text {

@@ -54,6 +54,14 @@ fn run(section_count: Int) {
     }
   })
 
+  // Each sort is of the first section, and the times are for each of its values.
+  for edit value in array.edit_section(0) { value[2] = F32(rng.float()) }
+  var plain = copy array.section(0)
+  time("sort a List, to compare", plain.size, () => plain.sort_by(value => value[2]))
+  time("sort a section", plain.size, () => array.sort_section(0, value => value[2]))
+  if plain != array.section(0) { panic("the sorts disagree") }
+
+  array.sync(edit mirror, costs)
   if mirror.values() != array.values() { panic("the mirror doesn't match") }
   time("remove", value_count, () => {
     for key in keys {

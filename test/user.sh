@@ -49,6 +49,7 @@ fn main() {
 
   if edit array.edit_value("oak") is some(value) { value = 8.0 }
   for edit value in array.edit_section((1, "tree")) { value += 1.0 }
+  array.sort_section((1, "tree"), height => -height)
   array.recategorize("elm", (0, "bush"))
   array.remove("oak")
 
@@ -85,6 +86,7 @@ fn frame(edit array: SectionedArray<Text, (Int, Text), F64>, edit uploads: List<
   array.insert("oak", (1, "tree"), 20.0)
   if edit array.edit_value("oak") is some(value) { value = 8.0 }
   for edit value in array.edit_section((1, "tree")) { value += 1.0 }
+  array.sort_section((1, "tree"), height => -height)
   array.recategorize("oak", (0, "bush"))
   array.remove("elm")
 

@@ -11,6 +11,7 @@ test "every call takes a Str for a Text" (key: Text, category: Text) {
 
   if edit array.edit_value(name) is some(value) { value += 10 }
   for edit value in array.edit_section(first) { value += 100 }
+  array.sort_section(first, value => value)
   array.recategorize(name, second[..])
   expect array.section(first).is_empty() and array.section(second[..]) == [111]
   expect array.remove(name) == 111
@@ -25,6 +26,7 @@ test "every call takes a slice for a List" (key: List<u8>, category: List<Int>) 
 
   if edit array.edit_value(name) is some(value) { value += 10 }
   for edit value in array.edit_section(first) { value += 100 }
+  array.sort_section(first, value => value)
   array.recategorize(name, second[..])
   expect array.section(first).is_empty() and array.section(second[..]) == [111]
   expect array.remove(name) == 111
@@ -38,5 +40,6 @@ test "an edit takes a key or a category that's borrowed from the array itself" {
   if edit array.edit_value(array.key_at(0)) is some(height) { height = 8 }
   array.recategorize(array.key_at(0), try array.category_of("oak"))
   for edit height in array.edit_section(try array.category_of("elm")) { height += 1 }
+  array.sort_section(try array.category_of("elm"), height => height)
   expect array.remove(array.key_at(0)) == 9 and array.get("oak") == 21 and array.get("elm") == 26
 }

@@ -111,8 +111,34 @@ test "a round that only shrank the array leaves no mirror behind" {
   expect mirror.values() == [30, 10, 20, 50, 60]
 }
 
+fn keys(array: Array) -> Text {
+  List.filled_by(array.size(), index => "{array.key_at(index)}").join("")
+}
+
 test "sorting a section moves each key with its value" {
   var array = start()
-  array.edit_section(1).sort()
-  expect array.values() == [10, 20, 30, 50, 40] and array.get('a') == 30
+  array.sort_section(1, value => value)
+  expect array.values() == [10, 20, 30, 50, 40] and keys(array) == "bcade" and array.get('a') == 30
+  expect_report(array.take_changes(never_join), "0..3")
+  array.sort_section(1, value => value)
+  array.sort_section(9, value => value)
+  expect_report(array.take_changes(never_join), "")
+}
+
+test "an entry that a sort leaves in its place isn't reported" {
+  var array = start()
+  set(edit array, 'b', 25)
+  _ = array.take_changes(never_join)
+  array.sort_section(1, value => value)
+  expect keys(array) == "cbade"
+  expect_report(array.take_changes(never_join), "0..1 2..3")
+}
+
+test "ties keep their order, and an index with another entry is reported even if it's equal" {
+  var array = start()
+  set(edit array, 'b', 30)
+  _ = array.take_changes(never_join)
+  array.sort_section(1, value => value)
+  expect array.values() == [20, 30, 30, 50, 40] and keys(array) == "cabde"
+  expect_report(array.take_changes(never_join), "0..3")
 }

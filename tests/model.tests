@@ -16,6 +16,7 @@ type Step<K, C> =
   | recategorize(K, C)
   | overwrite(K, Int)
   | invert_section(C)
+  | sort_section(C)
   | sync(Costs)
   | fail_to_upload(Costs, Id)
 
@@ -26,6 +27,7 @@ fn widened(step: Step<Id, Category>) -> Step<Int, Int> {
     :recategorize(key, category) => :recategorize(key, category)
     :overwrite(key, value) => :overwrite(key, value)
     :invert_section(category) => :invert_section(category)
+    :sort_section(category) => :sort_section(category)
     :sync(costs) => :sync(costs)
     :fail_to_upload(costs, count) => :fail_to_upload(costs, count)
   }
@@ -82,6 +84,7 @@ fn World.apply(edit self, step: Step<Int, Int>) {
         if entry.category == category { entry.value = ~entry.value }
       }
     }
+    :sort_section(category) => @array.sort_section(category, value => value)
     :sync(costs) => @sync(costs)
     :fail_to_upload(costs, count) => {
       // It stops after `count` ranges, and the report is given back.
@@ -192,13 +195,14 @@ test "a long run of edits keeps the rules" {
   for turn in 0..1500 {
     key = rng.below(250)
     category = rng.below(categories)
-    world.apply(match rng.below(9) {
+    world.apply(match rng.below(10) {
       0 => :insert(key, category, turn)
       1 => :remove(key)
       2 => :recategorize(key, category)
       3 => :sync(Costs { per_copy: rng.below(30), per_value: rng.below(4) })
       4 => :overwrite(key, turn)
       5 => :invert_section(category)
+      6 => :sort_section(category)
       else => if turn < 750 { :insert(key, category, turn) } else { :remove(key) }
     })
   }

@@ -52,6 +52,24 @@ fn PlainArray.range_of(self, category: Int) -> Range {
   }
 }
 
+// Each entry sinks past the deeper ones before it, so it never passes one that it ties with.
+fn PlainArray.sort_section(edit self, category: Int, depth: fn(Int) -> Int) {
+  before = copy @entries
+  range = @range_of(category)
+  for next in range.start..range.end {
+    var at = next
+    while at > range.start and depth(@entries[at - 1].value) > depth(@entries[at].value) {
+      @entries.swap(at - 1, at)
+      at -= 1
+    }
+  }
+
+  for index, entry in @entries {
+    @indexes[entry.key] = index
+    if entry.key != before[index].key { @written.add(index) }
+  }
+}
+
 // An entry has this category as it comes and goes. No test gives it to one that stays.
 const past_the_end = Int.max_value()
 
@@ -152,6 +170,12 @@ fn Pair.invert_plain(edit self, index: Size) {
   @plain.written.add(index)
 }
 
+// The fewer depths there are, the more values tie.
+fn Pair.sort_section(edit self, category: Int, depths: Int) {
+  @array.sort_section(category, value => value % depths)
+  @plain.sort_section(category, value => value % depths)
+}
+
 fn Pair.expect_same(self, costs: Costs) {
   expect @array.values() == @plain.entries.map(entry => entry.value)
   for index, entry in @plain.entries {
@@ -196,6 +220,7 @@ type Step =
   | recategorize(Id, Category)
   | invert_value(Id)
   | invert_section(Category)
+  | sort_section(Category, Id)
   | sync(Costs, Which)
   | take_changes(Costs)
   | give_back(Id)
@@ -211,6 +236,7 @@ test "any edits give the plain version's answers" (first: [Category; 7], steps: 
       :recategorize(key, category) => pair.recategorize(key, category)
       :invert_value(key) => pair.invert_value(key)
       :invert_section(category) => pair.invert_section(category)
+      :sort_section(category, depths) => pair.sort_section(category, depths + 1)
       :sync(costs, mirror) => pair.sync(costs, mirror)
       :take_changes(costs) => pair.take_changes(costs)
       :give_back(choice) => pair.give_back(choice)
@@ -245,6 +271,7 @@ test "a scene gives the plain version's answers, from loading to unloading" {
       pair.invert_section(rng.below(category_count))
     }
 
+    if frame % 4 == 1 { pair.sort_section(uneven(edit rng, category_count), 50) }
     for _ in 0..5 { pair.invert_value(keys[rng.below(keys.size)]) }
     pair.sync(if frame < 6 { never_join } else { Costs { per_copy: 4096, per_value: 64 } })
   }
