@@ -1,12 +1,7 @@
 # Notes
 
 ## Open questions
-- SPEC.md doesn't say what a category is. Here it's a value of any ordered type, and its section
-  exists for as long as it has items, so categories needn't be declared first.
-- SPEC.md doesn't say what "the user's costs" are. Here they're two whole numbers: a fixed cost for
-  each copy, and a cost for each item that's copied.
-- Should a refused `insert` give its value back? Here it's dropped, which closes a file or the like.
-  A caller can ask `has` first.
+None.
 
 ## Rules that must always hold
 1. Each category is one slice with no holes, and the slices are in the categories' order.

@@ -92,7 +92,9 @@ Every index in the report's ranges that's still inside the array then counts as 
 
 ## Speed
 
-A lookup is one hash. If you pass a Str for a Text, or a slice for a List, it's copied first. An edit also does one swap, with no hashing, for each section that it crosses. A report reads a summary of a bit set, the set's words that have changes, and the bounds from the first that moved to the last. The set has a bit for each index that the array has ever had, and the summary has one for every 64. `changes` copies both first, and `take_changes` and `sync` don't. With Int keys, an entry takes about 32 bytes besides its value.
+A lookup is one hash. If you pass a Str for a Text, or a slice for a List, it's copied first. An insert, a removal or a change of category also does one swap, with no hashing, for each section that it crosses. A report reads a summary of a bit set, the set's words that have changes, and the bounds from the first that moved to the last. The set has a bit for each index that the array has ever had, and the summary has one for every 64. `changes` copies both first, and `take_changes` and `sync` don't. With Int keys, an entry takes about 32 bytes besides its value.
+
+`sort_section` is a List's `sort_by` on the section's indexes, and then at most one swap for each entry. While it runs, it needs 8 bytes for each, besides what the sort needs. On values in random order, it took 1 to 1.5 times as long as `sort_by` on a List of them. A section that's already in order takes 2 to 4 ns for each value, with a number as the key.
 
 bench/main.stet gave these times for a million values of 32 bytes, with keys in random order:
 
@@ -115,21 +117,25 @@ bench/scene.stet loads a renderer's scene of 64-byte values, runs its frames and
 - `insert`, `remove` and `recategorize` do what's asked, and every other key keeps its value and its category. They refuse only a duplicate or missing key, and then change nothing.
 - Each of those moves at most one other entry per section, and that entry was the section's first or last.
 - Writing through `edit_value` or `edit_section` changes only that key's or that section's values. Every key keeps its index and its category.
-- An index counts as changed just if, in this round, an edit put another entry there, or `edit_value` or `edit_section` lent it.
-- After any round of edits, copying only the reported ranges into a mirror that matched, once it has the reported size, makes it match again. `sync` does that, and also fills a mirror that's empty.
-- The ranges are in order and don't touch, and each starts and ends at an index that counts as changed. A gap is joined exactly when that's cheaper, and no other ranges that cover the changes cost less.
-- No call panics, unless memory runs out or the caller breaks one of the rules under "What's checked at run time".
+- `sort_section` changes no key's value or category, and moves nothing outside its section. It leaves the section in order, with ties in the order that they had.
+- An index counts as changed just if, in this round, an edit or a sort put another entry there, `edit_value` or `edit_section` lent it, or it was in a report that was given back. `give_back` changes nothing else, and only `take_changes` and `sync` forget a change.
+- After any round of edits, copying only the reported ranges into a buffer that matched, once it has the reported size, makes it match again.
+- If every report is uploaded or given back, in any mix with edits, the buffer matches after the next good upload, even if some uploads stopped partway. In the proof, an upload writes its values before the next edit.
+- After `sync`, a mirror that's only used with that array matches it, whatever rounds it missed. `sync` returns the whole array if it finds the mirror behind, and otherwise this round's ranges. It overwrites nothing outside what it returns.
+- This round's ranges are in order and don't touch, and each starts and ends at an index that counts as changed. A gap is joined exactly when that's cheaper, and no other ranges that cover the changes cost less.
+- No call panics, unless memory runs out, your `sort_key` panics, or the caller breaks one of the rules under "What's checked at run time".
 
-The proofs are checked for Int keys, categories and values, and for the calls that the demo and the benchmarks make with their own types. Those about a whole round, about writing in place, that no other ranges cost less, and that a refused `insert` leaves even the hidden state alone, are for Ints only. That last one leaves out the layout of the keys' hash table, which no code can see. They all rely on the claims of Stet's `List` and `Set`.
+The proofs are checked for Int keys, categories and values, and for the calls that the demo and the benchmarks make with their own types. Those about whole rounds, about writing in place, about a sort's order, that no other ranges cost less, and that a refused `insert` leaves even the hidden state alone, are for Ints only. That last one leaves out the layout of the keys' hash table, which no code can see. They all rely on the claims of Stet's `List` and `Set`, and on its word that `sort_by` asks only for the keys of the list's own items.
 
 The claims are in sectioned.stet, rules.stet and proved.stet. Their terms are defined in rules.stet and copies.stet.
 
 ## What's only tested
 
-- The order of the values inside a section. tests/plain.tests compares every answer with a plain version's, and test/scene.sh checks the benchmark's answers at full size.
-- A mirror catches up after an upload that failed partway, even if more edits came before the next try.
+- The order that `insert`, `remove` and `recategorize` leave inside a section. tests/plain.tests compares every answer with a plain version's, and test/scene.sh checks the benchmark's answers at full size.
+- `sync` finds a mirror behind just when "Mirrors" says that it is, so that no other is copied whole. tests/plain.tests compares that too.
+- The order of a sort by floats, texts or tuples.
 - Other types, such as Text keys, tuple categories and values that can't be copied, and that every call takes a Str for a Text, or a slice for a List.
-- The example above prints what it says, `stet check -v` shows a program that imports the package no unproved guard inside it, and such a program can be released without proving anything for its own types. test/user.sh checks those.
+- The examples above compile, the first prints what it says, `stet check -v` shows a program that imports the package no unproved guard inside it, and such a program can be released without proving anything for its own types. test/user.sh checks those.
 
 The times under "Speed" were measured by hand, and nothing checks them.
 
