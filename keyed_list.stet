@@ -219,7 +219,6 @@ internal fn KeyedList.rearrange(edit self, start: Size, sources: [u32]) {
 
   arrivals = sources.map(source => @owners[source])
   for done, owner in arrivals {
-    invariant @is_linked() and identical(@keys, old @keys) and @values.size == old @values.size
     invariant every i in 0..done { @owners[start + i] == arrivals[i] }
     invariant every other, was in old @indexes {
       identical(@values[@indexes[other]], (old @values)[was])

@@ -41,6 +41,7 @@ pub fn edit_then_sync(edit array: Array, edit mirror: Mirror<Int>, edits: [Edit]
 
   spec did_match = mirror.values() == array.values()
   for each_edit in edits {
+    // The mirror is only ever wrong at indexes that count as changed.
     invariant if did_match { array.is_tracking(mirror.values()) }
 
     apply(edit array, each_edit)
