@@ -94,7 +94,7 @@ Every index in the report's ranges that's still inside the array then counts as 
 
 A lookup is one hash. If you pass a Str for a Text, or a slice for a List, it's copied first. An insert, a removal or a change of category also does one swap, with no hashing, for each section that it crosses. A report reads a summary of a bit set, the set's words that have changes, and the bounds from the first that moved to the last. The set has a bit for each index that the array has ever had, and the summary has one for every 64. `changes` copies both first, and `take_changes` and `sync` don't. With Int keys, an entry takes about 32 bytes besides its value.
 
-`sort_section` is a List's `sort_by` on the section's indexes, and then at most one swap for each entry. While it runs, it needs 8 bytes for each, besides what the sort needs. On values in random order, it took 1 to 1.5 times as long as `sort_by` on a List of them. A section that's already in order takes 2 to 4 ns for each value, with a number as the key.
+`sort_section` is a List's `sort_by` on the section's indexes, and then at most one swap for each entry. While it runs, it needs 8 bytes for each, besides what the sort needs. On values in random order, it took 1 to 1.5 times as long as `sort_by` on a List of them for up to 2 million, and 1.8 times for 40 million. A section that's already in order takes 2 to 4 ns for each value, with a number as the key.
 
 bench/main.stet gave these times for a million values of 32 bytes, with keys in random order:
 
@@ -133,7 +133,7 @@ The claims are in sectioned.stet, rules.stet and proved.stet. Their terms are de
 
 - The order that `insert`, `remove` and `recategorize` leave inside a section. tests/plain.tests compares every answer with a plain version's, and test/scene.sh checks the benchmark's answers at full size.
 - `sync` finds a mirror behind just when "Mirrors" says that it is, so that no other is copied whole. tests/plain.tests compares that too.
-- The order of a sort by floats, texts or tuples.
+- The order of a sort by floats, texts or tuples. test/bench.sh checks a sort of 250,000 values against a List's.
 - Other types, such as Text keys, tuple categories and values that can't be copied, and that every call takes a Str for a Text, or a slice for a List.
 - The examples above compile, the first prints what it says, `stet check -v` shows a program that imports the package no unproved guard inside it, and such a program can be released without proving anything for its own types. test/user.sh checks those.
 
