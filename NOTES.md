@@ -11,11 +11,17 @@ None.
 4. Copying only the reported ranges into a buffer that matched when the round began makes it match
    the array again.
 5. Nearby ranges are joined exactly when one larger copy is cheaper under my costs.
-6. An index that no edit touched stays out of the changes, unless it's in a gap that was joined, or
-   in a report that I gave back.
+6. An index that no edit touched stays out of a round's changes, unless it's in a gap that its report
+   joined, I gave it back to that round, or the round is a new or reset follower's.
 7. Editing a value or a section in place leaves the other values alone, and every key's index and
    category.
 8. If I upload or give back every report, in any mix with edits, then after my next good upload my
-   buffer matches the array.
-9. After `sync`, that mirror matches its array, whatever rounds it missed.
+   buffer matches the array. That holds for the array's own reports and for each follower's, whatever
+   was done with the others.
+9. After a sync, with or without a follower, that mirror matches its array, whatever rounds it missed.
 10. Sorting never changes any key's value or category.
+11. Nothing that I do with one follower changes the entries, another follower's report, or the
+    array's own. Ending the array's own round, or giving back to it, changes no follower's report.
+12. Any use of a dropped follower's handle fails and changes nothing, however many I add later.
+13. An edit takes about as long however many followers there are. One that I never take doesn't use
+    more and more memory, and dropped ones don't pile up.
