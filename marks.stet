@@ -44,6 +44,24 @@ internal inline fn Marks.add_range(edit self, start: Size, end: Size) {
   set_bits(edit @summary, start / 64, word_count - 1)
 }
 
+internal fn Marks.add_all(edit self, other: Marks) {
+  claim every index: Size { @has(index) == (other.has(index) or (old self).has(index)) }
+
+  if other.words.size > @words.size { @grow_to(other.words.size) }
+  for group, all_used in other.summary {
+    var used = all_used
+    while used != 0 {
+      decreases used
+
+      at = group * 64 + used.trailing_zeros()
+      @words[at] |= other.words[at]
+      used &= used - 1
+    }
+
+    @summary[group] |= all_used
+  }
+}
+
 fn Marks.grow_to(edit self, word_count: Size) {
   claim @words.size >= word_count
   claim every index: Size { @has(index) == (old self).has(index) }

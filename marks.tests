@@ -40,3 +40,15 @@ test "cleared marks don't come back when their words are used again" {
   for index in [5, 70, 4500] { marks.add(index) }
   expect runs(marks) == [(5, 6), (70, 71), (4500, 4501)]
 }
+
+test "a set takes in all of another, whichever is longer" {
+  var short = Marks.new(), long = Marks.new()
+  short.add_range(2, 70)
+  long.add_range(69, 72)
+  for index in [0, 4095, 9000] { long.add(index) }
+
+  var (marks, other) = each((short, long), (long, short))
+  marks.add_all(other)
+  marks.add_all(Marks.new())
+  expect runs(marks) == [(0, 1), (2, 72), (4095, 4096), (9000, 9001)]
+}
