@@ -72,6 +72,7 @@ pub spec fn SectionedArray.records_changes(self, before: SectionedArray<K, C, V>
 // An entry's index is recorded as changed just if it already was, or the entry is new to it.
 pub spec fn SectionedArray.records_just_moves(self, before: SectionedArray<K, C, V>) -> Bool {
   carry.is_recorded(@entries, @sections, @marks, before.entries, before.sections, before.marks)
+    and identical(@rounds, before.rounds)
 }
 
 // An index is recorded as changed just if it already was, or it's from `start` up to `end`.
@@ -95,8 +96,8 @@ pub spec fn SectionedArray.is_tracking(self, mirror: [V]) -> Bool {
 
 // This is true of a new mirror, and stays true for as long as it's only synced with this array.
 pub spec fn SectionedArray.can_sync(self, mirror: Mirror<V>) -> Bool {
-  mirror.version < @version
-    or (mirror.version == @version and (@version == last_version or @is_tracking(mirror.items)))
+  mirror.version < @version()
+    or (mirror.version == @version() and (@version() == last_version or @is_tracking(mirror.items)))
 }
 
 // One range over the whole array, or none if it's empty.
@@ -115,9 +116,9 @@ pub spec fn SectionedArray.starts_a_round(self, before: SectionedArray<K, C, V>)
     and (every key: K { @entries.place(key) == before.entries.place(key) })
     and (every index in 0..@entries.values.size { not @is_changed(index) })
     and if any index in 0..@entries.values.size { before.is_changed(index) } {
-      @version == min(before.version + 1, last_version)
+      @version() == min(before.version() + 1, last_version)
     } else {
-      @version == before.version
+      @version() == before.version()
     }
 }
 
@@ -126,13 +127,13 @@ pub spec fn SectionedArray.is_same_as(self, before: SectionedArray<K, C, V>) -> 
   @entries.is_same_as(before.entries)
     and identical(@sections, before.sections)
     and identical(@marks, before.marks)
-    and @version == before.version
+    and identical(@rounds, before.rounds)
 }
 
 spec fn SectionedArray.category(self, key: K) -> C? { @sections.category_at(@entries.place(key)) }
 
 internal spec fn SectionedArray.is_changed(self, index: Int) -> Bool {
-  @sections.is_changed(@marks, index)
+  @sections.is_changed(@marks, index) or @rounds.own.marks.has(index)
 }
 
 // No other ranges that cover the changes cost less than the reported ones. As a claim of `changes`,

@@ -8,6 +8,7 @@ import ./carry
 import ./copies
 import ./keyed_list { KeyedList }
 import ./marks { Marks }
+import ./rounds { Rounds, Version, last_version }
 import ./sections { Sections }
 
 // The indexes from `start` up to `end`, which is left out.
@@ -32,24 +33,17 @@ KeyError is Shown {
   }
 }
 
-type Version = Int where it >= 1
-
-// It would take centuries to get this far. If an array did, it would stay at this version, and
-// every mirror would be copied whole. So no call has to panic, and no mirror is ever left wrong.
-const last_version = Int.max_value()
-
 // Holds values of type V under keys of type K, sorted into sections by categories of type C. The
 // values inside a section are in no particular order, except just after `sort_section`.
 pub type SectionedArray<K: Key + Owned, C: Key + Ordered + Copy + Owned, V: Owned> {
   entries: KeyedList<K, V>,
   sections: Sections<C>,
 
-  // An index counts as changed if it's here or in the sweep of a section's bound. A removal may
-  // leave either past the end, where it means nothing.
+  // A change is fresh if its index is here or in the sweep of a section's bound. An index counts as
+  // changed if it's fresh or in the round's marks. A removal may leave any of those past the end,
+  // where it means nothing.
   marks: Marks,
-
-  // This goes up whenever a round ends with changes, so a mirror can tell that it missed some.
-  version: Version,
+  rounds: Rounds,
 }
   // The sections are in order and fill the array, and none is empty.
   claim @sections.is_ordered() and @sections.end() == @entries.values.size
@@ -58,13 +52,18 @@ pub type SectionedArray<K: Key + Owned, C: Key + Ordered + Copy + Owned, V: Owne
   // No change is forgotten, except by a call that returns it in a report. What's written through a
   // lent value comes after the call, so proved.stet covers the two calls that lend.
   claim every pub method except [take_changes, sync, edit_value, edit_section] {
-    @records_changes(old self) and @version == old @version
+    @records_changes(old self) and @version() == (old self).version()
   }
 
 pub fn SectionedArray.new() -> SectionedArray<K, C, V> {
   claim result.size() == 0 and every key: K { not result.has(key) }
 
-  SectionedArray { entries: KeyedList.new(), sections: Sections {}, marks: Marks.new(), version: 1 }
+  SectionedArray {
+    entries: KeyedList.new(),
+    sections: Sections {},
+    marks: Marks.new(),
+    rounds: Rounds.new(),
+  }
 }
 
 pub fn SectionedArray.size(self) -> Size { @entries.values.size }
@@ -281,6 +280,7 @@ fn SectionedArray.changed(self) -> Marks {
 
   var changed = copy @marks
   @sections.mark_sweeps(edit changed)
+  changed.add_all(@rounds.own.marks)
   changed
 }
 
@@ -293,10 +293,11 @@ pub fn SectionedArray.take_changes(edit self, costs: Costs) -> Changes {
 
   // The round is ending, so unlike `changes` this needs no copy of the marks.
   @sections.mark_sweeps(edit @marks)
+  @rounds.end(edit @marks)
   changes = Changes { size: @size(), ranges: copies.plan(@marks, @size(), costs) }
   @marks.clear()
   @sections.clear_sweeps()
-  if not changes.ranges.is_empty() and @version < last_version { @version += 1 }
+  if not changes.ranges.is_empty() { @rounds.raise_version() }
   changes
 }
 
@@ -308,10 +309,10 @@ pub fn SectionedArray.give_back(edit self, report: Changes) {
       == ((old self).is_changed(index) or (index < @size() and copies.covers(report.ranges, index)))
   }
 
-  claim identical(self, SectionedArray { ..old self, marks: @marks })
+  claim identical(self, SectionedArray { ..old self, rounds: @rounds })
   claim never panics
 
-  for range in report.ranges { @marks.add_range(range.start, min(range.end, @size())) }
+  for range in report.ranges { @rounds.mark(range.start, min(range.end, @size())) }
 }
 
 // Makes a mirror match the array, starts a new round, and returns what it copied. That's this
@@ -321,18 +322,19 @@ pub fn SectionedArray.sync<K, C, V: Owned + Copy>(
   edit mirror: Mirror<V>,
   costs: Costs,
 ) -> ignorable Changes {
-  claim if (old mirror).is_behind(old @version) or (old self).is_tracking((old mirror).items) {
+  claim if (old mirror).is_behind((old self).version())
+      or (old self).is_tracking((old mirror).items) {
     identical(mirror.items, @values())
   }
 
-  claim mirror.version == @version
+  claim mirror.version == @version()
 
   // Of the values that the mirror had, it writes only to those in the ranges.
   claim every index in 0..min(mirror.items.size, (old mirror).items.size) {
     copies.covers(result.ranges, index) or identical(mirror.items[index], (old mirror).items[index])
   }
 
-  claim if (old mirror).is_behind(old @version) {
+  claim if (old mirror).is_behind((old self).version()) {
     result.is_whole(@size())
   } else {
     result == (old self).changes(costs)
@@ -341,9 +343,9 @@ pub fn SectionedArray.sync<K, C, V: Owned + Copy>(
   claim @starts_a_round(old self)
   claim never panics
 
-  is_behind = mirror.is_behind(@version)
+  is_behind = mirror.is_behind(@version())
   var changes = @take_changes(costs)
-  mirror.version = @version
+  mirror.version = @version()
   if is_behind {
     mirror.items.clear()
     changes.ranges.clear()
@@ -364,6 +366,8 @@ pub fn SectionedArray.sync<K, C, V: Owned + Copy>(
   mirror.items.extend(@entries.values[mirror.items.size..])
   changes
 }
+
+fn SectionedArray.version(self) -> Version { @rounds.own.version }
 
 // A copy of an array's values, which `sync` keeps up to date. Use it with just one array, since it
 // can't tell one from another.

@@ -198,7 +198,7 @@ test "sync leaves a mirror alone outside the ranges" {
 
 test "mirrors still match once the versions have run out" {
   var array = array_of("a1"), first = Mirror<Text>.new(), second = Mirror<Text>.new()
-  array.version = last_version - 2
+  array.rounds.own.version = last_version - 2
   for word in ["a2", "a3", "a4", "a5"] {
     array.sync(edit first, never_join)
     expect first.values() == array.values()
