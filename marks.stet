@@ -23,6 +23,14 @@ internal fn Marks.new() -> Marks {
   Marks { words: [], summary: [] }
 }
 
+internal fn Marks.is_empty(self) -> Bool {
+  claim if result {
+    every index: Size { not @has(index) }
+  }
+
+  @summary.all(used => used == 0)
+}
+
 internal inline fn Marks.add(edit self, index: Size) {
   claim every other: Size { @has(other) == (other == index or (old self).has(other)) }
 

@@ -1,6 +1,14 @@
-// What the array's round has to report, besides the fresh changes that edits have marked.
+// The array's own round and its followers'. An edit only marks a change as fresh, once for all of
+// them. When any round ends, the fresh changes are handed to the others.
+//
+// A round is named by a `Follower?`, where none is the array's own.
 
+import idmap { Id, IdMap }
 import ./marks { Marks }
+
+pub type Follower { id: Id<Round> }
+
+Follower is Equal
 
 internal type Version = Int where it >= 1
 
@@ -8,25 +16,73 @@ internal type Version = Int where it >= 1
 // every mirror would be copied whole. So no call has to panic, and no mirror is ever left wrong.
 internal const last_version = Int.max_value()
 
-internal data Round {
+type Round {
+  // What the round has to report, besides the fresh changes.
   marks: Marks,
 
   // This goes up whenever the round ends with changes, so a mirror can tell that it missed some.
   version: Version,
 }
 
-internal data Rounds { own: Round }
+// An IdMap reuses a dropped follower's room, but never its id.
+internal type Rounds { own: Round, followers: IdMap<Round> }
 
-internal fn Rounds.new() -> Rounds { Rounds { own: Round { marks: Marks.new(), version: 1 } } }
-
-internal fn Rounds.mark(edit self, start: Size, end: Size) { @own.marks.add_range(start, end) }
-
-// Ends the round, and moves its marks into `fresh`, which then has all that it has to report.
-internal fn Rounds.end(edit self, edit fresh: Marks) {
-  fresh.add_all(@own.marks)
-  @own.marks.clear()
+internal fn Rounds.new() -> Rounds {
+  Rounds { own: Round { marks: Marks.new(), version: 1 }, followers: IdMap.new() }
 }
 
-internal fn Rounds.raise_version(edit self) {
-  if @own.version < last_version { @own.version += 1 }
+internal fn Rounds.has(self, round: Follower?) -> Bool {
+  if round is some(follower) { @followers.has(follower.id) } else { true }
+}
+
+fn Rounds.at(self, round: Follower?) -> edit Round {
+  require @has(round)
+
+  if round is some(follower) { @followers.at(follower.id) } else { @own }
+}
+
+internal fn Rounds.marks(self, round: Follower?) -> read Marks {
+  proved require @has(round)
+
+  @at(round).marks
+}
+
+internal fn Rounds.version(self, round: Follower?) -> Version {
+  proved require @has(round)
+
+  @at(round).version
+}
+
+internal fn Rounds.add(edit self) -> Follower {
+  Follower { id: @followers.add(Round { marks: Marks.new(), version: 1 }) }
+}
+
+internal fn Rounds.remove(edit self, follower: Follower) { _ = @followers.remove(follower.id) }
+
+internal fn Rounds.mark(edit self, round: Follower?, start: Size, end: Size) {
+  proved require @has(round)
+
+  @at(round).marks.add_range(start, end)
+}
+
+// Ends a round. The others take in the fresh changes, and this one's marks move into `fresh`, which
+// then has all that it has to report.
+internal fn Rounds.end(edit self, round: Follower?, edit fresh: Marks) {
+  proved require @has(round)
+
+  if @followers.size() > 0 and not fresh.is_empty() {
+    @own.marks.add_all(fresh)
+    @followers.each((_, edit follower) => follower.marks.add_all(fresh))
+  }
+
+  edit marks = @at(round).marks
+  fresh.add_all(marks)
+  marks.clear()
+}
+
+internal fn Rounds.raise_version(edit self, round: Follower?) {
+  proved require @has(round)
+
+  edit version = @at(round).version
+  if version < last_version { version += 1 }
 }

@@ -132,16 +132,18 @@ pub spec fn SectionedArray.is_same_as(self, before: SectionedArray<K, C, V>) -> 
 
 spec fn SectionedArray.category(self, key: K) -> C? { @sections.category_at(@entries.place(key)) }
 
-internal spec fn SectionedArray.is_changed(self, index: Int) -> Bool {
-  @sections.is_changed(@marks, index) or @rounds.own.marks.has(index)
+internal spec fn SectionedArray.is_changed(self, index: Int) -> Bool { @is_changed_in(none, index) }
+
+internal spec fn SectionedArray.is_changed_in(self, round: Follower?, index: Int) -> Bool {
+  @sections.is_changed(@marks, index) or (@rounds.has(round) and @rounds.marks(round).has(index))
 }
 
 // No other ranges that cover the changes cost less than the reported ones. As a claim of `changes`,
 // this would be part of a user's release that relies on those, where Stet couldn't prove it.
 pub proof fn SectionedArray.reports_the_cheapest(self, costs: Costs) {
-  claim copies.has_no_cheaper_cover(@changes(costs).ranges, @changed(), @size(), costs)
+  claim copies.has_no_cheaper_cover(@changes(costs).ranges, @changed(none), @size(), costs)
 
-  copies.no_cover_is_cheaper(@changes(costs).ranges, @changed(), @size(), costs)
+  copies.no_cover_is_cheaper(@changes(costs).ranges, @changed(none), @size(), costs)
 }
 
 // Every index is some key's, so if only moves change values, recording the moves is enough.

@@ -2,7 +2,7 @@
 
 pub module
 
-part rules
+part followers, rules
 
 import ./carry
 import ./copies
@@ -40,8 +40,8 @@ pub type SectionedArray<K: Key + Owned, C: Key + Ordered + Copy + Owned, V: Owne
   sections: Sections<C>,
 
   // A change is fresh if its index is here or in the sweep of a section's bound. An index counts as
-  // changed if it's fresh or in the round's marks. A removal may leave any of those past the end,
-  // where it means nothing.
+  // changed in a round if it's fresh or in that round's marks. A removal may leave any of those
+  // past the end, where it means nothing.
   marks: Marks,
   rounds: Rounds,
 }
@@ -268,19 +268,26 @@ pub fn SectionedArray.sort_section<K, C, V, O: Ordered>(
 // What `take_changes` would return now. This is only a look, and the round goes on.
 pub fn SectionedArray.changes(self, costs: Costs) -> Changes {
   claim result.size == @values().size
-  claim copies.is_cheapest_cover(result.ranges, @changed(), result.size, costs)
+  claim copies.is_cheapest_cover(result.ranges, @changed(none), result.size, costs)
   claim result.ranges.is_empty() == every index in 0..@size() { not @is_changed(index) }
   claim never panics
 
-  Changes { size: @size(), ranges: copies.plan(@changed(), @size(), costs) }
+  @report(none, costs)
 }
 
-fn SectionedArray.changed(self) -> Marks {
-  claim every index: Size { result.has(index) == @is_changed(index) }
+fn SectionedArray.report(self, round: Follower?, costs: Costs) -> Changes {
+  proved require @rounds.has(round)
+
+  Changes { size: @size(), ranges: copies.plan(@changed(round), @size(), costs) }
+}
+
+fn SectionedArray.changed(self, round: Follower?) -> Marks {
+  proved require @rounds.has(round)
+  claim every index: Size { result.has(index) == @is_changed_in(round, index) }
 
   var changed = copy @marks
   @sections.mark_sweeps(edit changed)
-  changed.add_all(@rounds.own.marks)
+  changed.add_all(@rounds.marks(round))
   changed
 }
 
@@ -291,13 +298,19 @@ pub fn SectionedArray.take_changes(edit self, costs: Costs) -> Changes {
   claim @starts_a_round(old self)
   claim never panics
 
-  // The round is ending, so unlike `changes` this needs no copy of the marks.
+  @end_round(none, costs)
+}
+
+fn SectionedArray.end_round(edit self, round: Follower?, costs: Costs) -> Changes {
+  proved require @rounds.has(round)
+
+  // The round is ending, so unlike `report` this needs no copy of the marks.
   @sections.mark_sweeps(edit @marks)
-  @rounds.end(edit @marks)
+  @rounds.end(round, edit @marks)
   changes = Changes { size: @size(), ranges: copies.plan(@marks, @size(), costs) }
   @marks.clear()
   @sections.clear_sweeps()
-  if not changes.ranges.is_empty() { @rounds.raise_version() }
+  if not changes.ranges.is_empty() { @rounds.raise_version(round) }
   changes
 }
 
@@ -312,7 +325,7 @@ pub fn SectionedArray.give_back(edit self, report: Changes) {
   claim identical(self, SectionedArray { ..old self, rounds: @rounds })
   claim never panics
 
-  for range in report.ranges { @rounds.mark(range.start, min(range.end, @size())) }
+  for range in report.ranges { @rounds.mark(none, range.start, min(range.end, @size())) }
 }
 
 // Makes a mirror match the array, starts a new round, and returns what it copied. That's this
@@ -367,7 +380,7 @@ pub fn SectionedArray.sync<K, C, V: Owned + Copy>(
   changes
 }
 
-fn SectionedArray.version(self) -> Version { @rounds.own.version }
+fn SectionedArray.version(self) -> Version { @rounds.version(none) }
 
 // A copy of an array's values, which `sync` keeps up to date. Use it with just one array, since it
 // can't tell one from another.

@@ -198,7 +198,7 @@ test "sync leaves a mirror alone outside the ranges" {
 
 test "mirrors still match once the versions have run out" {
   var array = array_of("a1"), first = Mirror<Text>.new(), second = Mirror<Text>.new()
-  array.rounds.own.version = last_version - 2
+  array.rounds = rounds.near_the_last_version()
   for word in ["a2", "a3", "a4", "a5"] {
     array.sync(edit first, never_join)
     expect first.values() == array.values()
@@ -206,5 +206,15 @@ test "mirrors still match once the versions have run out" {
     array.sync(edit second, never_join)
     expect second.values() == array.values()
     array.insert(word, 'a', word)
+  }
+}
+
+test "a dropped follower's handle finds none of those that are added later" {
+  var array = array_of("a1"), dropped = List<Follower>()
+  for _ in 0..300 {
+    follower = array.add_follower()
+    for handle in dropped { expect array.drop_follower(handle) fails :dropped }
+    array.drop_follower(follower)
+    dropped.push(follower)
   }
 }

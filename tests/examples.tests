@@ -1,5 +1,5 @@
 // The owner's worked examples. They all begin from the same five entries.
-import sectioned { Changes, Costs, Mirror, Range, SectionedArray }
+import sectioned { Changes, Costs, Follower, Mirror, Range, SectionedArray }
 
 type Array = SectionedArray<Char, Int, Int>
 
@@ -141,4 +141,45 @@ test "ties keep their order, and an index with another entry is reported even if
   array.sort_section(1, value => value)
   expect array.values() == [20, 30, 30, 50, 40] and keys(array) == "cabde"
   expect_report(array.take_changes(never_join), "0..3")
+}
+
+// The same start, with two followers whose rounds have just ended too.
+fn start_with_followers() -> (Array, Follower, Follower) {
+  var array = start()
+  (p, q) = (array.add_follower(), array.add_follower())
+  for follower in [p, q] { expect_take(edit array, follower, "0..5") }
+  (array, p, q)
+}
+
+fn expect_take(edit array: Array, follower: Follower, ranges: Str, size: Int = 5) {
+  expect_report(array.take_changes_for(follower, never_join), ranges, size)
+}
+
+test "each follower gets the changes since its own last take" {
+  var (array, p, q) = start_with_followers()
+  r = array.add_follower()
+  expect_take(edit array, r, "0..5")
+  set(edit array, 'a', 31)
+  expect_take(edit array, p, "0..1")
+  set(edit array, 'c', 21)
+  expect_take(edit array, q, "0..1 2..3")
+  set(edit array, 'e', 41)
+  expect_take(edit array, r, "0..1 2..3 4..5")
+  set(edit array, 'b', 11)
+  for _ in 0..2 { expect_report(array.changes_for(p, never_join), "1..3 4..5") }
+  expect_take(edit array, p, "1..3 4..5")
+  expect_take(edit array, p, "")
+  expect_report(array.take_changes(never_join), "0..3 4..5")
+}
+
+test "an insert, a sort and an edit of a section count for every follower" {
+  var (array, p, q) = start_with_followers()
+  array.insert('f', 1, 5)
+  expect array.values() == [30, 10, 20, 5, 40, 50]
+  expect_take(edit array, p, "3..4 5..6", size: 6)
+  array.sort_section(1, value => value)
+  expect_take(edit array, p, "0..1 3..4", size: 6)
+  for edit value in array.edit_section(2) { value += 1 }
+  expect_take(edit array, q, "0..1 3..6", size: 6)
+  expect_take(edit array, p, "4..6", size: 6)
 }

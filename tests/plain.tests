@@ -1,20 +1,29 @@
 // Compares the array with a plain version of it, which does one swap at a time. They have to agree
 // on every answer, down to the order inside a section and the ranges to copy.
 import random
-import sectioned { Changes, Costs, Mirror, Range, SectionedArray }
+import sectioned { Changes, Costs, Follower, Mirror, Range, SectionedArray }
 
 data Entry { key: Int, category: Int, value: Int }
 
 // There are three mirrors.
 type Which = Int where 0 <= it < 3
 
+// The followers are numbered as they're added, and this stands for the array's own round.
+const own = -1
+
 type PlainArray {
   entries: List<Entry> = [],
   indexes: Map<Int, Size> = Map(),
-  written: Set<Size> = Set(),
+
+  // The indexes that count as changed in each round. A dropped follower has no entry.
+  written: Map<Int, Set<Size>> = Map.of_pairs([(own, Set<Size>())]),
 
   // For each mirror, whether a round has ended without it while some index counted as changed.
   is_behind: [Bool; 3] = [false; 3],
+}
+
+fn PlainArray.write(edit self, index: Size) {
+  for _, edit indexes in @written { indexes.add(index) }
 }
 
 fn PlainArray.swap(edit self, a: Size, b: Size) {
@@ -22,7 +31,7 @@ fn PlainArray.swap(edit self, a: Size, b: Size) {
   @entries.swap(a, b)
   for index in [a, b] {
     @indexes[@entries[index].key] = index
-    @written.add(index)
+    @write(index)
   }
 }
 
@@ -64,9 +73,9 @@ fn PlainArray.sort_section(edit self, category: Int, depth: fn(Int) -> Int) {
     }
   }
 
-  for index, entry in @entries {
+  for index, entry in copy @entries {
     @indexes[entry.key] = index
-    if entry.key != before[index].key { @written.add(index) }
+    if entry.key != before[index].key { @write(index) }
   }
 }
 
@@ -78,7 +87,7 @@ fn PlainArray.insert(edit self, key: Int, category: Int, value: Int) -> Bool {
   index = @entries.size
   @entries.push(Entry { key, category: past_the_end, value })
   @indexes[key] = index
-  @written.add(index)
+  @write(index)
   @carry(index, category)
   true
 }
@@ -89,9 +98,9 @@ fn PlainArray.remove(edit self, key: Int) -> Int? {
   @entries.pop()?.value
 }
 
-fn PlainArray.changes(self, costs: Costs) -> Changes {
+fn PlainArray.changes(self, costs: Costs, round: Int = own) -> Changes {
   var ranges = List<Range>()
-  for index in @written.keys().sorted() {
+  for index in @written[round].keys().sorted() {
     if index >= @entries.size { break }
     var start = index
     if ranges.last() is some(last) {
@@ -106,10 +115,10 @@ fn PlainArray.changes(self, costs: Costs) -> Changes {
   Changes { size: @entries.size, ranges }
 }
 
-fn PlainArray.take_changes(edit self, costs: Costs) -> Changes {
-  changes = @changes(costs)
-  if @written.any(index => index < @entries.size) { @is_behind = [true; 3] }
-  @written.clear()
+fn PlainArray.take_changes(edit self, costs: Costs, round: Int = own) -> Changes {
+  changes = @changes(costs, round)
+  if round == own and @written[round].any(index => index < @entries.size) { @is_behind = [true; 3] }
+  @written[round].clear()
   changes
 }
 
@@ -124,8 +133,13 @@ fn PlainArray.sync(edit self, mirror: Which, costs: Costs) -> Changes {
 
 fn PlainArray.give_back(edit self, report: Changes) {
   for index in 0..@entries.size {
-    if report.ranges.any(range => range.start <= index < range.end) { @written.add(index) }
+    if report.ranges.any(range => range.start <= index < range.end) { @written[own].add(index) }
   }
+}
+
+fn PlainArray.reset(edit self, round: Int) {
+  @written[round] = Set()
+  for index in 0..@entries.size { @written[round].add(index) }
 }
 
 type Pair {
@@ -133,6 +147,9 @@ type Pair {
   plain: PlainArray = PlainArray {},
   mirrors: List<Mirror<Int>> = List.filled_by(3, _ => Mirror<Int>.new()),
   reports: List<Changes> = [],
+
+  // Every handle so far, dropped or not.
+  followers: List<Follower> = [],
 }
 
 fn Pair.insert(edit self, key: Int, category: Int, value: Int) {
@@ -167,7 +184,7 @@ fn Pair.invert_section(edit self, category: Int) {
 
 fn Pair.invert_plain(edit self, index: Size) {
   @plain.entries[index].value = ~@plain.entries[index].value
-  @plain.written.add(index)
+  @plain.write(index)
 }
 
 // The fewer depths there are, the more values tie.
@@ -184,6 +201,13 @@ fn Pair.expect_same(self, costs: Costs) {
   }
 
   expect @array.changes(costs) == @plain.changes(costs)
+  for number, follower in @followers {
+    if @plain.written.has(number) {
+      expect @array.changes_for(follower, costs) == @plain.changes(costs, number)
+    } else {
+      expect @array.changes_for(follower, costs) fails :dropped
+    }
+  }
 }
 
 fn Pair.take_changes(edit self, costs: Costs) {
@@ -208,6 +232,39 @@ fn Pair.sync(edit self, costs: Costs, mirror: Which = 0) {
   @reports.push(report)
 }
 
+fn Pair.add_follower(edit self) {
+  @plain.reset(@followers.size)
+  @followers.push(@array.add_follower())
+}
+
+type FollowerCall = take_changes(Costs) | drop
+
+// Makes a call with one of the handles so far.
+fn Pair.call(edit self, choice: Size, call: FollowerCall) {
+  number = choice % @followers.size
+  if @plain.written.has(number) {
+    @call_both(number, call)
+  } else {
+    expect @call_both(number, call) fails :dropped
+  }
+}
+
+// The array goes first, so a call that fails leaves the plain version as it was.
+fn Pair.call_both(edit self, number: Size, call: FollowerCall) {
+  follower = @followers[number]
+  match call {
+    :take_changes(costs) => {
+      report = @array.take_changes_for(follower, costs)
+      expect report == @plain.take_changes(costs, number)
+      @reports.push(report)
+    }
+    :drop => {
+      @array.drop_follower(follower)
+      @plain.written.swap_remove(number)
+    }
+  }
+}
+
 const never_join = Costs { per_copy: 0, per_value: 1 }
 
 // With so few of these, sections often come and go, and entries are often at an edge.
@@ -225,21 +282,48 @@ type Step =
   | take_changes(Costs)
   | give_back(Id)
 
+fn Pair.apply(edit self, step: Step) {
+  match step {
+    :insert(key, category, value) => @insert(key, category, value)
+    :remove(key) => @remove(key)
+    :recategorize(key, category) => @recategorize(key, category)
+    :invert_value(key) => @invert_value(key)
+    :invert_section(category) => @invert_section(category)
+    :sort_section(category, depths) => @sort_section(category, depths + 1)
+    :sync(costs, mirror) => @sync(costs, mirror)
+    :take_changes(costs) => @take_changes(costs)
+    :give_back(choice) => @give_back(choice)
+  }
+}
+
 test "any edits give the plain version's answers" (first: [Category; 7], steps: List<Step>) {
   var pair = Pair {}
   for key, category in first { pair.insert(key, category, key) }
   pair.sync(never_join)
   for step in steps {
+    pair.apply(step)
+    pair.expect_same(never_join)
+  }
+}
+
+type FollowerStep = other(Step) | add_follower | call(Id, FollowerCall)
+
+test "followers give the plain version's answers" (
+  first: [Category; 7],
+  steps: List<FollowerStep>,
+) {
+  var pair = Pair {}
+  for key, category in first { pair.insert(key, category, key) }
+  for number in 0..2 {
+    pair.add_follower()
+    pair.call(number, :take_changes(never_join))
+  }
+
+  for step in steps {
     match step {
-      :insert(key, category, value) => pair.insert(key, category, value)
-      :remove(key) => pair.remove(key)
-      :recategorize(key, category) => pair.recategorize(key, category)
-      :invert_value(key) => pair.invert_value(key)
-      :invert_section(category) => pair.invert_section(category)
-      :sort_section(category, depths) => pair.sort_section(category, depths + 1)
-      :sync(costs, mirror) => pair.sync(costs, mirror)
-      :take_changes(costs) => pair.take_changes(costs)
-      :give_back(choice) => pair.give_back(choice)
+      :other(other) => pair.apply(other)
+      :add_follower => pair.add_follower()
+      :call(choice, call) => pair.call(choice, call)
     }
 
     pair.expect_same(never_join)

@@ -1,0 +1,40 @@
+// The calls on followers, each of which has a round of its own.
+
+part of sectioned
+
+// A handle to one of an array's followers, which can be copied and kept. Use it with just that
+// array, since it can't tell one from another.
+pub type Follower = rounds.Follower
+
+pub type FollowerError = | dropped
+
+FollowerError is Shown {
+  fn text(self) -> Text { "the follower has been dropped" }
+}
+
+// Adds a follower, for one buffer. Every index in the array counts as changed for it.
+pub fn SectionedArray.add_follower(edit self) -> Follower {
+  follower = @rounds.add()
+  @rounds.mark(follower, 0, @size())
+  follower
+}
+
+// Frees a follower. From then on, every call that's given its handle fails and changes nothing.
+pub fn SectionedArray.drop_follower(edit self, follower: Follower) fails FollowerError {
+  if not @rounds.has(follower) { fail :dropped }
+  @rounds.remove(follower)
+}
+
+// What `take_changes_for` would return now. This is only a look, and the round goes on.
+pub fn SectionedArray.changes_for(self, follower: Follower, costs: Costs) -> Changes
+    fails FollowerError {
+  if not @rounds.has(follower) { fail :dropped }
+  @report(follower, costs)
+}
+
+// Like `take_changes`, for a follower's round. No other round ends.
+pub fn SectionedArray.take_changes_for(edit self, follower: Follower, costs: Costs) -> Changes
+    fails FollowerError {
+  if not @rounds.has(follower) { fail :dropped }
+  @end_round(follower, costs)
+}

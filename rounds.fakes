@@ -1,0 +1,6 @@
+// New rounds that have all but two of their versions behind them.
+pub fn near_the_last_version() -> Rounds {
+  var rounds = Rounds.new()
+  rounds.own.version = last_version - 2
+  rounds
+}
