@@ -19,6 +19,12 @@ pub fn SectionedArray.add_follower(edit self) -> Follower {
   follower
 }
 
+// Counts every index in the array as changed for a follower, whose buffer was lost or replaced.
+pub fn SectionedArray.reset_follower(edit self, follower: Follower) fails FollowerError {
+  if not @rounds.has(follower) { fail :dropped }
+  @rounds.mark(follower, 0, @size())
+}
+
 // Frees a follower. From then on, every call that's given its handle fails and changes nothing.
 pub fn SectionedArray.drop_follower(edit self, follower: Follower) fails FollowerError {
   if not @rounds.has(follower) { fail :dropped }
@@ -37,4 +43,11 @@ pub fn SectionedArray.take_changes_for(edit self, follower: Follower, costs: Cos
     fails FollowerError {
   if not @rounds.has(follower) { fail :dropped }
   @end_round(follower, costs)
+}
+
+// Like `give_back`, but the report counts for this follower alone.
+pub fn SectionedArray.give_back_for(edit self, follower: Follower, report: Changes)
+    fails FollowerError {
+  if not @rounds.has(follower) { fail :dropped }
+  @mark_report(follower, report)
 }

@@ -325,7 +325,13 @@ pub fn SectionedArray.give_back(edit self, report: Changes) {
   claim identical(self, SectionedArray { ..old self, rounds: @rounds })
   claim never panics
 
-  for range in report.ranges { @rounds.mark(none, range.start, min(range.end, @size())) }
+  @mark_report(none, report)
+}
+
+fn SectionedArray.mark_report(edit self, round: Follower?, report: Changes) {
+  proved require @rounds.has(round)
+
+  for range in report.ranges { @rounds.mark(round, range.start, min(range.end, @size())) }
 }
 
 // Makes a mirror match the array, starts a new round, and returns what it copied. That's this

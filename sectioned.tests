@@ -209,6 +209,16 @@ test "mirrors still match once the versions have run out" {
   }
 }
 
+test "values that can't be copied can have followers" {
+  var array = SectionedArray<Int, Int, Texture>.new()
+  array.insert(1, 0, Texture { id: 10 })
+  follower = array.add_follower()
+  array.reset_follower(follower)
+  array.give_back_for(follower, array.take_changes_for(follower, never_join))
+  expect ends(array.changes_for(follower, never_join)) == "0..1"
+  array.drop_follower(follower)
+}
+
 test "a dropped follower's handle finds none of those that are added later" {
   var array = array_of("a1"), dropped = List<Follower>()
   for _ in 0..300 {

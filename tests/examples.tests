@@ -183,3 +183,47 @@ test "an insert, a sort and an edit of a section count for every follower" {
   expect_take(edit array, q, "0..1 3..6", size: 6)
   expect_take(edit array, p, "4..6", size: 6)
 }
+
+test "a joined gap, or a report that's given back, counts in no other round" {
+  var (array, p, q) = start_with_followers()
+  set(edit array, 'a', 31)
+  set(edit array, 'c', 21)
+  costs = Costs { per_copy: 2, per_value: 1 }
+  (report, own_report) = (array.take_changes_for(p, costs), array.take_changes(costs))
+  expect_report(report, "0..3")
+  expect_report(own_report, "0..3")
+  array.give_back_for(p, report)
+  expect_report(array.take_changes(never_join), "")
+  array.give_back(own_report)
+  expect_take(edit array, q, "0..1 2..3")
+  expect_take(edit array, p, "0..3")
+  expect_report(array.take_changes(never_join), "0..3")
+}
+
+test "a follower keeps up with an array that shrinks and grows again" {
+  var (array, p, q) = start_with_followers()
+  set(edit array, 'e', 41)
+  report = array.take_changes_for(p, never_join)
+  expect_report(report, "4..5")
+  for key in "ed".chars { array.remove(key) }
+  array.give_back_for(p, report)
+  expect_take(edit array, p, "", size: 3)
+  array.insert('f', 2, 60)
+  array.insert('g', 1, 70)
+  expect array.values() == [30, 10, 20, 70, 60]
+  expect_take(edit array, q, "3..5")
+  expect_take(edit array, p, "3..5")
+}
+
+test "a follower that's reset gets all that's left in the array" {
+  var (array, p, q) = start_with_followers()
+  array.reset_follower(p)
+  set(edit array, 'a', 31)
+  expect_take(edit array, q, "0..1")
+  array.remove('e')
+  expect_take(edit array, p, "0..4", size: 4)
+  expect_report(array.take_changes(never_join), "0..1", size: 4)
+  for key in "abcd".chars { array.remove(key) }
+  array.reset_follower(p)
+  expect_take(edit array, p, "", size: 0)
+}

@@ -131,9 +131,9 @@ fn PlainArray.sync(edit self, mirror: Which, costs: Costs) -> Changes {
   Changes { size, ranges: if size == 0 { [] } else { [Range { start: 0, end: size }] } }
 }
 
-fn PlainArray.give_back(edit self, report: Changes) {
+fn PlainArray.give_back(edit self, report: Changes, round: Int = own) {
   for index in 0..@entries.size {
-    if report.ranges.any(range => range.start <= index < range.end) { @written[own].add(index) }
+    if report.ranges.any(range => range.start <= index < range.end) { @written[round].add(index) }
   }
 }
 
@@ -237,7 +237,7 @@ fn Pair.add_follower(edit self) {
   @followers.push(@array.add_follower())
 }
 
-type FollowerCall = take_changes(Costs) | drop
+type FollowerCall = take_changes(Costs) | give_back(Id) | reset | drop
 
 // Makes a call with one of the handles so far.
 fn Pair.call(edit self, choice: Size, call: FollowerCall) {
@@ -257,6 +257,15 @@ fn Pair.call_both(edit self, number: Size, call: FollowerCall) {
       report = @array.take_changes_for(follower, costs)
       expect report == @plain.take_changes(costs, number)
       @reports.push(report)
+    }
+    :give_back(choice) => {
+      report = @reports[choice % @reports.size]
+      @array.give_back_for(follower, report)
+      @plain.give_back(report, number)
+    }
+    :reset => {
+      @array.reset_follower(follower)
+      @plain.reset(number)
     }
     :drop => {
       @array.drop_follower(follower)
