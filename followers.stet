@@ -51,3 +51,15 @@ pub fn SectionedArray.give_back_for(edit self, follower: Follower, report: Chang
   if not @rounds.has(follower) { fail :dropped }
   @mark_report(follower, report)
 }
+
+// Like `sync`, but it ends only this follower's round. The mirror is copied whole unless its last
+// sync was through this follower, and it has missed none of the follower's changes since.
+pub fn SectionedArray.sync_for<K, C, V: Owned + Copy>(
+  edit self,
+  follower: Follower,
+  edit mirror: Mirror<V>,
+  costs: Costs,
+) -> ignorable Changes fails FollowerError {
+  if not @rounds.has(follower) { fail :dropped }
+  @sync_round(follower, edit mirror, costs)
+}

@@ -12,23 +12,32 @@ Follower is Equal
 
 internal type Version = Int where it >= 1
 
-// It would take centuries to get this far. If an array did, it would stay at this version, and
-// every mirror would be copied whole. So no call has to panic, and no mirror is ever left wrong.
+// It would take centuries to get this far. If an array did, each round would come to stay at this
+// version, and its mirrors would be copied whole. So no call has to panic, and no mirror is ever
+// left wrong.
 internal const last_version = Int.max_value()
 
 type Round {
   // What the round has to report, besides the fresh changes.
   marks: Marks,
 
-  // This goes up whenever the round ends with changes, so a mirror can tell that it missed some.
+  // This goes up whenever the round ends with changes, to a number that no other round has had. So
+  // a mirror that has this version was last synced through this round, and has missed nothing.
   version: Version,
 }
 
-// An IdMap reuses a dropped follower's room, but never its id.
-internal type Rounds { own: Round, followers: IdMap<Round> }
+internal type Rounds {
+  own: Round,
+
+  // An IdMap reuses a dropped follower's room, but never its id.
+  followers: IdMap<Round>,
+
+  // The last version that was given to any round.
+  internal readonly newest: Version,
+}
 
 internal fn Rounds.new() -> Rounds {
-  Rounds { own: Round { marks: Marks.new(), version: 1 }, followers: IdMap.new() }
+  Rounds { own: Round { marks: Marks.new(), version: 1 }, followers: IdMap.new(), newest: 1 }
 }
 
 internal fn Rounds.has(self, round: Follower?) -> Bool {
@@ -54,7 +63,8 @@ internal fn Rounds.version(self, round: Follower?) -> Version {
 }
 
 internal fn Rounds.add(edit self) -> Follower {
-  Follower { id: @followers.add(Round { marks: Marks.new(), version: 1 }) }
+  version = @new_version()
+  Follower { id: @followers.add(Round { marks: Marks.new(), version }) }
 }
 
 internal fn Rounds.remove(edit self, follower: Follower) { _ = @followers.remove(follower.id) }
@@ -83,6 +93,11 @@ internal fn Rounds.end(edit self, round: Follower?, edit fresh: Marks) {
 internal fn Rounds.raise_version(edit self, round: Follower?) {
   proved require @has(round)
 
-  edit version = @at(round).version
-  if version < last_version { version += 1 }
+  version = @new_version()
+  @at(round).version = version
+}
+
+fn Rounds.new_version(edit self) -> Version {
+  if @newest < last_version { @newest += 1 }
+  @newest
 }

@@ -88,9 +88,11 @@ pub spec fn SectionedArray.records_just(
 }
 
 // The mirror matches the array at every index that isn't recorded as changed.
-pub spec fn SectionedArray.is_tracking(self, mirror: [V]) -> Bool {
+pub spec fn SectionedArray.is_tracking(self, mirror: [V]) -> Bool { @is_tracking_in(none, mirror) }
+
+pub spec fn SectionedArray.is_tracking_in(self, round: Follower?, mirror: [V]) -> Bool {
   every index, value in @entries.values {
-    @is_changed(index) or (index < mirror.size and identical(mirror[index], value))
+    @is_changed_in(round, index) or (index < mirror.size and identical(mirror[index], value))
   }
 }
 
@@ -116,7 +118,7 @@ pub spec fn SectionedArray.starts_a_round(self, before: SectionedArray<K, C, V>)
     and (every key: K { @entries.place(key) == before.entries.place(key) })
     and (every index in 0..@entries.values.size { not @is_changed(index) })
     and if any index in 0..@entries.values.size { before.is_changed(index) } {
-      @version() == min(before.version() + 1, last_version)
+      @version() == min(before.rounds.newest + 1, last_version)
     } else {
       @version() == before.version()
     }

@@ -335,7 +335,8 @@ fn SectionedArray.mark_report(edit self, round: Follower?, report: Changes) {
 }
 
 // Makes a mirror match the array, starts a new round, and returns what it copied. That's this
-// round's changes, or the whole array if the mirror missed a round that had any.
+// round's changes, or the whole array if the mirror missed a round that had any, or was last synced
+// through a follower.
 pub fn SectionedArray.sync<K, C, V: Owned + Copy>(
   edit self,
   edit mirror: Mirror<V>,
@@ -362,9 +363,20 @@ pub fn SectionedArray.sync<K, C, V: Owned + Copy>(
   claim @starts_a_round(old self)
   claim never panics
 
-  is_behind = mirror.is_behind(@version())
-  var changes = @take_changes(costs)
-  mirror.version = @version()
+  @sync_round(none, edit mirror, costs)
+}
+
+fn SectionedArray.sync_round<K, C, V: Owned + Copy>(
+  edit self,
+  round: Follower?,
+  edit mirror: Mirror<V>,
+  costs: Costs,
+) -> Changes {
+  proved require @rounds.has(round)
+
+  is_behind = mirror.is_behind(@rounds.version(round))
+  var changes = @end_round(round, costs)
+  mirror.version = @rounds.version(round)
   if is_behind {
     mirror.items.clear()
     changes.ranges.clear()
@@ -372,7 +384,7 @@ pub fn SectionedArray.sync<K, C, V: Owned + Copy>(
   } else {
     mirror.items.truncate(changes.size)
     for done, range in changes.ranges {
-      invariant if (old self).is_tracking((old mirror).items) {
+      invariant if (old self).is_tracking_in(round, (old mirror).items) {
         every index, value in mirror.items {
           copies.covers(changes.ranges[done..], index) or identical(value, @entries.values[index])
         }
@@ -393,7 +405,7 @@ fn SectionedArray.version(self) -> Version { @rounds.version(none) }
 pub type Mirror<V: Owned> {
   items: List<V>,
 
-  // The array's version when this was last synced, or 0 if it never was.
+  // The version that its last sync left that round with, or 0 if it was never synced.
   version: Int,
 }
 

@@ -228,3 +228,33 @@ test "a dropped follower's handle finds none of those that are added later" {
     dropped.push(follower)
   }
 }
+
+test "mirrors still match through followers once the versions have run out" {
+  var array = array_of("a1"), mirror = Mirror<Text>.new()
+  array.rounds = rounds.near_the_last_version()
+  for follower in List.filled_by(4, _ => array.add_follower()) {
+    for _ in 0..2 {
+      for edit value in array.edit_section('a') { value.add("!") }
+      _ = array.take_changes_for(follower, never_join)
+      array.sync_for(follower, edit mirror, never_join)
+      expect mirror.values() == array.values()
+    }
+  }
+}
+
+test "another array's handle and mirror cause no panic" {
+  var other = array_of("a1 a2 a3 a4"), mirror = Mirror<Text>.new()
+  follower = other.add_follower()
+  report = other.sync_for(follower, edit mirror, never_join)
+
+  var array = array_of(each("", "b1", "b1 b2 b3 b4 b5"))
+  if each(true, false) {
+    expect array.sync_for(follower, edit mirror, never_join) fails :dropped
+  } else {
+    // This follower has the same id, so the other array's handle finds it.
+    _ = array.take_changes_for(array.add_follower(), never_join)
+    array.give_back_for(follower, report)
+    array.sync_for(follower, edit mirror, never_join)
+    expect mirror.values().size == array.size()
+  }
+}

@@ -227,3 +227,59 @@ test "a follower that's reset gets all that's left in the array" {
   array.reset_follower(p)
   expect_take(edit array, p, "", size: 0)
 }
+
+test "every use of a dropped follower fails, and changes nothing" {
+  var (array, p, q) = start_with_followers()
+  var mirror = Mirror<Int>.new()
+  report = array.sync_for(p, edit mirror, never_join)
+  expect_report(report, "0..5")
+  set(edit array, 'a', 31)
+  array.drop_follower(p)
+  r = array.add_follower()
+
+  expect array.changes_for(p, never_join) fails :dropped
+  expect array.take_changes_for(p, never_join) fails :dropped
+  expect array.give_back_for(p, report) fails :dropped
+  expect array.reset_follower(p) fails :dropped
+  expect array.sync_for(p, edit mirror, never_join) fails :dropped
+  expect array.drop_follower(p) fails :dropped
+  expect mirror.values() == [30, 10, 20, 50, 40]
+
+  expect_take(edit array, r, "0..5")
+  expect_take(edit array, q, "0..1")
+  expect_report(array.sync_for(r, edit mirror, never_join), "0..5")
+  expect mirror.values() == [31, 10, 20, 50, 40]
+}
+
+test "a follower's mirror is left behind only by that follower's rounds" {
+  var (array, p, q) = start_with_followers()
+  var m = Mirror<Int>.new(), n = Mirror<Int>.new()
+  expect_report(array.sync_for(p, edit m, never_join), "0..5")
+  expect_report(array.sync_for(q, edit n, never_join), "0..5")
+  set(edit array, 'a', 31)
+  expect_report(array.sync_for(p, edit m, never_join), "0..1")
+  set(edit array, 'e', 41)
+  _ = array.take_changes(never_join)
+  expect_report(array.sync_for(q, edit n, never_join), "0..1 4..5")
+  expect_report(array.sync_for(p, edit m, never_join), "4..5")
+  set(edit array, 'b', 11)
+  _ = array.take_changes_for(p, never_join)
+  expect_report(array.sync_for(p, edit m, never_join), "0..5")
+  expect_report(array.sync_for(q, edit n, never_join), "1..2")
+  for mirror in [m, n] { expect mirror.values() == [31, 11, 20, 50, 41] }
+}
+
+test "a mirror that goes from one round to another is copied whole" {
+  var (array, p, q) = start_with_followers()
+  var mirror = Mirror<Int>.new()
+  expect_report(array.sync(edit mirror, never_join), "0..5")
+  set(edit array, 'a', 31)
+  expect_take(edit array, p, "0..1")
+  expect_report(array.sync(edit mirror, never_join), "0..1")
+  set(edit array, 'b', 11)
+  expect_report(array.sync_for(q, edit mirror, never_join), "0..5")
+  expect_report(array.sync_for(p, edit mirror, never_join), "0..5")
+  expect_report(array.sync(edit mirror, never_join), "0..5")
+  expect mirror.values() == [31, 11, 20, 50, 40]
+  expect_report(array.sync(edit mirror, never_join), "")
+}

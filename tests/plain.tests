@@ -18,7 +18,9 @@ type PlainArray {
   // The indexes that count as changed in each round. A dropped follower has no entry.
   written: Map<Int, Set<Size>> = Map.of_pairs([(own, Set<Size>())]),
 
-  // For each mirror, whether a round has ended without it while some index counted as changed.
+  // For each mirror, the round that it was last synced through, and whether that has since ended
+  // without it while some index counted as changed.
+  last_round: [Int; 3] = [own; 3],
   is_behind: [Bool; 3] = [false; 3],
 }
 
@@ -117,14 +119,20 @@ fn PlainArray.changes(self, costs: Costs, round: Int = own) -> Changes {
 
 fn PlainArray.take_changes(edit self, costs: Costs, round: Int = own) -> Changes {
   changes = @changes(costs, round)
-  if round == own and @written[round].any(index => index < @entries.size) { @is_behind = [true; 3] }
+  if @written[round].any(index => index < @entries.size) {
+    for mirror, last in @last_round {
+      if last == round { @is_behind[mirror] = true }
+    }
+  }
+
   @written[round].clear()
   changes
 }
 
-fn PlainArray.sync(edit self, mirror: Which, costs: Costs) -> Changes {
-  was_behind = @is_behind[mirror]
-  changes = @take_changes(costs)
+fn PlainArray.sync(edit self, mirror: Which, costs: Costs, round: Int = own) -> Changes {
+  was_behind = @is_behind[mirror] or @last_round[mirror] != round
+  changes = @take_changes(costs, round)
+  @last_round[mirror] = round
   @is_behind[mirror] = false
   if not was_behind { return changes }
   size = @entries.size
@@ -237,7 +245,7 @@ fn Pair.add_follower(edit self) {
   @followers.push(@array.add_follower())
 }
 
-type FollowerCall = take_changes(Costs) | give_back(Id) | reset | drop
+type FollowerCall = take_changes(Costs) | sync(Costs, Which) | give_back(Size) | reset | drop
 
 // Makes a call with one of the handles so far.
 fn Pair.call(edit self, choice: Size, call: FollowerCall) {
@@ -256,6 +264,12 @@ fn Pair.call_both(edit self, number: Size, call: FollowerCall) {
     :take_changes(costs) => {
       report = @array.take_changes_for(follower, costs)
       expect report == @plain.take_changes(costs, number)
+      @reports.push(report)
+    }
+    :sync(costs, mirror) => {
+      report = @array.sync_for(follower, edit @mirrors[mirror], costs)
+      expect report == @plain.sync(mirror, costs, number)
+      expect @mirrors[mirror].values() == @array.values()
       @reports.push(report)
     }
     :give_back(choice) => {
@@ -333,6 +347,41 @@ test "followers give the plain version's answers" (
       :other(other) => pair.apply(other)
       :add_follower => pair.add_follower()
       :call(choice, call) => pair.call(choice, call)
+    }
+
+    pair.expect_same(never_join)
+  }
+}
+
+// Generated lists of steps are short, and seldom sync a mirror twice through one follower.
+test "a long run with followers gives the plain version's answers" {
+  key_count = each(4, 150)
+  var pair = Pair {}, rng = random.new(5)
+  pair.add_follower()
+  pair.sync(never_join)
+  for turn in 0..2000 {
+    (key, category) = (rng.below(key_count), rng.below(5))
+    costs = Costs { per_copy: rng.below(4), per_value: 1 }
+
+    // The older followers are left idle, and each mirror mostly keeps to one of the newer.
+    recent = max(pair.followers.size - 1 - rng.below(3), 0)
+    mirror = if rng.below(8) == 0 { rng.below(3) } else { recent % 3 }
+    match rng.below(100) {
+      0..=19 => pair.insert(key, category, turn)
+      20..=29 => pair.remove(key)
+      30..=39 => pair.recategorize(key, category)
+      40..=49 => pair.invert_value(key)
+      50..=51 => pair.invert_section(category)
+      52..=53 => pair.sort_section(category, 7)
+      54..=56 => pair.sync(costs, mirror)
+      57..=60 => pair.take_changes(costs)
+      61..=62 => pair.give_back(rng.below(turn + 1))
+      63..=84 => pair.call(recent, :sync(costs, mirror))
+      85..=91 => pair.call(recent, :take_changes(costs))
+      92..=95 => pair.call(recent, :give_back(rng.below(turn + 1)))
+      96..=97 => pair.call(recent, :reset)
+      98 => pair.call(rng.below(pair.followers.size), :drop)
+      else => pair.add_follower()
     }
 
     pair.expect_same(never_join)
