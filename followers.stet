@@ -15,14 +15,14 @@ FollowerError is Shown {
 // Adds a follower, for one buffer. Every index in the array counts as changed for it.
 pub fn SectionedArray.add_follower(edit self) -> Follower {
   follower = @rounds.add()
-  @rounds.mark(follower, 0, @size())
+  @rounds.mark(follower, 0, @size(), edit @marks)
   follower
 }
 
 // Counts every index in the array as changed for a follower, whose buffer was lost or replaced.
 pub fn SectionedArray.reset_follower(edit self, follower: Follower) fails FollowerError {
   if not @rounds.has(follower) { fail :dropped }
-  @rounds.mark(follower, 0, @size())
+  @rounds.mark(follower, 0, @size(), edit @marks)
 }
 
 // Frees a follower. From then on, every call that's given its handle fails and changes nothing.

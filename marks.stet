@@ -23,14 +23,6 @@ internal fn Marks.new() -> Marks {
   Marks { words: [], summary: [] }
 }
 
-internal fn Marks.is_empty(self) -> Bool {
-  claim if result {
-    every index: Size { not @has(index) }
-  }
-
-  @summary.all(used => used == 0)
-}
-
 internal inline fn Marks.add(edit self, index: Size) {
   claim every other: Size { @has(other) == (other == index or (old self).has(other)) }
 
@@ -55,19 +47,37 @@ internal inline fn Marks.add_range(edit self, start: Size, end: Size) {
 internal fn Marks.add_all(edit self, other: Marks) {
   claim every index: Size { @has(index) == (other.has(index) or (old self).has(index)) }
 
+  @add_words(other, other.used_words())
+}
+
+// The same, for a caller that adds one set to many, and so only needs to find its words once.
+internal fn Marks.add_words(edit self, other: Marks, used_words: [Size]) {
+  proved require other.uses_just(used_words)
+  claim every index: Size { @has(index) == (other.has(index) or (old self).has(index)) }
+
   if other.words.size > @words.size { @grow_to(other.words.size) }
-  for group, all_used in other.summary {
+  for at in used_words {
+    @words[at] |= other.words[at]
+    @summary[at / 64] |= u64(1) << (at % 64)
+  }
+}
+
+// The positions of the words that aren't 0.
+internal fn Marks.used_words(self) -> List<Size> {
+  claim @uses_just(result)
+
+  var found = List<Size>()
+  for group, all_used in @summary {
     var used = all_used
     while used != 0 {
       decreases used
 
-      at = group * 64 + used.trailing_zeros()
-      @words[at] |= other.words[at]
+      found.push(group * 64 + used.trailing_zeros())
       used &= used - 1
     }
-
-    @summary[group] |= all_used
   }
+
+  found
 }
 
 fn Marks.grow_to(edit self, word_count: Size) {
@@ -172,6 +182,11 @@ internal inline fn Marks.each_run(self, visit: fn(Int, Size, Size)) {
 }
 
 // The proofs above are written in terms of these definitions.
+
+internal spec fn Marks.uses_just(self, used_words: [Size]) -> Bool {
+  (every at in used_words { at < @words.size and @words[at] != 0 })
+    and every at, word in @words { word == 0 or used_words.has(at) }
+}
 
 internal spec fn Marks.has_none(self, start: Int, end: Int) -> Bool {
   every index in start..end { not @has(index) }

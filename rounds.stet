@@ -69,10 +69,16 @@ internal fn Rounds.add(edit self) -> Follower {
 
 internal fn Rounds.remove(edit self, follower: Follower) { _ = @followers.remove(follower.id) }
 
-internal fn Rounds.mark(edit self, round: Follower?, start: Size, end: Size) {
+// Counts the indexes from `start` up to `end` as changed in one round.
+internal fn Rounds.mark(edit self, round: Follower?, start: Size, end: Size, edit fresh: Marks) {
   proved require @has(round)
 
-  @at(round).marks.add_range(start, end)
+  // With no followers, `fresh` is the own round's alone. Using it leaves one set to read, not two.
+  if @followers.size() == 0 {
+    fresh.add_range(start, end)
+  } else {
+    @at(round).marks.add_range(start, end)
+  }
 }
 
 // Ends a round. The others take in the fresh changes, and this one's marks move into `fresh`, which
@@ -80,9 +86,10 @@ internal fn Rounds.mark(edit self, round: Follower?, start: Size, end: Size) {
 internal fn Rounds.end(edit self, round: Follower?, edit fresh: Marks) {
   proved require @has(round)
 
-  if @followers.size() > 0 and not fresh.is_empty() {
-    @own.marks.add_all(fresh)
-    @followers.each((_, edit follower) => follower.marks.add_all(fresh))
+  if @followers.size() > 0 {
+    used_words = fresh.used_words()
+    @own.marks.add_words(fresh, used_words)
+    @followers.each((_, edit follower) => follower.marks.add_words(fresh, used_words))
   }
 
   edit marks = @at(round).marks

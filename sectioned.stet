@@ -322,7 +322,7 @@ pub fn SectionedArray.give_back(edit self, report: Changes) {
       == ((old self).is_changed(index) or (index < @size() and copies.covers(report.ranges, index)))
   }
 
-  claim identical(self, SectionedArray { ..old self, rounds: @rounds })
+  claim identical(self, SectionedArray { ..old self, marks: @marks, rounds: @rounds })
   claim never panics
 
   @mark_report(none, report)
@@ -331,7 +331,9 @@ pub fn SectionedArray.give_back(edit self, report: Changes) {
 fn SectionedArray.mark_report(edit self, round: Follower?, report: Changes) {
   proved require @rounds.has(round)
 
-  for range in report.ranges { @rounds.mark(round, range.start, min(range.end, @size())) }
+  for range in report.ranges {
+    @rounds.mark(round, range.start, min(range.end, @size()), edit @marks)
+  }
 }
 
 // Makes a mirror match the array, starts a new round, and returns what it copied. That's this
