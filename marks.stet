@@ -56,7 +56,13 @@ internal fn Marks.add_words(edit self, other: Marks, used_words: [Size]) {
   claim every index: Size { @has(index) == (other.has(index) or (old self).has(index)) }
 
   if other.words.size > @words.size { @grow_to(other.words.size) }
-  for at in used_words {
+  spec grown = @words
+  for done, at in used_words {
+    invariant @words.size == grown.size
+    invariant every i, word in @words {
+      word == if used_words[..done].has(i) { grown[i] | other.words[i] } else { grown[i] }
+    }
+
     @words[at] |= other.words[at]
     @summary[at / 64] |= u64(1) << (at % 64)
   }
@@ -68,11 +74,21 @@ internal fn Marks.used_words(self) -> List<Size> {
 
   var found = List<Size>()
   for group, all_used in @summary {
+    invariant @uses_just_below(found, group * 64)
+
     var used = all_used
+    spec var words_done = 0
     while used != 0 {
       decreases used
+      invariant 0 <= words_done <= 64 and is_rest(used, all_used, words_done)
+      invariant @uses_just_below(found, group * 64 + words_done)
 
-      found.push(group * 64 + used.trailing_zeros())
+      proof takes_lowest_bit(used)
+      at = group * 64 + used.trailing_zeros()
+      prove has_bit(@summary[at / 64], at % 64) and at < @words.size
+      prove every empty in group * 64 + words_done..at { @words[empty] == 0 }
+      spec words_done = used.trailing_zeros() + 1
+      found.push(at)
       used &= used - 1
     }
   }
@@ -184,8 +200,12 @@ internal inline fn Marks.each_run(self, visit: fn(Int, Size, Size)) {
 // The proofs above are written in terms of these definitions.
 
 internal spec fn Marks.uses_just(self, used_words: [Size]) -> Bool {
+  @uses_just_below(used_words, @words.size)
+}
+
+spec fn Marks.uses_just_below(self, used_words: [Size], end: Int) -> Bool {
   (every at in used_words { at < @words.size and @words[at] != 0 })
-    and every at, word in @words { word == 0 or used_words.has(at) }
+    and every at, word in @words { at >= end or word == 0 or used_words.has(at) }
 }
 
 internal spec fn Marks.has_none(self, start: Int, end: Int) -> Bool {
