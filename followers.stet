@@ -14,6 +14,10 @@ FollowerError is Shown {
 
 // Adds a follower, for one buffer. Every index in the array counts as changed for it.
 pub fn SectionedArray.add_follower(edit self) -> Follower {
+  claim not (old self).has_round(result) and @is_all_changed_in(result)
+  claim @only_affects(result, old self) and @rounds.has_new_version(old @rounds, result)
+  claim never panics
+
   follower = @rounds.add()
   @rounds.mark(follower, 0, @size(), edit @marks)
   follower
@@ -21,12 +25,28 @@ pub fn SectionedArray.add_follower(edit self) -> Follower {
 
 // Counts every index in the array as changed for a follower, whose buffer was lost or replaced.
 pub fn SectionedArray.reset_follower(edit self, follower: Follower) fails FollowerError {
+  claim if (old self).has_round(follower) {
+    succeeds and @is_all_changed_in(follower) and @only_affects(follower, old self)
+  } else {
+    fails :dropped and identical(self, old self)
+  }
+
+  claim never panics
+
   if not @rounds.has(follower) { fail :dropped }
   @rounds.mark(follower, 0, @size(), edit @marks)
 }
 
 // Frees a follower. From then on, every call that's given its handle fails and changes nothing.
 pub fn SectionedArray.drop_follower(edit self, follower: Follower) fails FollowerError {
+  claim if (old self).has_round(follower) {
+    succeeds and not @has_round(follower) and @only_affects(follower, old self)
+  } else {
+    fails :dropped and identical(self, old self)
+  }
+
+  claim never panics
+
   if not @rounds.has(follower) { fail :dropped }
   @rounds.remove(follower)
 }
@@ -34,6 +54,14 @@ pub fn SectionedArray.drop_follower(edit self, follower: Follower) fails Followe
 // What `take_changes_for` would return now. This is only a look, and the round goes on.
 pub fn SectionedArray.changes_for(self, follower: Follower, costs: Costs) -> Changes
     fails FollowerError {
+  claim if @has_round(follower) {
+    succeeds and result == @report(follower, costs)
+  } else {
+    fails :dropped
+  }
+
+  claim never panics
+
   if not @rounds.has(follower) { fail :dropped }
   @report(follower, costs)
 }
@@ -41,6 +69,16 @@ pub fn SectionedArray.changes_for(self, follower: Follower, costs: Costs) -> Cha
 // Like `take_changes`, for a follower's round. No other round ends.
 pub fn SectionedArray.take_changes_for(edit self, follower: Follower, costs: Costs) -> Changes
     fails FollowerError {
+  claim if (old self).has_round(follower) {
+    succeeds
+      and result == (old self).report(follower, costs)
+      and @starts_a_round(follower, old self)
+  } else {
+    fails :dropped and identical(self, old self)
+  }
+
+  claim never panics
+
   if not @rounds.has(follower) { fail :dropped }
   @end_round(follower, costs)
 }
@@ -48,6 +86,14 @@ pub fn SectionedArray.take_changes_for(edit self, follower: Follower, costs: Cos
 // Like `give_back`, but the report counts for this follower alone.
 pub fn SectionedArray.give_back_for(edit self, follower: Follower, report: Changes)
     fails FollowerError {
+  claim if (old self).has_round(follower) {
+    succeeds and @takes_back(follower, report, old self)
+  } else {
+    fails :dropped and identical(self, old self)
+  }
+
+  claim never panics
+
   if not @rounds.has(follower) { fail :dropped }
   @mark_report(follower, report)
 }
@@ -60,6 +106,18 @@ pub fn SectionedArray.sync_for<K, C, V: Owned + Copy>(
   edit mirror: Mirror<V>,
   costs: Costs,
 ) -> ignorable Changes fails FollowerError {
+  claim if (old self).has_round(follower) {
+    succeeds
+      and @has_synced(old self, follower, mirror, old mirror, result)
+      and ((old self).finds_behind(follower, old mirror)
+        or result == (old self).report(follower, costs))
+      and @starts_a_round(follower, old self)
+  } else {
+    fails :dropped and identical(self, old self) and identical(mirror, old mirror)
+  }
+
+  claim never panics
+
   if not @rounds.has(follower) { fail :dropped }
   @sync_round(follower, edit mirror, costs)
 }

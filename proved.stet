@@ -19,7 +19,7 @@ pub type Edit =
   | give_back(Changes)
 
 fn apply(edit array: Array, one_edit: Edit) {
-  claim array.records_changes(old array)
+  claim array.records_changes(old array) and array.keeps_rounds(old array)
   claim terminates
 
   match one_edit {

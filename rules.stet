@@ -58,32 +58,45 @@ pub spec fn SectionedArray.only_reorders(
   }
 }
 
-// Every index that's new, or has another value, is recorded as changed, and no record is lost.
+// In every round, each index that's new or has another value is recorded as changed, and no record
+// is lost.
 pub spec fn SectionedArray.records_changes(self, before: SectionedArray<K, C, V>) -> Bool {
+  every round: Follower? {
+    if @rounds.has(round) { @records_changes_in(round, before) }
+  }
+}
+
+pub spec fn SectionedArray.records_changes_in(
+  self,
+  round: Follower?,
+  before: SectionedArray<K, C, V>,
+) -> Bool {
   every index, value in @entries.values {
-    if not @is_changed(index) {
+    if not @is_changed_in(round, index) {
       index < before.entries.values.size
-        and not before.is_changed(index)
+        and not before.is_changed_in(round, index)
         and identical(value, before.entries.values[index])
     }
   }
 }
 
-// An entry's index is recorded as changed just if it already was, or the entry is new to it.
+// In every round, an entry's index is recorded as changed just if it already was, or the entry is
+// new to it.
 pub spec fn SectionedArray.records_just_moves(self, before: SectionedArray<K, C, V>) -> Bool {
   carry.is_recorded(@entries, @sections, @marks, before.entries, before.sections, before.marks)
     and identical(@rounds, before.rounds)
 }
 
-// An index is recorded as changed just if it already was, or it's from `start` up to `end`.
+// In every round, an index is recorded as changed just if it already was, or it's from `start` up
+// to `end`.
 pub spec fn SectionedArray.records_just(
   self,
   before: SectionedArray<K, C, V>,
   start: Int,
   end: Int,
 ) -> Bool {
-  every index: Size {
-    @is_changed(index) == (before.is_changed(index) or start <= index < end)
+  identical(@rounds, before.rounds) and every round: Follower?, index: Size {
+    @is_changed_in(round, index) == (before.is_changed_in(round, index) or start <= index < end)
   }
 }
 
@@ -98,8 +111,35 @@ pub spec fn SectionedArray.is_tracking_in(self, round: Follower?, mirror: [V]) -
 
 // This is true of a new mirror, and stays true for as long as it's only synced with this array.
 pub spec fn SectionedArray.can_sync(self, mirror: Mirror<V>) -> Bool {
-  mirror.version < @version()
-    or (mirror.version == @version() and (@version() == last_version or @is_tracking(mirror.items)))
+  mirror.version <= @rounds.newest and every round: Follower? {
+    if @rounds.has(round) and not @finds_behind(round, mirror) {
+      @is_tracking_in(round, mirror.items)
+    }
+  }
+}
+
+spec fn SectionedArray.finds_behind(self, round: Follower?, mirror: Mirror<V>) -> Bool {
+  mirror.version != @rounds.version_of(round) or mirror.version == last_version
+}
+
+// The mirror has been brought up to date through a round, and `copied` says how.
+spec fn SectionedArray.has_synced(
+  self,
+  before: SectionedArray<K, C, V>,
+  round: Follower?,
+  mirror: Mirror<V>,
+  old_mirror: Mirror<V>,
+  copied: Changes,
+) -> Bool {
+  is_behind = before.finds_behind(round, old_mirror)
+  mirror.version == @rounds.version_of(round)
+    and (if is_behind { copied.is_whole(@size()) })
+    and (if is_behind or before.is_tracking_in(round, old_mirror.items) {
+      identical(mirror.items, @values())
+    })
+    and every index in 0..min(mirror.items.size, old_mirror.items.size) {
+      copies.covers(copied.ranges, index) or identical(mirror.items[index], old_mirror.items[index])
+    }
 }
 
 // One range over the whole array, or none if it's empty.
@@ -109,19 +149,73 @@ spec fn Changes.is_whole(self, size: Int) -> Bool {
     and every range in @ranges { range.start == 0 and range.end == size }
 }
 
-// The entries are as they were, and none is recorded as changed. The version goes up just if one
-// was.
-pub spec fn SectionedArray.starts_a_round(self, before: SectionedArray<K, C, V>) -> Bool {
+// The entries are as they were, and so is every round but this one.
+pub spec fn SectionedArray.only_affects(
+  self,
+  round: Follower?,
+  before: SectionedArray<K, C, V>,
+) -> Bool {
   identical(@sections.categories, before.sections.categories)
     and @sections.bounds == before.sections.bounds
-    and identical(@entries.values, before.entries.values)
-    and (every key: K { @entries.place(key) == before.entries.place(key) })
-    and (every index in 0..@entries.values.size { not @is_changed(index) })
-    and if any index in 0..@entries.values.size { before.is_changed(index) } {
-      @version() == min(before.rounds.newest + 1, last_version)
-    } else {
-      @version() == before.version()
+    and identical(@entries, before.entries)
+    and @rounds.newest >= before.rounds.newest
+    and (every other: Follower? {
+      if other != round {
+        @rounds.has(other) == before.rounds.has(other)
+          and @rounds.version_of(other) == before.rounds.version_of(other)
+      }
+    })
+    and every other: Follower?, index: Size {
+      if other != round and @rounds.has(other) {
+        @is_changed_in(other, index) == before.is_changed_in(other, index)
+      }
     }
+}
+
+// Nothing is recorded as changed in this round, and it has a new version just if something was.
+// The entries and the other rounds are as they were.
+pub spec fn SectionedArray.starts_a_round(
+  self,
+  round: Follower?,
+  before: SectionedArray<K, C, V>,
+) -> Bool {
+  @only_affects(round, before)
+    and @rounds.has(round)
+    and (every index in 0..@entries.values.size { not @is_changed_in(round, index) })
+    and if any index in 0..@entries.values.size { before.is_changed_in(round, index) } {
+      @rounds.has_new_version(before.rounds, round)
+    } else {
+      @rounds.keeps_versions(before.rounds)
+    }
+}
+
+// What's in the report's ranges and inside the array has been added to this round's changes, and
+// nothing else differs.
+spec fn SectionedArray.takes_back(
+  self,
+  round: Follower?,
+  report: Changes,
+  before: SectionedArray<K, C, V>,
+) -> Bool {
+  @only_affects(round, before)
+    and identical(@sections, before.sections)
+    and @rounds.keeps_versions(before.rounds)
+    and every index: Size {
+      @is_changed_in(round, index)
+        == (before.is_changed_in(round, index)
+          or (index < @size() and copies.covers(report.ranges, index)))
+    }
+}
+
+pub spec fn SectionedArray.has_round(self, round: Follower?) -> Bool { @rounds.has(round) }
+
+// No round has come, gone or ended with changes.
+pub spec fn SectionedArray.keeps_rounds(self, before: SectionedArray<K, C, V>) -> Bool {
+  @rounds.keeps_versions(before.rounds)
+}
+
+pub spec fn SectionedArray.is_all_changed_in(self, round: Follower?) -> Bool {
+  @rounds.has(round) and every index in 0..@size() { @is_changed_in(round, index) }
 }
 
 // Nothing differs, except perhaps for the layout of a hash table.
@@ -137,15 +231,40 @@ spec fn SectionedArray.category(self, key: K) -> C? { @sections.category_at(@ent
 internal spec fn SectionedArray.is_changed(self, index: Int) -> Bool { @is_changed_in(none, index) }
 
 internal spec fn SectionedArray.is_changed_in(self, round: Follower?, index: Int) -> Bool {
-  @sections.is_changed(@marks, index) or (@rounds.has(round) and @rounds.marks(round).has(index))
+  @sections.is_changed(@marks, index) or @rounds.owes(round, index)
 }
 
 // No other ranges that cover the changes cost less than the reported ones. As a claim of `changes`,
 // this would be part of a user's release that relies on those, where Stet couldn't prove it.
-pub proof fn SectionedArray.reports_the_cheapest(self, costs: Costs) {
-  claim copies.has_no_cheaper_cover(@changes(costs).ranges, @changed(none), @size(), costs)
+pub proof fn SectionedArray.reports_the_cheapest(self, round: Follower?, costs: Costs) {
+  require @has_round(round)
+  claim copies.has_no_cheaper_cover(@report(round, costs).ranges, @changed(round), @size(), costs)
 
-  copies.no_cover_is_cheaper(@changes(costs).ranges, @changed(none), @size(), costs)
+  copies.no_cover_is_cheaper(@report(round, costs).ranges, @changed(round), @size(), costs)
+}
+
+// A round has the same report wherever the same indexes count as changed in it.
+internal proof fn SectionedArray.reports_agree(
+  self,
+  other: SectionedArray<K, C, V>,
+  round: Follower?,
+  costs: Costs,
+) {
+  require @has_round(round), other.has_round(round), @size() == other.size()
+  require every index in 0..@size() {
+    @is_changed_in(round, index) == other.is_changed_in(round, index)
+  }
+
+  claim @report(round, costs) == other.report(round, costs)
+
+  copies.plans_agree(
+    @report(round, costs).ranges,
+    @changed(round),
+    other.report(round, costs).ranges,
+    other.changed(round),
+    @size(),
+    costs,
+  )
 }
 
 // Every index is some key's, so if only moves change values, recording the moves is enough.
@@ -160,8 +279,9 @@ proof fn SectionedArray.moves_are_the_changes(self, before: SectionedArray<K, C,
   claim @records_changes(before)
 
   prove every index, value in @entries.values {
-    @is_changed(index)
-      or (not before.is_changed(index) and identical(some(value), before.entries.values.get(index)))
+    @sections.is_changed(@marks, index)
+      or (not before.sections.is_changed(before.marks, index)
+        and identical(some(value), before.entries.values.get(index)))
   } by {
     prove @entries.place(@entries.key_at(index)) == index
   }

@@ -51,8 +51,19 @@ pub type SectionedArray<K: Key + Owned, C: Key + Ordered + Copy + Owned, V: Owne
   claim @sections.has_valid_sweeps()
   // No change is forgotten, except by a call that returns it in a report. What's written through a
   // lent value comes after the call, so proved.stet covers the two calls that lend.
-  claim every pub method except [take_changes, sync, edit_value, edit_section] {
-    @records_changes(old self) and @version() == (old self).version()
+  claim every pub method except [
+    take_changes,
+    take_changes_for,
+    sync,
+    sync_for,
+    edit_value,
+    edit_section,
+  ] {
+    @records_changes(old self) and every round: Follower? {
+      if @rounds.has(round) and (old @rounds).has(round) {
+        @rounds.version_of(round) == (old @rounds).version_of(round)
+      }
+    }
   }
 
 pub fn SectionedArray.new() -> SectionedArray<K, C, V> {
@@ -276,13 +287,16 @@ pub fn SectionedArray.changes(self, costs: Costs) -> Changes {
 }
 
 fn SectionedArray.report(self, round: Follower?, costs: Costs) -> Changes {
-  proved require @rounds.has(round)
+  require @rounds.has(round)
+  claim result.size == @size()
+  claim copies.is_cheapest_cover(result.ranges, @changed(round), result.size, costs)
+  claim result.ranges.is_empty() == every index in 0..@size() { not @is_changed_in(round, index) }
 
   Changes { size: @size(), ranges: copies.plan(@changed(round), @size(), costs) }
 }
 
 fn SectionedArray.changed(self, round: Follower?) -> Marks {
-  proved require @rounds.has(round)
+  require @rounds.has(round)
   claim every index: Size { result.has(index) == @is_changed_in(round, index) }
 
   var changed = copy @marks
@@ -295,7 +309,7 @@ fn SectionedArray.changed(self, round: Follower?) -> Marks {
 // edit. If they then can't be uploaded, pass the report to `give_back`.
 pub fn SectionedArray.take_changes(edit self, costs: Costs) -> Changes {
   claim result == (old self).changes(costs)
-  claim @starts_a_round(old self)
+  claim @starts_a_round(none, old self)
   claim never panics
 
   @end_round(none, costs)
@@ -303,11 +317,21 @@ pub fn SectionedArray.take_changes(edit self, costs: Costs) -> Changes {
 
 fn SectionedArray.end_round(edit self, round: Follower?, costs: Costs) -> Changes {
   proved require @rounds.has(round)
+  claim result == (old self).report(round, costs)
+  claim @starts_a_round(round, old self)
 
   // The round is ending, so unlike `report` this needs no copy of the marks.
   @sections.mark_sweeps(edit @marks)
   @rounds.end(round, edit @marks)
   changes = Changes { size: @size(), ranges: copies.plan(@marks, @size(), costs) }
+  proof copies.plans_agree(
+    changes.ranges,
+    @marks,
+    (old self).report(round, costs).ranges,
+    (old self).changed(round),
+    @size(),
+    costs,
+  )
   @marks.clear()
   @sections.clear_sweeps()
   if not changes.ranges.is_empty() { @rounds.raise_version(round) }
@@ -317,12 +341,7 @@ fn SectionedArray.end_round(edit self, round: Follower?, costs: Costs) -> Change
 // Counts every index in a report's ranges as changed again, if it's still inside the array. Reports
 // can be given back after further edits and rounds, in any order, and more than once.
 pub fn SectionedArray.give_back(edit self, report: Changes) {
-  claim every index: Size {
-    @is_changed(index)
-      == ((old self).is_changed(index) or (index < @size() and copies.covers(report.ranges, index)))
-  }
-
-  claim identical(self, SectionedArray { ..old self, marks: @marks, rounds: @rounds })
+  claim @takes_back(none, report, old self)
   claim never panics
 
   @mark_report(none, report)
@@ -330,8 +349,18 @@ pub fn SectionedArray.give_back(edit self, report: Changes) {
 
 fn SectionedArray.mark_report(edit self, round: Follower?, report: Changes) {
   proved require @rounds.has(round)
+  claim @takes_back(round, report, old self)
 
-  for range in report.ranges {
+  for done, range in report.ranges {
+    invariant @rounds.keeps_versions(old @rounds)
+    invariant every other: Follower?, index: Size {
+      if @rounds.has(other) {
+        @is_changed_in(other, index)
+          == ((old self).is_changed_in(other, index)
+            or (other == round and index < @size() and copies.covers(report.ranges[..done], index)))
+      }
+    }
+
     @rounds.mark(round, range.start, min(range.end, @size()), edit @marks)
   }
 }
@@ -344,25 +373,9 @@ pub fn SectionedArray.sync<K, C, V: Owned + Copy>(
   edit mirror: Mirror<V>,
   costs: Costs,
 ) -> ignorable Changes {
-  claim if (old mirror).is_behind((old self).version())
-      or (old self).is_tracking((old mirror).items) {
-    identical(mirror.items, @values())
-  }
-
-  claim mirror.version == @version()
-
-  // Of the values that the mirror had, it writes only to those in the ranges.
-  claim every index in 0..min(mirror.items.size, (old mirror).items.size) {
-    copies.covers(result.ranges, index) or identical(mirror.items[index], (old mirror).items[index])
-  }
-
-  claim if (old mirror).is_behind((old self).version()) {
-    result.is_whole(@size())
-  } else {
-    result == (old self).changes(costs)
-  }
-
-  claim @starts_a_round(old self)
+  claim @has_synced(old self, none, mirror, old mirror, result)
+  claim (old self).finds_behind(none, old mirror) or result == (old self).changes(costs)
+  claim @starts_a_round(none, old self)
   claim never panics
 
   @sync_round(none, edit mirror, costs)
@@ -375,6 +388,9 @@ fn SectionedArray.sync_round<K, C, V: Owned + Copy>(
   costs: Costs,
 ) -> Changes {
   proved require @rounds.has(round)
+  claim @has_synced(old self, round, mirror, old mirror, result)
+  claim (old self).finds_behind(round, old mirror) or result == (old self).report(round, costs)
+  claim @starts_a_round(round, old self)
 
   is_behind = mirror.is_behind(@rounds.version(round))
   var changes = @end_round(round, costs)
@@ -392,6 +408,10 @@ fn SectionedArray.sync_round<K, C, V: Owned + Copy>(
         }
       }
 
+      invariant every index, value in mirror.items {
+        copies.covers(changes.ranges, index) or identical(value, (old mirror).items[index])
+      }
+
       copies.copy_range(@entries.values, range, edit mirror.items)
     }
   }
@@ -399,8 +419,6 @@ fn SectionedArray.sync_round<K, C, V: Owned + Copy>(
   mirror.items.extend(@entries.values[mirror.items.size..])
   changes
 }
-
-fn SectionedArray.version(self) -> Version { @rounds.version(none) }
 
 // A copy of an array's values, which `sync` keeps up to date. Use it with just one array, since it
 // can't tell one from another.
