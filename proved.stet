@@ -5,7 +5,9 @@
 must not panic
 
 import ./copies
-import ./sectioned { Changes, Costs, KeyError, Mirror, Range, SectionedArray }
+import ./sectioned {
+  Changes, Costs, Follower, FollowerError, KeyError, Mirror, Range, SectionedArray,
+}
 
 type Array = SectionedArray<Int, Int, Int>
 
@@ -50,11 +52,107 @@ pub fn edit_then_sync(edit array: Array, edit mirror: Mirror<Int>, edits: [Edit]
   array.sync(edit mirror, costs)
 }
 
-pub type MirrorStep = change(Edit) | take_changes(Costs) | sync(Costs) | sync_another(Costs)
+// From here on, a round is a follower's, or the array's own if it's none.
 
-// A mirror that's only used with one array matches it after a sync, whatever rounds it missed.
-pub fn sync_after_any_rounds(edit array: Array, steps: [MirrorStep], costs: Costs) -> Mirror<Int> {
-  claim result.values() == array.values()
+fn take_round(edit array: Array, round: Follower?, costs: Costs) -> Changes fails FollowerError {
+  claim succeeds == (old array).has_round(round)
+  claim if succeeds {
+    array.starts_a_round(round, old array)
+      and (every range in result.ranges { range.end <= array.size() })
+      and every index in 0..array.size() {
+        if (old array).is_changed_in(round, index) { copies.covers(result.ranges, index) }
+      }
+  }
+
+  if round is some(follower) {
+    array.take_changes_for(follower, costs)
+  } else {
+    array.take_changes(costs)
+  }
+}
+
+fn give_back(edit array: Array, round: Follower?, report: Changes) fails FollowerError {
+  if round is some(follower) {
+    array.give_back_for(follower, report)
+  } else {
+    array.give_back(report)
+  }
+}
+
+fn sync(edit array: Array, round: Follower?, edit mirror: Mirror<Int>, costs: Costs)
+    fails FollowerError {
+  if round is some(follower) {
+    array.sync_for(follower, edit mirror, costs)
+  } else {
+    array.sync(edit mirror, costs)
+  }
+}
+
+pub type Call = take_changes(Costs) | sync(Costs) | give_back(Changes) | reset | drop
+
+// Makes a call on one round. The array's own can't be reset or dropped.
+fn call(edit array: Array, round: Follower?, one_call: Call, edit mirror: Mirror<Int>) {
+  claim array.only_affects(round, old array)
+  claim every other: Mirror<Int> {
+    if (old array).can_sync(other) { array.can_sync(other) }
+  }
+
+  {
+    match one_call {
+      :take_changes(costs) => _ = take_round(edit array, round, costs)
+      :sync(costs) => sync(edit array, round, edit mirror, costs)
+      :give_back(report) => give_back(edit array, round, report)
+      :reset => if round is some(follower) { array.reset_follower(follower) }
+      :drop => if round is some(follower) { array.drop_follower(follower) }
+    }
+  } catch _ {}
+}
+
+// Nothing that's done with one round changes the entries, or another round's report.
+pub fn call_one_round(
+  edit array: Array,
+  round: Follower?,
+  one_call: Call,
+  edit mirror: Mirror<Int>,
+  other: Follower?,
+  costs: Costs,
+) {
+  claim array.values() == (old array).values() and keeps_every_key(array, old array)
+  claim if other != round and (old array).has_round(other) {
+    array.has_same_report(old array, other, costs)
+  }
+
+  call(edit array, round, one_call, edit mirror)
+  proof if other != round and array.has_round(other) {
+    array.reports_agree(old array, other, costs)
+  }
+}
+
+// Nor does adding a follower.
+pub fn add_follower(edit array: Array, other: Follower?, costs: Costs) -> Follower {
+  claim array.values() == (old array).values() and keeps_every_key(array, old array)
+  claim if (old array).has_round(other) { array.has_same_report(old array, other, costs) }
+
+  follower = array.add_follower()
+  proof if (old array).has_round(other) { array.reports_agree(old array, other, costs) }
+  follower
+}
+
+pub type MirrorStep =
+  | change(Edit)
+  | add_follower
+  | call(Follower?, Call)  // If this is a sync, it's of another mirror.
+  | sync(Follower?, Costs)
+
+// A mirror that's only used with one array matches it after a sync, with or without a follower,
+// whatever rounds it missed or was synced through.
+pub fn sync_after_any_rounds(
+  edit array: Array,
+  steps: [MirrorStep],
+  round: Follower?,
+  costs: Costs,
+) -> Mirror<Int> fails FollowerError {
+  claim if array.has_round(round) { succeeds and result.values() == array.values() }
   claim terminates
 
   var mirror = Mirror<Int>.new(), another = Mirror<Int>.new()
@@ -63,13 +161,13 @@ pub fn sync_after_any_rounds(edit array: Array, steps: [MirrorStep], costs: Cost
 
     match step {
       :change(one_edit) => apply(edit array, one_edit)
-      :take_changes(its_costs) => _ = array.take_changes(its_costs)
-      :sync(its_costs) => array.sync(edit mirror, its_costs)
-      :sync_another(its_costs) => array.sync(edit another, its_costs)
+      :add_follower => _ = array.add_follower()
+      :call(its_round, one_call) => call(edit array, its_round, one_call, edit another)
+      :sync(its_round, its_costs) => sync(edit array, its_round, edit mirror, its_costs) catch _ {}
     }
   }
 
-  array.sync(edit mirror, costs)
+  sync(edit array, round, edit mirror, costs)
   mirror
 }
 
@@ -89,45 +187,76 @@ pub type UploadStep =
   | upload(Costs)
   | fail_to_upload(Costs, Size)  // It stops after this many ranges, and its report is held.
   | give_back_held(Size)
+  | replace_buffer(List<Int>)  // The follower is then reset.
+  | add_follower
+  | call_another(Follower?, Call)
 
-// If every report is uploaded or given back, in any mix with edits, then a buffer matches the array
-// after the next good upload.
+// If every report of a round is uploaded or given back, in any mix with edits and with calls on the
+// other rounds, then its buffer matches the array after the next good upload. The buffer has to
+// match at first, unless the round is a new or reset follower's.
 pub fn upload_or_give_back(
   edit array: Array,
+  round: Follower?,
   edit buffer: List<Int>,
   steps: [UploadStep],
   costs: Costs,
-) {
-  claim if old buffer == (old array).values() { buffer == array.values() }
+) fails FollowerError {
+  spec was_ready = (old array).has_round(round)
+    and (old buffer == (old array).values() or (old array).is_all_changed_in(round))
+  claim if was_ready { succeeds and buffer == array.values() }
   claim terminates
 
-  spec did_match = buffer == array.values()
   var held = List<Changes>()
   for step in steps {
-    invariant if did_match { is_accounted_for(array, buffer, held) }
+    invariant if was_ready { is_accounted_for(array, round, buffer, held) }
 
-    match step {
-      :change(one_edit) => apply(edit array, one_edit)
-      :upload(its_costs) => {
-        report = array.take_changes(its_costs)
-        upload(array.values(), report.ranges, edit buffer)
-      }
-      :fail_to_upload(its_costs, count) => {
-        report = array.take_changes(its_costs)
-        upload(array.values(), report.ranges.first_items(count), edit buffer)
-        held.push(report)
-      }
-      :give_back_held(at) => if at < held.size { array.give_back(held.remove(at)) }
-    }
+    take_step(edit array, round, edit buffer, edit held, step)
   }
 
   for done, report in held {
-    invariant if did_match { is_accounted_for(array, buffer, held[done..]) }
+    invariant if was_ready { is_accounted_for(array, round, buffer, held[done..]) }
 
-    array.give_back(report)
+    give_back(edit array, round, report)
   }
 
-  report = array.take_changes(costs)
+  take_and_upload(edit array, round, edit buffer, costs)
+}
+
+fn take_step(
+  edit array: Array,
+  round: Follower?,
+  edit buffer: List<Int>,
+  edit held: List<Changes>,
+  step: UploadStep,
+) fails FollowerError {
+  claim if is_accounted_for(old array, round, old buffer, old held) {
+    succeeds and is_accounted_for(array, round, buffer, held)
+  }
+
+  match step {
+    :change(one_edit) => apply(edit array, one_edit)
+    :upload(costs) => take_and_upload(edit array, round, edit buffer, costs)
+    :fail_to_upload(costs, count) => {
+      report = take_round(edit array, round, costs)
+      upload(array.values(), report.ranges.first_items(count), edit buffer)
+      held.push(report)
+    }
+    :give_back_held(at) => if at < held.size { give_back(edit array, round, held.remove(at)) }
+    :replace_buffer(another) => if round is some(follower) {
+      buffer = another
+      array.reset_follower(follower)
+    }
+    :add_follower => _ = array.add_follower()
+    :call_another(other, one_call) => {
+      var mirror = Mirror<Int>.new()
+      if other != round { call(edit array, other, one_call, edit mirror) }
+    }
+  }
+}
+
+fn take_and_upload(edit array: Array, round: Follower?, edit buffer: List<Int>, costs: Costs)
+    fails FollowerError {
+  report = take_round(edit array, round, costs)
   upload(array.values(), report.ranges, edit buffer)
 }
 
@@ -144,10 +273,10 @@ fn upload(values: [Int], ranges: [Range], edit buffer: List<Int>) {
 }
 
 // Wherever the buffer is wrong, the index counts as changed or is in a report that's being held.
-spec fn is_accounted_for(array: Array, buffer: [Int], held: [Changes]) -> Bool {
-  every index, value in array.values() {
+spec fn is_accounted_for(array: Array, round: Follower?, buffer: [Int], held: [Changes]) -> Bool {
+  array.has_round(round) and every index, value in array.values() {
     buffer.get(index) == value
-      or array.is_changed(index)
+      or array.is_changed_in(round, index)
       or any report in held { copies.covers(report.ranges, index) }
   }
 }

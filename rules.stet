@@ -209,6 +209,17 @@ spec fn SectionedArray.takes_back(
 
 pub spec fn SectionedArray.has_round(self, round: Follower?) -> Bool { @rounds.has(round) }
 
+pub spec fn SectionedArray.has_same_report(
+  self,
+  other: SectionedArray<K, C, V>,
+  round: Follower?,
+  costs: Costs,
+) -> Bool {
+  @has_round(round)
+    and other.has_round(round)
+    and @report(round, costs) == other.report(round, costs)
+}
+
 // No round has come, gone or ended with changes.
 pub spec fn SectionedArray.keeps_rounds(self, before: SectionedArray<K, C, V>) -> Bool {
   @rounds.keeps_versions(before.rounds)
