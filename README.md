@@ -56,6 +56,7 @@ A category can be an integer, a text, a tuple such as `(layer, material)`, or an
 | `changes(costs)` | Returns the same report, but alters nothing. |
 | `give_back(report)` | Counts a report's ranges as changed again, after an upload that failed. |
 | `sync(edit mirror, costs)` | Makes a `Mirror` match the array, starts a new round, and returns what it copied. |
+| `add_follower()` | Returns a `Follower`, which has a round of its own. See "Followers". |
 | `Mirror.new()`, `mirror.values()` | Make an empty mirror, and read one as a slice, without copying it. |
 
 A round's ranges suit a buffer that matched the array when the round began. For any other, copy all of `values()`. `sync` ends a round too, so if you keep both a mirror and a buffer of your own, upload or give back what `sync` returns as well. An index counts as changed once it's written to, even if it ends the round with its old value.
@@ -70,7 +71,7 @@ A sort may move every entry in its section. The limit of one moved entry per sec
 
 ### Mirrors
 
-After `sync`, a mirror matches its array, however old it was. It's behind if a round ended without it, by `take_changes` or another mirror's `sync`, while some index of the array counted as changed. A new mirror has missed every round so far. One that's behind is copied whole, and `sync` returns one range over the whole array, or none if that's empty. Any other gets just this round's ranges. So if you sync two mirrors after each round of edits, the second is copied whole every time.
+After `sync`, a mirror matches its array, however old it was. It's behind if a round ended without it, by `take_changes` or another mirror's `sync`, while some index of the array counted as changed. A new mirror has missed every round so far. One that's behind is copied whole, and `sync` returns one range over the whole array, or none if that's empty. Any other gets just this round's ranges. So if you sync two mirrors after each round of edits, the second is copied whole every time, unless you give each a follower.
 
 **A mirror belongs to one array.** Using it with another isn't detected, and can leave it wrong with no error. A copy of an array is another array, and so is an earlier copy that you put back, as for an undo. Give each a new mirror.
 
@@ -90,6 +91,40 @@ fn upload_changes(edit heights: SectionedArray<Text, Text, Int>, costs: Costs) {
 
 Every index in the report's ranges that's still inside the array then counts as changed, joined gaps included. You can give reports back after further edits and rounds, in any order, and more than once. Once each one has been uploaded or given back, the next good upload makes your buffer match. Uploads have to reach the buffer in the order that their reports were taken, or older values would overwrite newer ones.
 
+### Followers
+
+The calls above work on the array's own round. If you have several buffers, add a follower for each. Every follower has a round of its own, and an index that's changed counts for each of them until its changes are taken. Ending one round, or giving back to it, never alters another's report.
+
+This has three buffers in flight, and updates one each frame:
+
+```stet
+fn grow(edit heights: SectionedArray<Text, Text, Int>, costs: Costs) {
+  followers = List.filled_by(3, _ => heights.add_follower())
+  var buffers = List.filled_by(3, _ => Mirror<Int>.new())
+  for frame in 0..60 {
+    if edit heights.edit_value("oak") is some(height) { height += 1 }
+
+    // A buffer is copied whole on its first turn. After that it gets the last three frames' edits.
+    turn = frame % 3
+    heights.sync_for(followers[turn], edit buffers[turn], costs)
+  }
+
+  for follower in followers { heights.drop_follower(follower) }
+}
+```
+
+| Call | What it does |
+|-|-|
+| `add_follower()` | Returns a handle that you can copy and keep. Every index in the array counts as changed for a new follower. |
+| `take_changes_for(follower, costs)`, `changes_for(follower, costs)`, `give_back_for(follower, report)` | Do what the calls without `_for` do, on that follower's round. Use them for a buffer of your own. |
+| `sync_for(follower, edit mirror, costs)` | Makes a `Mirror` match the array, ends that follower's round, and returns what it copied. |
+| `reset_follower(follower)` | Counts every index as changed for it again, for when its buffer is lost or replaced. |
+| `drop_follower(follower)` | Frees it. From then on, every call that's given its handle, this one included, fails with `:dropped` and changes nothing. |
+
+A mirror gets just a follower's ranges if its last sync was through that follower, and none of that follower's rounds has since ended without it while some index counted as changed. Otherwise it's behind, and is copied whole. One that was last synced through a follower is behind for `sync` too.
+
+**A handle belongs to one array,** as a mirror does. Using it with another doesn't panic, but isn't always detected: it may fail with `:dropped`, or act on one of that array's followers. An earlier copy of the array that you put back, as for an undo, has the followers that it had then, and knows nothing of their later uploads. So reset those, and stop using any newer handle.
+
 ## Speed
 
 A lookup is one hash. If you pass a Str for a Text, or a slice for a List, it's copied first. An insert, a removal or a change of category also does one swap, with no hashing, for each section that it crosses. A report reads a summary of a bit set, the set's words that have changes, and the bounds from the first that moved to the last. The set has a bit for each index that the array has ever had, and the summary has one for every 64. `changes` copies both first, and `take_changes` and `sync` don't. With Int keys, an entry takes about 32 bytes besides its value.
@@ -103,6 +138,15 @@ bench/main.stet gave these times for a million values of 32 bytes, with keys in 
 | 4 | 0.11 µs | 0.3 µs | 0.4 µs | 40 µs |
 | 16 | 0.18 µs | 0.4 µs | 0.4 µs | 45 µs |
 | 256 | 0.55 µs | 0.6 µs | 0.75 µs | 75 µs |
+
+An edit takes the same time however many followers there are, since it's only recorded once. The next take or sync, of any round, hands the new changes to each follower, so drop those that you've finished with. A follower keeps a bit for each index that the array has ever had, whether or not you take it. Dropping it frees those, and the next one that's added uses the rest of its room. bench/followers.stet gave these times for a million values of 32 bytes, where a frame is five edits and one `sync_for`:
+
+| Buffers in flight | Other followers, never taken | A frame |
+|-:|-:|-:|
+| 1 | 0 | 3 µs |
+| 3 | 0 | 5 µs |
+| 3 | 100 | 15 µs |
+| 3 | 1,000 | 120 µs |
 
 bench/scene.stet loads a renderer's scene of 64-byte values, runs its frames and unloads it. Every other frame makes 1,500 inserts, removals and changes of category, and 4,000 lookups and edits in place. Most of this time is spent waiting for memory:
 
@@ -118,29 +162,32 @@ bench/scene.stet loads a renderer's scene of 64-byte values, runs its frames and
 - Each of those moves at most one other entry per section, and that entry was the section's first or last.
 - Writing through `edit_value` or `edit_section` changes only that key's or that section's values. Every key keeps its index and its category.
 - `sort_section` changes no key's value or category, and moves nothing outside its section. It leaves the section in order, with ties in the order that they had.
-- An index counts as changed just if, in this round, an edit or a sort put another entry there, `edit_value` or `edit_section` lent it, or it was in a report that was given back. `give_back` changes nothing else, and only `take_changes` and `sync` forget a change.
+- An index counts as changed in a round just if, since it began, an edit or a sort put another entry there, `edit_value` or `edit_section` lent it, it was in a report that was given back to that round, or that round's follower was added or reset. Giving back changes nothing else, and only a take or a sync of that round forgets a change.
 - After any round of edits, copying only the reported ranges into a buffer that matched, once it has the reported size, makes it match again.
-- If every report is uploaded or given back, in any mix with edits, the buffer matches after the next good upload, even if some uploads stopped partway. In the proof, an upload writes its values before the next edit.
-- After `sync`, a mirror that's only used with that array matches it, whatever rounds it missed. `sync` returns the whole array if it finds the mirror behind, and otherwise this round's ranges. It overwrites nothing outside what it returns.
-- This round's ranges are in order and don't touch, and each starts and ends at an index that counts as changed. A gap is joined exactly when that's cheaper, and no other ranges that cover the changes cost less.
-- No call panics, unless memory runs out, your `sort_key` panics, or the caller breaks one of the rules under "What's checked at run time".
+- If every report is uploaded or given back, in any mix with edits, the buffer matches after the next good upload, even if some uploads stopped partway. That holds for the array's own round and for each follower's, whatever is done with the others, and a new or reset follower's buffer may start with anything in it. In the proof, an upload writes its values before the next edit.
+- After `sync` or `sync_for`, a mirror that's only used with that array matches it, whatever rounds it missed or was synced through. Each returns the whole array if it finds the mirror behind, and otherwise its round's ranges. It overwrites nothing outside what it returns.
+- Adding a follower, or any call on one round, changes neither the entries nor any other round's report.
+- A call that's given a handle fails just if the array has no such follower, as after a drop, and then changes nothing. That no later follower gets the same handle is only tested.
+- A round's ranges are in order and don't touch, and each starts and ends at an index that counts as changed. A gap is joined exactly when that's cheaper, and no other ranges that cover the changes cost less.
+- No call panics, even with another array's handle or mirror, unless memory runs out, your `sort_key` panics, or the caller breaks one of the rules under "What's checked at run time".
 
-The proofs are checked for Int keys, categories and values, and for the calls that the demo and the benchmarks make with their own types. Those about whole rounds, about writing in place, about a sort's order, that no other ranges cost less, and that a refused `insert` leaves even the hidden state alone, are for Ints only. That last one leaves out the layout of the keys' hash table, which no code can see. They all rely on the claims of Stet's `List` and `Set`, and on its word that `sort_by` asks only for the keys of the list's own items.
+The proofs are checked for Int keys, categories and values, and for the calls that the demo and the benchmarks make with their own types. Those about whole rounds, about other rounds' reports, about writing in place, about a sort's order, that no other ranges cost less, and that a refused `insert` leaves even the hidden state alone, are for Ints only. That last one leaves out the layout of the keys' hash table, which no code can see. They all rely on the claims of Stet's `List`, `Set` and `IdMap`, and on its word that `sort_by` asks only for the keys of the list's own items.
 
-The claims are in sectioned.stet, rules.stet and proved.stet. Their terms are defined in rules.stet and copies.stet.
+The claims are in sectioned.stet, followers.stet, rules.stet and proved.stet. Their terms are defined in rules.stet, rounds.stet and copies.stet.
 
 ## What's only tested
 
 - The order that `insert`, `remove` and `recategorize` leave inside a section. tests/plain.tests compares every answer with a plain version's, and test/scene.sh checks the benchmark's answers at full size.
-- `sync` finds a mirror behind just when "Mirrors" says that it is, so that no other is copied whole. tests/plain.tests compares that too.
+- `sync` and `sync_for` find a mirror behind just when "Mirrors" and "Followers" say that it is, so that no other is copied whole. tests/plain.tests compares that too, and test/followers.sh checks it for buffers in flight on a million values.
+- A dropped follower's handle goes on failing, however many are added later. Stet's `IdMap` promises that, but not in a claim.
 - The order of a sort by floats, texts or tuples. test/bench.sh checks a sort of 250,000 values against a List's.
 - Other types, such as Text keys, tuple categories and values that can't be copied, and that every call takes a Str for a Text, or a slice for a List.
 - The examples above compile, the first prints what it says, `stet check -v` shows a program that imports the package no unproved guard inside it, and such a program can be released without proving anything for its own types. test/user.sh checks those.
 
-The times under "Speed" were measured by hand, and nothing checks them.
+The times and the memory under "Speed" were measured by hand, and nothing checks them.
 
 ## What's checked at run time
 
-An index that's out of range for `key_at`, or a negative cost, panics. An array has room for 2^32 - 1 entries, as a `Set` does, and the proofs count going past that as running out of memory. A build also keeps the package's own tests of its indexes, which `stet add` counts as unproved guards. The proofs show that none of those can fail, for the types above.
+An index that's out of range for `key_at`, or a negative cost, panics. An array has room for 2^32 - 1 entries, as a `Set` does, and as many followers at once, and the proofs count going past that as running out of memory. A build also keeps the package's own tests of its indexes, which `stet add` counts as unproved guards. The proofs show that none of those can fail, for the types above.
 
 Stet refuses a program that says `must not panic` and calls this package, since that line doesn't use the package's claims. Put `claim never panics` on your own function instead, as test/user.sh does. Your release then proves it for your types, unless your key or category is a recursive type.

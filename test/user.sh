@@ -60,6 +60,14 @@ fn main() {
   Console.print("{array.changes(costs).size} {array.take_changes(costs).size}")
   array.give_back(array.take_changes(costs))
 
+  follower = array.add_follower()
+  array.sync_for(follower, edit mirror, costs)
+  array.reset_follower(follower)
+  array.give_back_for(follower, array.take_changes_for(follower, costs))
+  Console.print("{array.changes_for(follower, costs).size}")
+  array.drop_follower(follower)
+  array.drop_follower(follower) catch :dropped { Console.print("already dropped") }
+
   var trees = SectionedArray<Tree, Text, Map<Text, Tree>>.new()
   trees.insert(:leaf, "bare", Map())
   trees.recategorize(:leaf, "grown")
@@ -96,6 +104,14 @@ fn frame(edit array: SectionedArray<Text, (Int, Text), F64>, edit uploads: List<
 
   var mirror = Mirror<F64>.new()
   array.sync(edit mirror, Costs { per_copy: 16, per_value: 1 })
+
+  follower = array.add_follower()
+  report = array.take_changes_for(follower, Costs { per_copy: 16, per_value: 1 })
+  for range in report.ranges { uploads.extend(array.values()[range.start..range.end]) }
+  array.give_back_for(follower, report)
+  array.reset_follower(follower)
+  array.sync_for(follower, edit mirror, Costs { per_copy: 16, per_value: 1 })
+  array.drop_follower(follower)
 }
 
 fn main() {
