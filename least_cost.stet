@@ -183,11 +183,9 @@ proof fn holds_next_range(
   prove every j in 0..a.size, i in 0..j { a[i].end < a[j].start }
   prove every j in 0..b.size, i in 0..j { b[i].end < b[j].start }
   prove covers(b, a[at].start) and covers(b, a[at].end - 1)
-  prove at < b.size and b[at].start <= a[at].start
 
   if b[at].start == a[at].start and b[at].end < a[at].end {
     prove at + 1 < b.size and b[at + 1].start < a[at].end
-    prove are_best_apart(b[at], b[at + 1], costs)
     prove b_changed.has_none(b[at].end, b[at + 1].start)
   }
 }

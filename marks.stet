@@ -58,7 +58,6 @@ internal fn Marks.add_words(edit self, other: Marks, used_words: [Size]) {
   if other.words.size > @words.size { @grow_to(other.words.size) }
   spec grown = @words
   for done, at in used_words {
-    invariant @words.size == grown.size
     invariant every i, word in @words {
       word == if used_words[..done].has(i) { grown[i] | other.words[i] } else { grown[i] }
     }

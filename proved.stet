@@ -208,6 +208,7 @@ pub fn upload_or_give_back(
 
   var held = List<Changes>()
   for step in steps {
+    // No step loses track of a place where the buffer is wrong.
     invariant if was_ready { is_accounted_for(array, round, buffer, held) }
 
     take_step(edit array, round, edit buffer, edit held, step)
