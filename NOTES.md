@@ -25,3 +25,8 @@ None.
 12. Any use of a dropped follower's handle fails and changes nothing, however many I add later.
 13. An edit takes about as long however many followers there are. One that I never take doesn't use
     more and more memory, and dropped ones don't pile up.
+14. After a rename, every key has the value that it had. Those of the old category have the new one,
+    and no other key's category changes.
+15. The renamed entries are in the same order among themselves as before.
+16. A rename never fails, and leaves entries where they are whenever rules 1 and 15 allow. It makes
+    no index count as changed that keeps its entry, ends no round, and puts no mirror behind.
