@@ -234,6 +234,32 @@ internal fn KeyedList.rearrange(edit self, start: Size, sources: [u32]) {
   }
 }
 
+// Swaps the `count` entries from `low` on with those from `high` on.
+internal fn KeyedList.swap_ranges(edit self, low: Size, high: Size, count: Size) {
+  proved require low + count <= high and high + count <= @values.size
+
+  for offset in 0..count {
+    (a, b) = (low + offset, high + offset)
+    @values.swap(a, b)
+    @owners.swap(a, b)
+    @indexes[@owners[a]] = u32(a)
+    @indexes[@owners[b]] = u32(b)
+  }
+}
+
+// Moves the entries from `middle` up to `end` ahead of those from `start` up to `middle`. Both
+// groups keep their order.
+internal fn KeyedList.bring_forward(edit self, start: Size, middle: Size, end: Size) {
+  proved require start <= middle <= end <= @values.size
+
+  if middle == start or middle == end { return }
+  sources = List.filled_by(end - start, offset => {
+    u32(if middle + offset < end { middle + offset } else { start + middle + offset - end })
+  })
+
+  @rearrange(start, sources)
+}
+
 // Removes the last value, whose key this has to be.
 internal fn KeyedList.pop(edit self, key: K) -> V {
   proved require @values.size > 0 and @place(key) == @values.size - 1

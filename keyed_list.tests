@@ -35,3 +35,17 @@ test "a rotation moves one value for each bound, and the other kind undoes it" {
   if index == 2 { list.rotate_down(6, [2, 4, 6]) } else { list.rotate_down(6, [0, 2, 4]) }
   expect_letters(list, "abcdefgh")
 }
+
+test "keys follow their values when two ranges are swapped" {
+  (high, count, swapped) = each((5, 2, "afgdebch"), (4, 3, "aefgbcdh"), (8, 0, "abcdefgh"))
+  var list = letters("abcdefgh")
+  list.swap_ranges(1, high, count)
+  expect_letters(list, swapped)
+}
+
+test "entries that are brought forward keep their order, as do those that they pass" {
+  (middle, moved) = each((1, "abcdefgh"), (2, "acdefbgh"), (4, "aefbcdgh"), (6, "abcdefgh"))
+  var list = letters("abcdefgh")
+  list.bring_forward(1, middle, 6)
+  expect_letters(list, moved)
+}
