@@ -8,6 +8,7 @@ import ./carry
 import ./copies
 import ./keyed_list { KeyedList }
 import ./marks { Marks }
+import ./merge
 import ./rounds { Rounds, Version, last_version }
 import ./sections { Sections }
 
@@ -228,6 +229,19 @@ pub fn SectionedArray.recategorize(edit self, key: K, category: C) fails KeyErro
     carry.down(edit @entries, edit @sections, edit @marks, index, source, target)
   }
 
+  @sections.close_if_empty(source, edit @marks)
+}
+
+// Gives every entry of one category another, which may already have some. The renamed entries keep
+// their order. Nothing moves unless they have to pass other sections, and those needn't keep
+// theirs.
+pub fn SectionedArray.rename_category(edit self, old_category: C, new_category: C) {
+  if old_category == new_category or @range_of(old_category).size() == 0 { return }
+
+  // Opening a section renumbers those after it, so that comes first.
+  target = @sections.open(new_category)
+  source = @sections.rank(old_category)
+  merge.into(edit @entries, edit @sections, edit @marks, source, target)
   @sections.close_if_empty(source, edit @marks)
 }
 

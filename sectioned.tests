@@ -258,3 +258,29 @@ test "another array's handle and mirror cause no panic" {
     expect mirror.values().size == array.size()
   }
 }
+
+test "a rename that passes a larger section leaves most of it in place" {
+  var array = array_of("a1 a2 b1 b2 b3 b4 b5 c1 c2 d1")
+  _ = array.take_changes(never_join)
+  array.rename_category('a', 'c')
+  expect layout(array) == "b4 b5 b1 b2 b3 | a1 a2 c1 c2 | d1"
+  expect ends(array.take_changes(never_join)) == "0..2 5..7"
+  array.rename_category('d', 'a')
+  expect layout(array) == "d1 | b5 b1 b2 b3 b4 | a2 c1 c2 a1"
+  expect ends(array.take_changes(never_join)) == "0..1 5..6 9..10"
+}
+
+test "renamed entries keep their order as they pass smaller sections" {
+  var array = array_of("a1 a2 a3 a4 b1 c1 c2 d1 d2 d3")
+  array.rename_category('a', 'e')
+  expect layout(array) == "b1 | c1 c2 | d1 d2 d3 | a1 a2 a3 a4"
+  array.rename_category('e', 'b')
+  expect layout(array) == "b1 a1 a2 a3 a4 | c1 c2 | d1 d2 d3"
+}
+
+test "values that can't be copied can be renamed past others" {
+  var array = SectionedArray<Int, Int, Texture>.new()
+  for id in [10, 11, 20] { array.insert(id, id / 10, Texture { id }) }
+  array.rename_category(1, 3)
+  expect array.values().map(texture => texture.id) == [20, 10, 11] and array.get(11)?.id == 11
+}

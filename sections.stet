@@ -21,6 +21,12 @@ internal data Sections<C: Key + Ordered + Copy + Owned> {
 
 internal fn Sections.count(self) -> Size { @categories.size }
 
+internal fn Sections.size_of(self, section: Size) -> Size {
+  proved require @is_ordered() and section < @categories.size
+
+  @bounds[section + 1] - @bounds[section]
+}
+
 // The number of the category's section, or the number that it would get if it has none.
 internal fn Sections.rank(self, category: C) -> Size {
   proved require @is_ordered()
@@ -171,6 +177,11 @@ internal fn Sections.step(edit self, number: Size, to: Size, edit marks: Marks) 
   @bounds[number] = u32(to)
   @lowest[number] = u32(to)
   @highest[number] = u32(to)
+}
+
+// Moves the bounds numbered from `first` to `last` by `distance`, which counts nothing as changed.
+internal fn Sections.shift(edit self, first: Size, last: Size, distance: Int, edit marks: Marks) {
+  for number in first..last + 1 { @step(number, @bounds[number] + distance, edit marks) }
 }
 
 internal fn Sections.mark_sweeps(self, edit marks: Marks) {

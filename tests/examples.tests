@@ -1,4 +1,4 @@
-// The owner's worked examples. They all begin from the same five entries.
+// The owner's worked examples. They begin from the same five entries, or from six for a rename.
 import sectioned { Changes, Costs, Follower, Mirror, Range, SectionedArray }
 
 type Array = SectionedArray<Char, Int, Int>
@@ -282,4 +282,97 @@ test "a mirror that goes from one round to another is copied whole" {
   expect_report(array.sync(edit mirror, never_join), "0..5")
   expect mirror.values() == [31, 11, 20, 50, 40]
   expect_report(array.sync(edit mirror, never_join), "")
+}
+
+// The values are [30, 10, 20, 50, 40, 60], in categories 10, 20 and 30. The array's own round has
+// just ended, and so has a follower's.
+fn start_to_rename() -> (Array, Follower) {
+  var array = Array.new()
+  for (key, value) in [('a', 30), ('b', 10), ('c', 20)] { array.insert(key, 10, value) }
+  for (key, value) in [('d', 50), ('e', 40)] { array.insert(key, 20, value) }
+  array.insert('f', 30, 60)
+  _ = array.take_changes(never_join)
+  p = array.add_follower()
+  expect_take(edit array, p, "0..6", size: 6)
+  (array, p)
+}
+
+test "a rename that keeps the sections' order leaves nothing to upload" {
+  var (array, p) = start_to_rename()
+  array.rename_category(20, 25)
+  expect array.values() == [30, 10, 20, 50, 40, 60] and array.categories() == [10, 25, 30]
+  expect array.range_of(25) == Range { start: 3, end: 5 } and array.section(20).is_empty()
+  expect array.get('d') == 50 and array.category_of('d') == 25 and array.index_of('d') == 3
+  expect_report(array.take_changes(never_join), "", size: 6)
+  expect_take(edit array, p, "", size: 6)
+}
+
+test "a category can be used again after it's renamed" {
+  var (array, p) = start_to_rename()
+  array.rename_category(10, -5)
+  array.rename_category(30, 99)
+  expect array.categories() == [-5, 20, 99]
+  array.insert('g', 30, 70)
+  expect array.values() == [30, 10, 20, 50, 40, 70, 60]
+  expect array.range_of(99) == Range { start: 6, end: 7 }
+  expect_take(edit array, p, "5..7", size: 7)
+}
+
+test "renamed entries join a neighboring category, and can be sorted with it" {
+  var (array, p) = start_to_rename()
+  array.rename_category(20, 10)
+  expect array.categories() == [10, 30] and array.section(10) == [30, 10, 20, 50, 40]
+  expect_take(edit array, p, "", size: 6)
+  array.sort_section(10, value => value)
+  expect array.values() == [10, 20, 30, 40, 50, 60]
+  expect_take(edit array, p, "0..5", size: 6)
+}
+
+test "renames can join all the categories without moving an entry" {
+  var (array, _) = start_to_rename()
+  array.rename_category(20, 30)
+  expect array.categories() == [10, 30] and array.section(30) == [50, 40, 60]
+  array.rename_category(30, 10)
+  expect array.categories() == [10] and array.range_of(10) == Range { start: 0, end: 6 }
+  expect array.values() == [30, 10, 20, 50, 40, 60]
+  expect_report(array.take_changes(never_join), "", size: 6)
+}
+
+test "renaming a category to itself, or one with no values, changes nothing" {
+  var (array, _) = start_to_rename()
+  for (from, to) in [(20, 20), (15, 17), (15, 30)] { array.rename_category(from, to) }
+  expect array.categories() == [10, 20, 30]
+  for (category, start, end) in [(10, 0, 3), (20, 3, 5), (30, 5, 6)] {
+    expect array.range_of(category) == Range { start, end }
+  }
+
+  expect_report(array.take_changes(never_join), "", size: 6)
+
+  var empty = Array.new()
+  empty.rename_category(1, 2)
+  expect empty.categories().is_empty()
+}
+
+test "changes that were waiting before a rename still wait, in every round" {
+  var (array, p) = start_to_rename()
+  array.insert('g', 10, 70)
+  expect array.values() == [30, 10, 20, 70, 40, 50, 60]
+  array.rename_category(20, 10)
+  expect array.values() == [30, 10, 20, 70, 40, 50, 60]
+  expect array.range_of(10) == Range { start: 0, end: 6 }
+  expect_take(edit array, p, "3..4 5..7", size: 7)
+  expect_report(array.take_changes(never_join), "3..4 5..7", size: 7)
+}
+
+test "a rename puts no mirror behind" {
+  var (array, p) = start_to_rename()
+  var mirror = Mirror<Int>.new()
+  expect_report(array.sync_for(p, edit mirror, never_join), "0..6", size: 6)
+  array.rename_category(20, 25)
+  expect_take(edit array, p, "", size: 6)
+  expect_report(array.sync_for(p, edit mirror, never_join), "", size: 6)
+  set(edit array, 'd', 51)
+  array.rename_category(25, 22)
+  expect_report(array.sync_for(p, edit mirror, never_join), "3..4", size: 6)
+  expect mirror.values() == [30, 10, 20, 51, 40, 60]
 }
