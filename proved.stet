@@ -15,6 +15,7 @@ pub type Edit =
   | insert(Int, Int, Int)
   | remove(Int)
   | recategorize(Int, Int)
+  | rename(Int, Int)
   | overwrite(Int, Int)
   | overwrite_section(Int, List<Int>)
   | sort(Int, Map<Int, Int>)
@@ -28,6 +29,7 @@ fn apply(edit array: Array, one_edit: Edit) {
     :insert(key, category, value) => array.insert(key, category, value) catch _ { return }
     :remove(key) => _ = array.remove(key)
     :recategorize(key, category) => array.recategorize(key, category) catch _ { return }
+    :rename(old_category, new_category) => array.rename_category(old_category, new_category)
     :overwrite(key, value) => overwrite(edit array, key, value)
     :overwrite_section(category, values) => overwrite_section(edit array, category, values)
     :sort(category, depths) => sort(edit array, category, depths)

@@ -14,7 +14,8 @@ test "every call takes a Str for a Text" (key: Text, category: Text) {
   array.sort_section(first, value => value)
   array.recategorize(name, second[..])
   expect array.section(first).is_empty() and array.section(second[..]) == [111]
-  expect array.remove(name) == 111
+  array.rename_category(second[..], first)
+  expect array.section(first) == [111] and array.remove(name) == 111
 }
 
 test "every call takes a slice for a List" (key: List<u8>, category: List<Int>) {
@@ -29,7 +30,8 @@ test "every call takes a slice for a List" (key: List<u8>, category: List<Int>) 
   array.sort_section(first, value => value)
   array.recategorize(name, second[..])
   expect array.section(first).is_empty() and array.section(second[..]) == [111]
-  expect array.remove(name) == 111
+  array.rename_category(second[..], first)
+  expect array.section(first) == [111] and array.remove(name) == 111
 }
 
 test "an edit takes a key or a category that's borrowed from the array itself" {
@@ -42,4 +44,13 @@ test "an edit takes a key or a category that's borrowed from the array itself" {
   for edit height in array.edit_section(try array.category_of("elm")) { height += 1 }
   array.sort_section(try array.category_of("elm"), height => height)
   expect array.remove(array.key_at(0)) == 9 and array.get("oak") == 21 and array.get("elm") == 26
+}
+
+test "a rename takes categories that are borrowed from the array itself" {
+  var array = SectionedArray<Text, Text, Int>.new()
+  array.insert("oak", "tree", 20)
+  array.insert("mint", "herb", 1)
+  array.insert("hazel", "bush", 3)
+  array.rename_category(array.categories()[0], try array.category_of("oak"))
+  expect array.categories() == ["herb", "tree"] and array.section("tree") == [3, 20]
 }

@@ -14,6 +14,7 @@ type Step<K, C> =
   | insert(K, C, Int)
   | remove(K)
   | recategorize(K, C)
+  | rename_category(C, C)
   | overwrite(K, Int)
   | invert_section(C)
   | sort_section(C)
@@ -25,6 +26,7 @@ fn widened(step: Step<Id, Category>) -> Step<Int, Int> {
     :insert(key, category, value) => :insert(key, category, value)
     :remove(key) => :remove(key)
     :recategorize(key, category) => :recategorize(key, category)
+    :rename_category(from, to) => :rename_category(from, to)
     :overwrite(key, value) => :overwrite(key, value)
     :invert_section(category) => :invert_section(category)
     :sort_section(category) => :sort_section(category)
@@ -72,6 +74,16 @@ fn World.apply(edit self, step: Step<Int, Int>) {
       }
 
       expect_few_moves(before, @array, key)
+    }
+    :rename_category(from, to) => {
+      @array.rename_category(from, to)
+      for _, edit entry in @model {
+        if entry.category == from { entry.category = to }
+      }
+
+      range = before.range_of(from)
+      renamed = List.filled_by(range.size(), offset => before.key_at(range.start + offset))
+      expect renamed.is_sorted_by(key => @array.index_of(key) else panic("a key was lost"))
     }
     :overwrite(key, new_value) => {
       if edit @array.edit_value(key) is some(value) { value = new_value }
@@ -185,6 +197,21 @@ fn expect_few_moves(before: Array, after: Array, edited: Int) {
 test "any edits keep the rules" (steps: List<Step<Id, Category>>, costs: Costs) {
   var world = World {}
   for step in steps { world.apply(widened(step)) }
+  world.sync(costs)
+}
+
+test "any renames of a full array keep the rules" (
+  first: [Category; 12],
+  renames: List<(Category, Category)>,
+  costs: Costs,
+) {
+  var world = World {}
+  for key, category in first { world.apply(:insert(key, category, key)) }
+  for (from, to) in renames {
+    world.sync(costs)
+    world.apply(:rename_category(from, to))
+  }
+
   world.sync(costs)
 }
 

@@ -81,6 +81,29 @@ fn PlainArray.sort_section(edit self, category: Int, depth: fn(Int) -> Int) {
   }
 }
 
+// An entry that isn't renamed stays put if its index is still in its category's range. The rest
+// fill their categories' free indexes, in the order that they had.
+fn PlainArray.rename_category(edit self, old_category: Int, new_category: Int) {
+  var waiting = Map<Int, Deque<Entry>>(), free = List<Size>()
+  layout = @entries
+    .map(entry => if entry.category == old_category { new_category } else { entry.category })
+    .sorted()
+  for index, entry in @entries {
+    is_renamed = entry.category == old_category
+    if not is_renamed and entry.category == layout[index] { continue }
+    category = if is_renamed { new_category } else { entry.category }
+    waiting.get_or_insert(category, Deque()).push_back(Entry { ..entry, category })
+    free.push(index)
+  }
+
+  for index in free {
+    entry = waiting[layout[index]].pop_front() else panic("each free index has an entry")
+    if entry.key != @entries[index].key { @write(index) }
+    @entries[index] = entry
+    @indexes[entry.key] = index
+  }
+}
+
 // An entry has this category as it comes and goes. No test gives it to one that stays.
 const past_the_end = Int.max_value()
 
@@ -177,6 +200,11 @@ fn Pair.recategorize(edit self, key: Int, category: Int) {
   } else {
     expect @array.recategorize(key, category) fails :missing
   }
+}
+
+fn Pair.rename_category(edit self, old_category: Int, new_category: Int) {
+  @array.rename_category(old_category, new_category)
+  @plain.rename_category(old_category, new_category)
 }
 
 fn Pair.invert_value(edit self, key: Int) {
@@ -298,6 +326,7 @@ type Step =
   | insert(Id, Category, Int)
   | remove(Id)
   | recategorize(Id, Category)
+  | rename_category(Category, Category)
   | invert_value(Id)
   | invert_section(Category)
   | sort_section(Category, Id)
@@ -310,6 +339,7 @@ fn Pair.apply(edit self, step: Step) {
     :insert(key, category, value) => @insert(key, category, value)
     :remove(key) => @remove(key)
     :recategorize(key, category) => @recategorize(key, category)
+    :rename_category(from, to) => @rename_category(from, to)
     :invert_value(key) => @invert_value(key)
     :invert_section(category) => @invert_section(category)
     :sort_section(category, depths) => @sort_section(category, depths + 1)
@@ -382,6 +412,48 @@ test "a long run with followers gives the plain version's answers" {
       96..=97 => pair.call(recent, :reset)
       98 => pair.call(rng.below(pair.followers.size), :drop)
       else => pair.add_follower()
+    }
+
+    pair.expect_same(never_join)
+  }
+}
+
+test "every rename among four small sections gives the plain version's answers" {
+  var start = Pair {}
+  for section in 0..4 {
+    for _ in 0..each(1, 2, 5) {
+      key = start.array.size()
+      start.insert(key, 2 * section + 1, key)
+    }
+  }
+
+  start.sync(never_join)
+  for from in 1..8 {
+    for to in 0..9 {
+      var pair = copy start
+      pair.rename_category(from, to)
+      pair.sync(never_join)
+    }
+  }
+}
+
+// Renames join sections, so it takes many other edits to keep several of them, of uneven sizes.
+test "a long run with renames gives the plain version's answers" {
+  (key_count, category_count) = each((12, 6), (200, 30))
+  var pair = Pair {}, rng = random.new(11)
+  for _ in 0..2 { pair.add_follower() }
+  for turn in 0..1500 {
+    (key, category) = (rng.below(key_count), rng.below(category_count))
+    costs = Costs { per_copy: rng.below(3), per_value: 1 }
+    match rng.below(20) {
+      0..=4 => pair.insert(key, category, turn)
+      5 => pair.remove(key)
+      6..=10 => pair.recategorize(key, category)
+      11..=13 => pair.rename_category(category, rng.below(category_count))
+      14 => pair.sort_section(category, 7)
+      15..=16 => pair.sync(costs)
+      17..=18 => pair.call(0, :sync(costs, 1))
+      else => pair.call(1, :take_changes(costs))
     }
 
     pair.expect_same(never_join)
