@@ -237,8 +237,18 @@ internal fn KeyedList.rearrange(edit self, start: Size, sources: [u32]) {
 // Swaps the `count` entries from `low` on with those from `high` on.
 internal fn KeyedList.swap_ranges(edit self, low: Size, high: Size, count: Size) {
   proved require low + count <= high and high + count <= @values.size
+  claim @values.size == old @values.size
+  claim every key: K { identical(@value(key), (old self).value(key)) }
+  claim every key: K {
+    @place(key) == swapped((old self).place(key), low, high, count)
+  }
 
   for offset in 0..count {
+    invariant every owner, was in old @indexes {
+      @indexes[owner] == swapped(was, low, high, offset)
+        and identical(@values[@indexes[owner]], (old @values)[was])
+    }
+
     (a, b) = (low + offset, high + offset)
     @values.swap(a, b)
     @owners.swap(a, b)
@@ -251,6 +261,19 @@ internal fn KeyedList.swap_ranges(edit self, low: Size, high: Size, count: Size)
 // groups keep their order.
 internal fn KeyedList.bring_forward(edit self, start: Size, middle: Size, end: Size) {
   proved require start <= middle <= end <= @values.size
+  claim @values.size == old @values.size
+  claim every key: K { identical(@value(key), (old self).value(key)) }
+  claim every key: K {
+    was = (old self).place(key)
+    @place(key)
+      == if start <= was < middle {
+        was + (end - middle)
+      } else if middle <= was < end {
+        was - (middle - start)
+      } else {
+        was
+      }
+  }
 
   if middle == start or middle == end { return }
   sources = List.filled_by(end - start, offset => {
@@ -306,6 +329,17 @@ internal spec fn KeyedList.is_same_as(self, other: KeyedList<K, V>) -> Bool {
     and @owners == other.owners
     and @keys.size == other.keys.size
     and every owner in 0..@keys.size { identical(@keys.key_at(owner), other.keys.key_at(owner)) }
+}
+
+// Where `swap_ranges` takes the entry at an index.
+internal spec fn swapped(index: Int, low: Int, high: Int, count: Int) -> Int {
+  if low <= index < low + count {
+    index + (high - low)
+  } else if high <= index < high + count {
+    index - (high - low)
+  } else {
+    index
+  }
 }
 
 spec fn is_ascending(bounds: [u32]) -> Bool {

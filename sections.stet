@@ -181,7 +181,28 @@ internal fn Sections.step(edit self, number: Size, to: Size, edit marks: Marks) 
 
 // Moves the bounds numbered from `first` to `last` by `distance`, which counts nothing as changed.
 internal fn Sections.shift(edit self, first: Size, last: Size, distance: Int, edit marks: Marks) {
-  for number in first..last + 1 { @step(number, @bounds[number] + distance, edit marks) }
+  proved require @has_valid_sweeps() and first <= last < @bounds.size
+  proved require every number in first..last + 1 {
+    0 <= @bounds[number] + distance <= u32.max_value()
+  }
+
+  claim @has_valid_sweeps() and @bounds.size == old @bounds.size
+  claim every number, bound in @bounds {
+    bound == (old @bounds)[number] + if first <= number <= last { distance } else { 0 }
+  }
+
+  claim @keeps_changes(marks, old self, old marks)
+
+  for number in first..last + 1 {
+    invariant @has_valid_sweeps() and @bounds.size == old @bounds.size
+    invariant every other, bound in @bounds {
+      bound == (old @bounds)[other] + if first <= other < number { distance } else { 0 }
+    }
+
+    invariant @keeps_changes(marks, old self, old marks)
+
+    @step(number, @bounds[number] + distance, edit marks)
+  }
 }
 
 internal fn Sections.mark_sweeps(self, edit marks: Marks) {
