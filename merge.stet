@@ -6,7 +6,8 @@
 // some offset on. That's put right once, at the end, since doing it for each small section would
 // move the whole block each time.
 
-import ./keyed_list { KeyedList }
+import ./carry
+import ./keyed_list { KeyedList, nowhere }
 import ./marks { Marks }
 import ./sections { Sections }
 
@@ -18,6 +19,30 @@ internal fn into<K: Key + Owned, C: Key + Ordered + Copy + Owned, V: Owned>(
   source: Size,
   target: Size,
 ) {
+  proved require can_merge(sections, entries.values.size, source, target)
+    and sections.has_valid_sweeps()
+  claim identical(sections.categories, old sections.categories)
+  claim sections.is_ordered() and sections.has_valid_sweeps()
+  claim every s, bound in sections.bounds {
+    count = (old sections).size_of(source)
+    bound
+      == (old sections).bounds[s]
+        + if target < s <= source { count } else if source < s <= target { -count } else { 0 }
+  }
+
+  claim is_moved(entries, old entries, old sections, source, target, 0)
+  claim every key: K {
+    was = (old entries).place(key)
+    sections.category_at(entries.place(key))
+      == if (old sections).spans(source, was) {
+        sections.categories.get(target)
+      } else {
+        (old sections).category_at(was)
+      }
+  }
+
+  claim carry.is_recorded(entries, sections, marks, old entries, old sections, old marks)
+
   count = sections.size_of(source)
   if source < target {
     if source + 1 < target { pass_up(edit entries, sections, edit marks, source, target) }
@@ -39,11 +64,26 @@ fn pass_up<K: Key + Owned, C: Key + Ordered + Copy + Owned, V: Owned>(
   source: Size,
   target: Size,
 ) {
+  proved require can_merge(sections, entries.values.size, source, target) and source + 1 < target
+  claim is_moved(entries, old entries, sections, source, target, 0)
+  claim marks_moves(entries, marks, old entries, old marks, 0, 0)
+
   count = sections.size_of(source)
 
   // The offset in the block of the entry that was first.
   var head = 0
   for section in source + 1..target {
+    invariant 0 <= head < count
+    invariant is_moved(entries, old entries, sections, source, section, head)
+    invariant marks_moves(
+      entries,
+      marks,
+      old entries,
+      old marks,
+      sections.bounds[section] - count,
+      entries.values.size,
+    )
+
     moved = min(count, sections.size_of(section))
     to = sections.bounds[section] - count
     entries.swap_ranges(to, sections.bounds[section + 1] - moved, moved)
@@ -64,9 +104,24 @@ fn pass_down<K: Key + Owned, C: Key + Ordered + Copy + Owned, V: Owned>(
   source: Size,
   target: Size,
 ) {
+  proved require can_merge(sections, entries.values.size, source, target) and target + 1 < source
+  claim is_moved(entries, old entries, sections, source, target, 0)
+  claim marks_moves(entries, marks, old entries, old marks, 0, 0)
+
   count = sections.size_of(source)
   var head = 0
   for section in reverse target + 1..source {
+    invariant 0 <= head < count
+    invariant is_moved(entries, old entries, sections, source, section - 1, head)
+    invariant marks_moves(
+      entries,
+      marks,
+      old entries,
+      old marks,
+      0,
+      sections.bounds[section] + count,
+    )
+
     moved = min(count, sections.size_of(section))
     to = sections.bounds[section + 1] + count - moved
     entries.swap_ranges(sections.bounds[section], to, moved)
@@ -77,4 +132,68 @@ fn pass_down<K: Key + Owned, C: Key + Ordered + Copy + Owned, V: Owned>(
   start = Int(sections.bounds[target + 1])
   entries.bring_forward(start, start + head, start + count)
   marks.add_range(start, start + count)
+}
+
+// The claims above are written in terms of these definitions.
+
+spec fn can_merge<C: Key + Ordered + Copy + Owned>(
+  sections: Sections<C>,
+  size: Int,
+  source: Int,
+  target: Int,
+) -> Bool {
+  sections.is_ordered()
+    and sections.end() == size
+    and source != target
+    and max(source, target) < sections.categories.size
+    and every s in 0..sections.categories.size { s == target or not sections.is_empty(s) }
+}
+
+// The block has reached the target's edge, and its first entry is at offset `head` in it.
+spec fn is_moved<K: Key + Owned, C: Key + Ordered + Copy + Owned, V: Owned>(
+  entries: KeyedList<K, V>,
+  old_entries: KeyedList<K, V>,
+  old_sections: Sections<C>,
+  source: Int,
+  target: Int,
+  head: Int,
+) -> Bool {
+  bounds = old_sections.bounds
+  count = Int(bounds[source + 1]) - bounds[source]
+  start = if source < target { bounds[target] - count } else { Int(bounds[target + 1]) }
+  entries.values.size == old_entries.values.size
+    and (every key: K { identical(entries.value(key), old_entries.value(key)) })
+    and every key: K {
+      was = old_entries.place(key)
+      section = old_sections.section_at(was)
+      entries.place(key)
+        == if section == source {
+          offset = head + was - bounds[source]
+          start + if offset < count { offset } else { offset - count }
+        } else if source < section < target and was >= bounds[section + 1] - count {
+          was - max(count, Int(bounds[section + 1]) - bounds[section])
+        } else if target < section < source and was < bounds[section] + count {
+          was + max(count, Int(bounds[section + 1]) - bounds[section])
+        } else {
+          was
+        }
+    }
+}
+
+// The marks from `start` up to `end` are as they were. Any other index is marked just if it already
+// was, or its entry has moved there.
+spec fn marks_moves<K: Key + Owned, V: Owned>(
+  entries: KeyedList<K, V>,
+  marks: Marks,
+  old_entries: KeyedList<K, V>,
+  old_marks: Marks,
+  start: Int,
+  end: Int,
+) -> Bool {
+  (every index in start..end { marks.has(index) == old_marks.has(index) }) and every key: K {
+    index = entries.place(key)
+    if index != nowhere and not start <= index < end {
+      marks.has(index) == (old_marks.has(index) or old_entries.place(key) != index)
+    }
+  }
 }
