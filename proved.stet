@@ -339,6 +339,59 @@ pub fn overwrite_section(edit array: Array, category: Int, new_values: [Int]) {
   if values.size == new_values.size { values.copy_from(new_values) }
 }
 
+// A rename changes no key's value, and only the old category's keys get another category.
+pub fn rename(edit array: Array, old_category: Int, new_category: Int) {
+  claim every key: Int {
+    array.get(key) == (old array).get(key)
+      and if (old array).category_of(key) == old_category {
+        array.category_of(key) == new_category
+      } else {
+        array.category_of(key) == (old array).category_of(key)
+      }
+  }
+
+  claim old_category == new_category or not array.categories().has(old_category)
+
+  // The renamed entries needn't be sorted again.
+  claim every a: Int, b: Int {
+    if (old array).category_of(a) == old_category
+        and (old array).category_of(b) == old_category
+        and array.index_of(a) is some(a_index)
+        and array.index_of(b) is some(b_index)
+        and (old array).index_of(a) is some(a_was)
+        and (old array).index_of(b) is some(b_was) {
+      (a_index < b_index) == (a_was < b_was)
+    }
+  }
+
+  array.rename_category(old_category, new_category)
+}
+
+// A rename that passes no section adds nothing to any round's report, and takes nothing out.
+pub fn rename_in_place(
+  edit array: Array,
+  old_category: Int,
+  new_category: Int,
+  round: Follower?,
+  costs: Costs,
+) {
+  spec passes_none = every other in (old array).categories() {
+    other <= min(old_category, new_category) or other >= max(old_category, new_category)
+  }
+
+  claim if passes_none { array.values() == (old array).values() }
+  claim if passes_none and (old array).has_round(round) {
+    array.has_same_report(old array, round, costs)
+  }
+
+  array.rename_category(old_category, new_category)
+  prove if passes_none {
+    every index in 0..array.size() { (old array).index_of(array.key_at(index)) == index }
+  }
+
+  proof if passes_none and array.has_round(round) { array.reports_agree(old array, round, costs) }
+}
+
 // Sorting never changes any key's value or category, whatever it's sorted by.
 pub fn sort(edit array: Array, category: Int, depths: Map<Int, Int>) {
   claim every key: Int {

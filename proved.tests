@@ -39,6 +39,20 @@ test "a mirror catches up after any edits" (first: [Few; 5], steps: List<[Few; 3
   expect mirror.values() == array.values()
 }
 
+test "a mirror catches up after renames" (first: [Few; 9], steps: List<[Few; 5]>, costs: Costs) {
+  var array = Array.new(), mirror = Mirror<Int>.new()
+  for key, category in first { array.insert(key, category, key) }
+  array.sync(edit mirror, costs)
+
+  var edits = List<Edit>()
+  for turn, [kind, key, category, from, to] in steps {
+    edits.extend([edit_of(kind, key, category, 10 + turn), :rename(from, to)])
+  }
+
+  edit_then_sync(edit array, edit mirror, edits, costs)
+  expect mirror.values() == array.values()
+}
+
 test "a mirror is right outside the ranges" (first: [Few; 6], key: Few, to: Few, costs: Costs) {
   var array = Array.new(), mirror = Mirror<Int>.new()
   for id, category in first { array.insert(id, category, id) }

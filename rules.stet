@@ -58,6 +58,58 @@ pub spec fn SectionedArray.only_reorders(
   }
 }
 
+// Every key has the value that it had. Those of the old category have the new one, and the rest
+// have the one that they had.
+pub spec fn SectionedArray.renames(
+  self,
+  before: SectionedArray<K, C, V>,
+  old_category: C,
+  new_category: C,
+) -> Bool {
+  @size() == before.size() and every key: K {
+    identical(@entries.value(key), before.entries.value(key))
+      and if before.category(key) == old_category {
+        @category(key) == new_category
+      } else {
+        @category(key) == before.category(key)
+      }
+  }
+}
+
+// The entries that had this category are in the same order among themselves as they were.
+pub spec fn SectionedArray.keeps_order_of(
+  self,
+  before: SectionedArray<K, C, V>,
+  category: C,
+) -> Bool {
+  every a: K, b: K {
+    if before.category(a) == category and before.category(b) == category {
+      (@entries.place(a) < @entries.place(b)) == (before.entries.place(a) < before.entries.place(b))
+    }
+  }
+}
+
+// The renamed entries move only if they have a section to pass. Any other entry moves only if its
+// index now belongs to another category.
+pub spec fn SectionedArray.moves_only_what_it_must(
+  self,
+  before: SectionedArray<K, C, V>,
+  old_category: C,
+  new_category: C,
+) -> Bool {
+  every key: K {
+    was = before.entries.place(key)
+    @entries.place(key) == was
+      or if before.category(key) == old_category {
+        any other in before.sections.categories {
+          old_category < other < new_category or new_category < other < old_category
+        }
+      } else {
+        @sections.category_at(was) != before.category(key)
+      }
+  }
+}
+
 // In every round, each index that's new or has another value is recorded as changed, and no record
 // is lost.
 pub spec fn SectionedArray.records_changes(self, before: SectionedArray<K, C, V>) -> Bool {

@@ -233,14 +233,38 @@ pub fn SectionedArray.recategorize(edit self, key: K, category: C) fails KeyErro
 }
 
 // Gives every entry of one category another, which may already have some. The renamed entries keep
-// their order. Nothing moves unless they have to pass other sections, and those needn't keep
-// theirs.
+// their order. Nothing moves unless they have to pass other sections, which may lose their order.
 pub fn SectionedArray.rename_category(edit self, old_category: C, new_category: C) {
+  claim if old_category == new_category or (old self).range_of(old_category).size() == 0 {
+    identical(self, old self)
+  }
+
+  claim @renames(old self, old_category, new_category)
+  claim @keeps_order_of(old self, old_category)
+  claim @moves_only_what_it_must(old self, old_category, new_category)
+  claim @records_changes(old self) by { @moves_are_the_changes(old self) }
+  claim @records_just_moves(old self)
+  claim never panics
+
   if old_category == new_category or @range_of(old_category).size() == 0 { return }
 
   // Opening a section renumbers those after it, so that comes first.
   target = @sections.open(new_category)
   source = @sections.rank(old_category)
+
+  // The source has just the keys to rename. This step and the next make the proof much quicker.
+  prove every key: K {
+    @category(key) == (old self).category(key)
+      and @sections.spans(source, @entries.place(key)) == (@category(key) == old_category)
+  }
+
+  // If the two sections aren't neighbors, the source's neighbor on that side is to be passed.
+  prove if source + 1 < target or target + 1 < source {
+    was = (old @sections).rank(old_category)
+    passed = (old @sections).categories[if source < target { was + 1 } else { was - 1 }]
+    old_category < passed < new_category or new_category < passed < old_category
+  }
+
   merge.into(edit @entries, edit @sections, edit @marks, source, target)
   @sections.close_if_empty(source, edit @marks)
 }

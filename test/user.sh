@@ -51,6 +51,7 @@ fn main() {
   for edit value in array.edit_section((1, "tree")) { value += 1.0 }
   array.sort_section((1, "tree"), height => -height)
   array.recategorize("elm", (0, "bush"))
+  array.rename_category((1, "tree"), (-1, "stump"))
   array.remove("oak")
 
   Console.print("{array.has("elm")} {array.get("elm") else 0.0} {array.index_of("elm") else 0}")
@@ -71,10 +72,12 @@ fn main() {
   var trees = SectionedArray<Tree, Text, Map<Text, Tree>>.new()
   trees.insert(:leaf, "bare", Map())
   trees.recategorize(:leaf, "grown")
+  trees.rename_category("grown", "felled")
   trees.remove(:leaf)
 
   var layers = SectionedArray<Int, Layer, Int>.new()
   layers.insert(1, Layer { depth: 0, sublayers: [] }, 1)
+  layers.rename_category(Layer { depth: 0, sublayers: [] }, Layer { depth: 1, sublayers: [] })
 }
 END
 expect_no_guards
@@ -96,6 +99,7 @@ fn frame(edit array: SectionedArray<Text, (Int, Text), F64>, edit uploads: List<
   for edit value in array.edit_section((1, "tree")) { value += 1.0 }
   array.sort_section((1, "tree"), height => -height)
   array.recategorize("oak", (0, "bush"))
+  array.rename_category((0, "bush"), (2, "hedge"))
   array.remove("elm")
 
   changes = array.take_changes(Costs { per_copy: 16, per_value: 1 })
