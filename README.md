@@ -48,6 +48,7 @@ A category can be an integer, a text, a tuple such as `(layer, material)`, or an
 | `insert(key, category, value)` | Adds an entry, or fails with `:duplicate` and drops the value. |
 | `remove(key)` | Takes the value out and returns it, or returns none. |
 | `recategorize(key, category)` | Moves an entry to another section, or fails with `:missing`. |
+| `rename_category(old_category, new_category)` | Gives all of a category's entries another category, and keeps their order. See "Renaming a category". |
 | `edit_value(key)`, `edit_section(category)` | Lend values to be changed in place, and count them as changed. Keys stay with their indexes, so don't sort the slice: use `sort_section`. |
 | `sort_section(category, sort_key)` | Sorts one section by what `sort_key` gives for each value, and moves each key with its value. |
 | `has(key)`, `get(key)`, `category_of(key)`, `index_of(key)`, `key_at(index)` | Look up one entry. |
@@ -68,6 +69,17 @@ Copying n values is taken to cost `per_copy + n * per_value`, so two ranges are 
 `sprites.sort_section(category, sprite => sprite.depth)` puts the least depth first, and `-sprite.depth` would put it last. As with a List's `sort_by`, you can sort by a number, a text or a tuple, ties keep their present order, and a NaN goes last. Just the indexes that now hold another entry become changed. Other sections don't move, and a category with no values is left alone.
 
 A sort may move every entry in its section. The limit of one moved entry per section is for `insert`, `remove` and `recategorize`, and those needn't keep the sorted order, even of a section that they only cross. So sort after a frame's edits, and before you take its changes.
+
+### Renaming a category
+
+After `sprites.rename_category(30, 35)`, every key that had category 30 has 35, and 30 has no values and can be used again. The renamed entries keep their order among themselves. If 35 already has values, those stay where they are, and the renamed ones join them at the nearer end. If 30 has no values, or the two are the same, nothing changes. A rename never fails.
+
+If no category between the two has values, nothing moves and there's nothing new to upload. Otherwise the renamed entries have to pass those sections, and all of them move. In a section that they pass, just the entries whose indexes it no longer covers move, which is at most as many as were renamed. They go to its other end, so **a section that's passed may need sorting again.** Here a is renamed to c:
+
+    a1 a2 | b1 b2 b3 b4 b5 | c1 c2
+    b4 b5 b1 b2 b3 | a1 a2 c1 c2
+
+Just the indexes that now hold another entry become changed. Changes that were waiting still wait, in every round. A rename ends no round, and puts no mirror behind.
 
 ### Mirrors
 
@@ -131,6 +143,16 @@ A lookup is one hash. If you pass a Str for a Text, or a slice for a List, it's 
 
 `sort_section` is a List's `sort_by` on the section's indexes, and then at most one swap for each entry. While it runs, it needs 8 bytes for each, besides what the sort needs. On values in random order, it took 1 to 1.5 times as long as `sort_by` on a List of them for up to 2 million, and 1.8 times for 40 million. A section that's already in order takes 2 to 4 ns for each value, with a number as the key.
 
+`rename_category` takes time for each entry that it moves and for each section, and none for an entry that stays. It may need 8 bytes for each renamed entry while it runs. bench/rename.stet gave these times for a million values of 32 bytes:
+
+| Sections | Renamed | Sections passed | To upload | Time |
+|-:|-:|-:|-:|-:|
+| 64 | 15,625 | 0 | 0 | 3 µs |
+| 63 | 15,625 | 1 | 31,250 | 0.15 ms |
+| 63 | 15,625 | 62 | 984,375 | 9 ms |
+| 100,001 | 900,000 | 0 | 0 | 0.25 ms |
+| 100,001 | 900,000 | 100,000 | 1,000,000 | 12 ms |
+
 bench/main.stet gave these times for a million values of 32 bytes, with keys in random order:
 
 | Sections | Insert | Recategorize | Remove | Recategorize 100, and sync |
@@ -162,7 +184,9 @@ bench/scene.stet loads a renderer's scene of 64-byte values, runs its frames and
 - Each of those moves at most one other entry per section, and that entry was the section's first or last.
 - Writing through `edit_value` or `edit_section` changes only that key's or that section's values. Every key keeps its index and its category.
 - `sort_section` changes no key's value or category, and moves nothing outside its section. It leaves the section in order, with ties in the order that they had.
-- An index counts as changed in a round just if, since it began, an edit or a sort put another entry there, `edit_value` or `edit_section` lent it, it was in a report that was given back to that round, or that round's follower was added or reset. Giving back changes nothing else, and only a take or a sync of that round forgets a change.
+- After `rename_category`, every key has the value that it had. Those of the old category have the new one, and no other key's category changes. The renamed entries keep their order among themselves. If the old category has no values, or the two are the same, nothing changes.
+- The renamed entries move only if a category between the two has values, and any other entry moves only if its index now belongs to another category. A rename ends no round, and puts no mirror behind.
+- An index counts as changed in a round just if, since it began, an edit, a rename or a sort put another entry there, `edit_value` or `edit_section` lent it, it was in a report that was given back to that round, or that round's follower was added or reset. Giving back changes nothing else, and only a take or a sync of that round forgets a change.
 - After any round of edits, copying only the reported ranges into a buffer that matched, once it has the reported size, makes it match again.
 - If every report is uploaded or given back, in any mix with edits, the buffer matches after the next good upload, even if some uploads stopped partway. That holds for the array's own round and for each follower's, whatever is done with the others, and a new or reset follower's buffer may start with anything in it. In the proof, an upload writes its values before the next edit.
 - After `sync` or `sync_for`, a mirror that's only used with that array matches it, whatever rounds it missed or was synced through. Each returns the whole array if it finds the mirror behind, and otherwise its round's ranges. It overwrites nothing outside what it returns.
@@ -178,6 +202,7 @@ The claims are in sectioned.stet, followers.stet, rules.stet and proved.stet. Th
 ## What's only tested
 
 - The order that `insert`, `remove` and `recategorize` leave inside a section. tests/plain.tests compares every answer with a plain version's, and test/scene.sh checks the benchmark's answers at full size.
+- Where the entries that a rename moves end up inside their sections, and how many they are. tests/plain.tests compares those too, and test/rename.sh counts them on a million values.
 - `sync` and `sync_for` find a mirror behind just when "Mirrors" and "Followers" say that it is, so that no other is copied whole. tests/plain.tests compares that too, and test/followers.sh checks it for buffers in flight on a million values.
 - A dropped follower's handle goes on failing, however many are added later. Stet's `IdMap` promises that, but not in a claim.
 - The order of a sort by floats, texts or tuples. test/bench.sh checks a sort of 250,000 values against a List's.
