@@ -179,25 +179,40 @@ bench/scene.stet loads a renderer's scene of 64-byte values, runs its frames and
 
 ## What's proved
 
+These rules are proved for Int keys, categories, values and sort keys. The rules for a single call are mostly proved for the demo's and the benchmarks' types too. Other types run the same code, but nothing here proves it for them.
+
+The entries:
+
 - Each category is one slice with no holes, and the slices are in the categories' order.
 - `insert`, `remove` and `recategorize` do what's asked, and every other key keeps its value and its category. They refuse only a duplicate or missing key, and then change nothing.
 - Each of those moves at most one other entry per section, and that entry was the section's first or last.
 - Writing through `edit_value` or `edit_section` changes only that key's or that section's values. Every key keeps its index and its category.
 - `sort_section` changes no key's value or category, and moves nothing outside its section. It leaves the section in order, with ties in the order that they had.
 - After `rename_category`, every key has the value that it had. Those of the old category have the new one, and no other key's category changes. The renamed entries keep their order among themselves. If the old category has no values, or the two are the same, nothing changes.
-- The renamed entries move only if a category between the two has values, and any other entry moves only if its index now belongs to another category. A rename ends no round, and puts no mirror behind.
-- An index counts as changed in a round just if, since it began, an edit, a rename or a sort put another entry there, `edit_value` or `edit_section` lent it, it was in a report that was given back to that round, or that round's follower was added or reset. Giving back changes nothing else, and only a take or a sync of that round forgets a change.
-- After any round of edits, copying only the reported ranges into a buffer that matched, once it has the reported size, makes it match again.
-- If every report is uploaded or given back, in any mix with edits, the buffer matches after the next good upload, even if some uploads stopped partway. That holds for the array's own round and for each follower's, whatever is done with the others, and a new or reset follower's buffer may start with anything in it. In the proof, an upload writes its values before the next edit.
-- After `sync` or `sync_for`, a mirror that's only used with that array matches it, whatever rounds it missed or was synced through. Each returns the whole array if it finds the mirror behind, and otherwise its round's ranges. It overwrites nothing outside what it returns.
-- Adding a follower, or any call on one round, changes neither the entries nor any other round's report.
-- A call that's given a handle fails just if the array has no such follower, as after a drop, and then changes nothing. That no later follower gets the same handle is only tested.
+- A rename moves the renamed entries only if a category between the two has values. It moves any other entry only if its index now belongs to another category.
+
+The reports:
+
+- An index counts as changed in a round only when one of these has happened since the round began, and it always does then:
+  - An edit, a rename or a sort put another entry there.
+  - `edit_value` or `edit_section` lent it.
+  - It was in a report that was given back to that round.
+  - That round's follower was added or reset.
+- Only a take or a sync ends a round. So a rename or a give-back forgets no change, and puts no mirror behind.
 - A round's ranges are in order and don't touch, and each starts and ends at an index that counts as changed. A gap is joined exactly when that's cheaper, and no other ranges that cover the changes cost less.
-- No call panics, even with another array's handle or mirror, unless memory runs out, your `sort_key` panics, or the caller breaks one of the rules under "What's checked at run time".
 
-The proofs are checked for Int keys, categories and values, and for the calls that the demo and the benchmarks make with their own types. Those about whole rounds, about other rounds' reports, about writing in place, about a sort's order, that no other ranges cost less, and that a refused `insert` leaves even the hidden state alone, are for Ints only. That last one leaves out the layout of the keys' hash table, which no code can see. They all rely on the claims of Stet's `List`, `Set` and `IdMap`, and on its word that `sort_by` asks only for the keys of the list's own items.
+Buffers, mirrors and followers:
 
-The claims are in sectioned.stet, followers.stet, rules.stet and proved.stet. Their terms are defined in rules.stet, rounds.stet and copies.stet.
+- If a buffer matched when a round began, resizing it and copying only the reported ranges makes it match again. The resize has to keep what the buffer held.
+- If each of a round's reports is uploaded or given back, its buffer matches after the next good upload, whatever edits and calls on other rounds came between. A new or reset follower's buffer may start with anything in it. The proof covers uploads that finish, or stop between two ranges, before the next edit. It doesn't cover one that runs on from a copy while you edit.
+- After `sync` or `sync_for`, a mirror matches its array, whatever rounds it missed or was synced through. It must never have been used with another array, and a copy that you put back for an undo is another array.
+- A sync returns either its round's ranges or the whole array, and overwrites nothing outside what it returns. Which of the two it chooses is only tested.
+- Adding a follower, or any call on one round, changes neither the entries nor any other round's report.
+- A call that's given a handle fails exactly when the array has no such follower, as after a drop, and then changes nothing.
+
+It's also proved that no call panics, even with another array's handle or mirror, unless memory runs out, your `sort_key` panics, or you break one of the rules under "What's checked at run time".
+
+The proofs rely on the claims of Stet's `List`, `Set` and `IdMap`, and on its word that `sort_by` asks only for the keys of the list's own items. The claims are in sectioned.stet, followers.stet, rules.stet and proved.stet. Their terms are defined in rules.stet, rounds.stet and copies.stet.
 
 ## What's only tested
 
@@ -213,6 +228,6 @@ The times and the memory under "Speed" were measured by hand, and nothing checks
 
 ## What's checked at run time
 
-An index that's out of range for `key_at`, or a negative cost, panics. An array has room for 2^32 - 1 entries, as a `Set` does, and as many followers at once, and the proofs count going past that as running out of memory. A build also keeps the package's own tests of its indexes, which `stet add` counts as unproved guards. The proofs show that none of those can fail, for the types above.
+An index that's out of range for `key_at`, or a negative cost, panics. An array has room for 2^32 - 1 entries, as a `Set` does, and as many followers at once, and the proofs count going past that as running out of memory. A build also keeps the package's own tests of its indexes, which `stet add` counts as unproved guards. The proofs show that none of those can fail, for the types under "What's proved".
 
 Stet refuses a program that says `must not panic` and calls this package, since that line doesn't use the package's claims. Put `claim never panics` on your own function instead, as test/user.sh does. Your release then proves it for your types, unless your key or category is a recursive type.
