@@ -376,3 +376,32 @@ test "a rename puts no mirror behind" {
   expect_report(array.sync_for(p, edit mirror, never_join), "3..4", size: 6)
   expect mirror.values() == [30, 10, 20, 51, 40, 60]
 }
+
+fn put_back(edit array: Array, saved: Array) { array = saved }
+
+test "a mirror matches after an undo and a redo" {
+  var array = Array.new(), mirror = Mirror<Int>.new()
+  for (key, value) in [('a', 0), ('b', 10), ('c', 20)] { array.insert(key, 1, value) }
+  array.sync(edit mirror, never_join)
+  first = copy array
+  set(edit array, 'a', 99)
+  array.sync(edit mirror, never_join)
+  second = copy array
+
+  put_back(edit array, first)
+  set(edit array, 'c', 21)
+  array.sync(edit mirror, never_join)
+  expect mirror.values() == [0, 10, 21]
+  put_back(edit array, second)
+  array.sync(edit mirror, never_join)
+  expect mirror.values() == [99, 10, 20]
+}
+
+test "a buffer of your own is told of an undo" {
+  var array = start()
+  saved = copy array
+  set(edit array, 'a', 99)
+  expect_report(array.take_changes(never_join), "0..1")
+  put_back(edit array, saved)
+  expect_report(array.take_changes(never_join), "0..5")
+}
