@@ -19,6 +19,7 @@ pub type Edit =
   | overwrite(Int, Int)
   | overwrite_section(Int, List<Int>)
   | sort(Int, Map<Int, Int>)
+  | restore(Array)
   | give_back(Changes)
 
 fn apply(edit array: Array, one_edit: Edit) {
@@ -33,6 +34,7 @@ fn apply(edit array: Array, one_edit: Edit) {
     :overwrite(key, value) => overwrite(edit array, key, value)
     :overwrite_section(category, values) => overwrite_section(edit array, category, values)
     :sort(category, depths) => sort(edit array, category, depths)
+    :restore(saved) => restore(edit array, saved)
     :give_back(report) => array.give_back(report)
   }
 }
@@ -422,6 +424,19 @@ pub fn sort(edit array: Array, category: Int, depths: Map<Int, Int>) {
 
 // The depths stand for any way of ordering Ints.
 fn depth(depths: Map<Int, Int>, value: Int) -> Int { depths.get(value) else 0 }
+
+// Restoring any array brings back its entries, but not its rounds. Every index counts as changed in
+// each of the present ones, and no follower comes, goes or comes back.
+pub fn restore(edit array: Array, saved: Array) {
+  claim array.values() == saved.values() and keeps_every_key(array, saved)
+  claim every key: Int { array.get(key) == saved.get(key) }
+  claim array.keeps_rounds(old array)
+  claim every round: Follower? {
+    array.is_all_changed_in(round) == (old array).has_round(round)
+  }
+
+  array = saved
+}
 
 // No key has come or gone, and each has the index and the category that it had.
 spec fn keeps_every_key(array: Array, before: Array) -> Bool {
