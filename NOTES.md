@@ -12,7 +12,8 @@ None.
    the array again.
 5. Nearby ranges are joined exactly when one larger copy is cheaper under my costs.
 6. An index that no edit touched stays out of a round's changes, unless it's in a gap that its report
-   joined, I gave it back to that round, or the round is a new or reset follower's.
+   joined, I gave it back to that round, the array was restored, or the round is a new or reset
+   follower's.
 7. Editing a value or a section in place leaves the other values alone, and every key's index and
    category.
 8. If I upload or give back every report, in any mix with edits, then after my next good upload my
@@ -30,3 +31,6 @@ None.
 15. The renamed entries are in the same order among themselves as before.
 16. A rename never fails, and leaves entries where they are whenever rules 1 and 15 allow. It makes
     no index count as changed that keeps its entry, ends no round, and puts no mirror behind.
+17. After a restore, each buffer matches the array after its next good upload, and each mirror after
+    its next sync.
+18. A restore never fails, ends no round, and never adds, drops or revives a follower.

@@ -51,6 +51,7 @@ A category can be an integer, a text, a tuple such as `(layer, material)`, or an
 | `rename_category(old_category, new_category)` | Gives all of a category's entries another category, and keeps their order. See "Renaming a category". |
 | `edit_value(key)`, `edit_section(category)` | Lend values to be changed in place, and count them as changed. Keys stay with their indexes, so don't sort the slice: use `sort_section`. |
 | `sort_section(category, sort_key)` | Sorts one section by what `sort_key` gives for each value, and moves each key with its value. |
+| `restore(saved)` | Replaces the entries with a saved array's, and keeps the followers and mirrors. See "Undo and redo". |
 | `has(key)`, `get(key)`, `category_of(key)`, `index_of(key)`, `key_at(index)` | Look up one entry. |
 | `values()`, `size()`, `categories()`, `section(category)`, `range_of(category)` | Read the array or a section, without copying it. |
 | `take_changes(costs)` | Returns the array's size and the ranges to copy, and starts a new round. |
@@ -81,11 +82,19 @@ If no category between the two has values, nothing moves and there's nothing new
 
 Just the indexes that now hold another entry become changed. Changes that were waiting still wait, in every round. A rename ends no round, and puts no mirror behind.
 
+### Undo and redo
+
+Save with `saved = copy sprites`, and go back with `sprites.restore(saved)`. The array then has the saved keys, values and categories, at the saved indexes. It keeps its present followers and mirrors, and the saved array's followers and waiting changes don't matter. Every index counts as changed, in the array's own round and in each follower's, and no round ends. Reports from before the restore can still be given back.
+
+The saved array may also be one that you built separately, such as the next level. It's moved in if you don't use it again, so this works for values that can't be copied. A restore never fails.
+
+**Don't undo by assignment.** `sprites = saved` makes `sprites` another array, which knows nothing of what your buffers and mirrors have been sent since, and can leave them wrong with no error. Use `restore`.
+
 ### Mirrors
 
 After `sync`, a mirror matches its array, however old it was. It's behind if a round ended without it, by `take_changes` or another mirror's `sync`, while some index of the array counted as changed. A new mirror has missed every round so far. One that's behind is copied whole, and `sync` returns one range over the whole array, or none if that's empty. Any other gets just this round's ranges. So if you sync two mirrors after each round of edits, the second is copied whole every time, unless you give each a follower.
 
-**A mirror belongs to one array.** Using it with another isn't detected, and can leave it wrong with no error. A copy of an array is another array, and so is an earlier copy that you put back, as for an undo. Give each a new mirror.
+**A mirror belongs to one array.** Using it with another isn't detected, and can leave it wrong with no error. A copy of an array is another array, and so is an earlier copy that you assign back. Give each a new mirror, or use `restore`.
 
 ### An upload that can fail
 
@@ -135,7 +144,7 @@ fn grow(edit heights: SectionedArray<Text, Text, Int>, costs: Costs) {
 
 A mirror gets just a follower's ranges if its last sync was through that follower, and none of that follower's rounds has since ended without it while some index counted as changed. Otherwise it's behind, and is copied whole. One that was last synced through a follower is behind for `sync` too.
 
-**A handle belongs to one array,** as a mirror does. Using it with another doesn't panic, but isn't always detected: it may fail with `:dropped`, or act on one of that array's followers. An earlier copy of the array that you put back, as for an undo, has the followers that it had then, and knows nothing of their later uploads. So reset those, and stop using any newer handle.
+**A handle belongs to one array,** as a mirror does. Using it with another doesn't panic, but isn't always detected: it may fail with `:dropped`, or act on one of that array's followers. An earlier copy that you assign back has the followers that it had then, and knows nothing of their later uploads. `restore` keeps the present ones.
 
 ## Speed
 
@@ -190,6 +199,7 @@ The entries:
 - `sort_section` changes no key's value or category, and moves nothing outside its section. It leaves the section in order, with ties in the order that they had.
 - After `rename_category`, every key has the value that it had. Those of the old category have the new one, and no other key's category changes. The renamed entries keep their order among themselves. If the old category has no values, or the two are the same, nothing changes.
 - A rename moves the renamed entries only if a category between the two has values. It moves any other entry only if its index now belongs to another category.
+- After `restore`, the array has just the saved keys, values and categories, at the saved indexes.
 
 The reports:
 
@@ -198,16 +208,18 @@ The reports:
   - `edit_value` or `edit_section` lent it.
   - It was in a report that was given back to that round.
   - That round's follower was added or reset.
-- Only a take or a sync ends a round. So a rename or a give-back forgets no change, and puts no mirror behind.
+  - The array was restored.
+- Only a take or a sync ends a round. So a rename, a restore or a give-back forgets no change, and puts no mirror behind.
 - A round's ranges are in order and don't touch, and each starts and ends at an index that counts as changed. A gap is joined exactly when that's cheaper, and no other ranges that cover the changes cost less.
 
 Buffers, mirrors and followers:
 
 - If a buffer matched when a round began, resizing it and copying only the reported ranges makes it match again. The resize has to keep what the buffer held.
-- If each of a round's reports is uploaded or given back, its buffer matches after the next good upload, whatever edits and calls on other rounds came between. A new or reset follower's buffer may start with anything in it. The proof covers uploads that finish, or stop between two ranges, before the next edit. It doesn't cover one that runs on from a copy while you edit.
-- After `sync` or `sync_for`, a mirror matches its array, whatever rounds it missed or was synced through. It must never have been used with another array, and a copy that you put back for an undo is another array.
+- If each of a round's reports is uploaded or given back, its buffer matches after the next good upload, whatever edits, restores and calls on other rounds came between. A new or reset follower's buffer may start with anything in it. The proof covers uploads that finish, or stop between two ranges, before the next edit. It doesn't cover one that runs on from a copy while you edit.
+- After `sync` or `sync_for`, a mirror matches its array, whatever rounds it missed or was synced through, and whatever was restored. It must never have been used with another array, and a copy that you assign back is another array.
 - A sync returns either its round's ranges or the whole array, and overwrites nothing outside what it returns. Which of the two it chooses is only tested.
 - Adding a follower, or any call on one round, changes neither the entries nor any other round's report.
+- A restore never adds, drops or revives a follower.
 - A call that's given a handle fails exactly when the array has no such follower, as after a drop, and then changes nothing.
 
 It's also proved that no call panics, even with another array's handle or mirror, unless memory runs out, your `sort_key` panics, or you break one of the rules under "What's checked at run time".

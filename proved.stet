@@ -435,7 +435,7 @@ pub fn restore(edit array: Array, saved: Array) {
     array.is_all_changed_in(round) == (old array).has_round(round)
   }
 
-  array = saved
+  array.restore(saved)
 }
 
 // No key has come or gone, and each has the index and the category that it had.

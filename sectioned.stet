@@ -314,6 +314,19 @@ pub fn SectionedArray.sort_section<K, C, V, O: Ordered>(
   }
 }
 
+// Replaces the entries with a saved array's, as for an undo, and counts every index as changed in
+// every round. Unlike an assignment, it keeps this array's followers and mirrors.
+pub fn SectionedArray.restore(edit self, take saved: SectionedArray<K, C, V>) {
+  claim identical(@entries, (old saved).entries) and identical(@sections, (old saved).sections)
+  claim identical(@rounds, old @rounds)
+  claim every round: Follower? { @is_all_changed_in(round) == @has_round(round) }
+  claim never panics
+
+  @entries = take saved.entries
+  @sections = take saved.sections
+  @marks.add_range(0, @size())
+}
+
 // What `take_changes` would return now. This is only a look, and the round goes on.
 pub fn SectionedArray.changes(self, costs: Costs) -> Changes {
   claim result.size == @values().size

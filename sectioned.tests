@@ -284,3 +284,19 @@ test "values that can't be copied can be renamed past others" {
   array.rename_category(1, 3)
   expect array.values().map(texture => texture.id) == [20, 10, 11] and array.get(11)?.id == 11
 }
+
+test "values that can't be copied can be restored" {
+  var array = SectionedArray<Int, Int, Texture>.new()
+  var level = SectionedArray<Int, Int, Texture>.new()
+  array.insert(1, 0, Texture { id: 10 })
+  level.insert(2, 5, Texture { id: 20 })
+  array.restore(level)
+  expect not array.has(1) and array.get(2)?.id == 20 and array.categories() == [5]
+}
+
+test "an array can be restored from itself" {
+  var array = array_of("a1 b1")
+  _ = array.take_changes(never_join)
+  array.restore(array)
+  expect layout(array) == "a1 | b1" and ends(array.changes(never_join)) == "0..2"
+}

@@ -66,6 +66,9 @@ fn main() {
   array.reset_follower(follower)
   array.give_back_for(follower, array.take_changes_for(follower, costs))
   Console.print("{array.changes_for(follower, costs).size}")
+  saved = copy array
+  array.remove("elm")
+  array.restore(saved)
   array.drop_follower(follower)
   array.drop_follower(follower) catch :dropped { Console.print("already dropped") }
 
@@ -100,7 +103,9 @@ fn frame(edit array: SectionedArray<Text, (Int, Text), F64>, edit uploads: List<
   array.sort_section((1, "tree"), height => -height)
   array.recategorize("oak", (0, "bush"))
   array.rename_category((0, "bush"), (2, "hedge"))
+  saved = copy array
   array.remove("elm")
+  array.restore(saved)
 
   changes = array.take_changes(Costs { per_copy: 16, per_value: 1 })
   for range in changes.ranges { uploads.extend(array.values()[range.start..range.end]) }

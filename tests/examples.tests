@@ -377,8 +377,6 @@ test "a rename puts no mirror behind" {
   expect mirror.values() == [30, 10, 20, 51, 40, 60]
 }
 
-fn put_back(edit array: Array, saved: Array) { array = saved }
-
 test "a mirror matches after an undo and a redo" {
   var array = Array.new(), mirror = Mirror<Int>.new()
   for (key, value) in [('a', 0), ('b', 10), ('c', 20)] { array.insert(key, 1, value) }
@@ -388,11 +386,11 @@ test "a mirror matches after an undo and a redo" {
   array.sync(edit mirror, never_join)
   second = copy array
 
-  put_back(edit array, first)
+  array.restore(first)
   set(edit array, 'c', 21)
   array.sync(edit mirror, never_join)
   expect mirror.values() == [0, 10, 21]
-  put_back(edit array, second)
+  array.restore(second)
   array.sync(edit mirror, never_join)
   expect mirror.values() == [99, 10, 20]
 }
@@ -402,6 +400,76 @@ test "a buffer of your own is told of an undo" {
   saved = copy array
   set(edit array, 'a', 99)
   expect_report(array.take_changes(never_join), "0..1")
-  put_back(edit array, saved)
+  array.restore(saved)
   expect_report(array.take_changes(never_join), "0..5")
+}
+
+test "a restore brings back the entries, and counts them all as changed in every round" {
+  var (array, p, q) = start_with_followers()
+  saved = copy array
+  set(edit array, 'a', 99)
+  array.insert('f', 1, 60)
+  _ = array.take_changes(never_join)
+  for follower in [p, q] { _ = array.take_changes_for(follower, never_join) }
+
+  array.restore(saved)
+  expect array.values() == [30, 10, 20, 50, 40] and array.get('a') == 30 and not array.has('f')
+  expect array.range_of(2) == Range { start: 3, end: 5 }
+  expect_report(array.take_changes(never_join), "0..5")
+  for follower in [p, q] { expect_take(edit array, follower, "0..5") }
+  expect_take(edit array, p, "")
+}
+
+test "a mirror is copied whole after each restore, and then gets just the edits again" {
+  var (array, _, _) = start_with_followers()
+  var mirror = Mirror<Int>.new()
+  expect_report(array.sync(edit mirror, never_join), "0..5")
+  first = copy array
+  set(edit array, 'a', 99)
+  expect_report(array.sync(edit mirror, never_join), "0..1")
+  second = copy array
+
+  array.restore(first)
+  set(edit array, 'c', 21)
+  expect_report(array.sync(edit mirror, never_join), "0..5")
+  expect mirror.values() == [30, 10, 21, 50, 40]
+  array.restore(second)
+  expect_report(array.sync(edit mirror, never_join), "0..5")
+  expect mirror.values() == [99, 10, 20, 50, 40]
+  set(edit array, 'e', 41)
+  expect_report(array.sync(edit mirror, never_join), "4..5")
+}
+
+test "a restore adds, drops and revives no follower" {
+  var (array, p, q) = start_with_followers()
+  saved = copy array
+  array.drop_follower(p)
+  r = array.add_follower()
+  expect_take(edit array, r, "0..5")
+
+  array.restore(saved)
+  expect array.take_changes_for(p, never_join) fails :dropped
+  for follower in [r, q] { expect_take(edit array, follower, "0..5") }
+  expect not [p, q, r].has(array.add_follower())
+  expect array.take_changes_for(p, never_join) fails :dropped
+}
+
+test "an array that was built separately can be restored, even an empty one" {
+  var (array, p, q) = start_with_followers()
+  var mirror = Mirror<Int>.new(), level = Array.new()
+  expect_report(array.sync_for(p, edit mirror, never_join), "0..5")
+  set(edit array, 'e', 41)
+  report = array.take_changes_for(q, never_join)
+  expect_report(report, "4..5")
+
+  level.insert('x', 9, 7)
+  array.restore(level)
+  array.give_back_for(q, report)
+  expect_take(edit array, q, "0..1", size: 1)
+  expect_report(array.sync_for(p, edit mirror, never_join), "0..1", size: 1)
+  expect mirror.values() == [7]
+
+  array.restore(Array.new())
+  expect_report(array.sync_for(p, edit mirror, never_join), "", size: 0)
+  expect mirror.values().is_empty()
 }

@@ -173,6 +173,12 @@ fn PlainArray.reset(edit self, round: Int) {
   for index in 0..@entries.size { @written[round].add(index) }
 }
 
+fn PlainArray.restore(edit self, saved: PlainArray) {
+  @entries = saved.entries
+  @indexes = saved.indexes
+  for index in 0..@entries.size { @write(index) }
+}
+
 type Pair {
   array: SectionedArray<Int, Int, Int> = SectionedArray.new(),
   plain: PlainArray = PlainArray {},
@@ -181,6 +187,11 @@ type Pair {
 
   // Every handle so far, dropped or not.
   followers: List<Follower> = [],
+
+  // The first of these is new, and the rest are copies, with the rounds that they had then.
+  saves: List<(SectionedArray<Int, Int, Int>, PlainArray)> = [
+    (SectionedArray.new(), PlainArray {}),
+  ],
 }
 
 fn Pair.insert(edit self, key: Int, category: Int, value: Int) {
@@ -227,6 +238,14 @@ fn Pair.invert_plain(edit self, index: Size) {
 fn Pair.sort_section(edit self, category: Int, depths: Int) {
   @array.sort_section(category, value => value % depths)
   @plain.sort_section(category, value => value % depths)
+}
+
+fn Pair.save(edit self) { @saves.push((@array, @plain)) }
+
+fn Pair.restore(edit self, choice: Size) {
+  (array, plain) = @saves[choice % @saves.size]
+  @array.restore(array)
+  @plain.restore(plain)
 }
 
 fn Pair.expect_same(self, costs: Costs) {
@@ -330,6 +349,8 @@ type Step =
   | invert_value(Id)
   | invert_section(Category)
   | sort_section(Category, Id)
+  | save
+  | restore(Id)
   | sync(Costs, Which)
   | take_changes(Costs)
   | give_back(Id)
@@ -343,6 +364,8 @@ fn Pair.apply(edit self, step: Step) {
     :invert_value(key) => @invert_value(key)
     :invert_section(category) => @invert_section(category)
     :sort_section(category, depths) => @sort_section(category, depths + 1)
+    :save => @save()
+    :restore(choice) => @restore(choice)
     :sync(costs, mirror) => @sync(costs, mirror)
     :take_changes(costs) => @take_changes(costs)
     :give_back(choice) => @give_back(choice)
@@ -454,6 +477,35 @@ test "a long run with renames gives the plain version's answers" {
       15..=16 => pair.sync(costs)
       17..=18 => pair.call(0, :sync(costs, 1))
       else => pair.call(1, :take_changes(costs))
+    }
+
+    pair.expect_same(never_join)
+  }
+}
+
+// The saves differ in size, in their followers and in the changes that were waiting.
+test "a long run with restores gives the plain version's answers" {
+  key_count = each(6, 150)
+  var pair = Pair {}, rng = random.new(13)
+  pair.add_follower()
+  pair.sync(never_join)
+  for turn in 0..1500 {
+    (key, category) = (rng.below(key_count), rng.below(5))
+    costs = Costs { per_copy: rng.below(3), per_value: 1 }
+    recent = max(pair.followers.size - 1 - rng.below(2), 0)
+    match rng.below(50) {
+      0..=17 => pair.insert(key, category, turn)
+      18..=22 => pair.remove(key)
+      23..=25 => pair.recategorize(key, category)
+      26..=28 => pair.save()
+      29..=31 => pair.restore(rng.below(turn + 1))
+      32..=35 => pair.sync(costs)
+      36..=37 => pair.take_changes(costs)
+      38..=42 => pair.call(recent, :sync(costs, 1 + recent % 2))
+      43..=45 => pair.call(recent, :take_changes(costs))
+      46..=47 => pair.call(recent, :give_back(rng.below(turn + 1)))
+      48 => pair.call(recent, :drop)
+      else => pair.add_follower()
     }
 
     pair.expect_same(never_join)
