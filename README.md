@@ -26,17 +26,34 @@ fn main() {
 
   // Starting a copy costs as much as copying 16 values.
   costs = Costs { per_copy: 16, per_value: 1 }
-  var mirror = Mirror<Int>.new()
+  var mirror = Mirror<Int>.new(), buffer = List<Int>()
   heights.sync(edit mirror, costs)
-  Console.print("{mirror.values()}")  // [3, 25, 20]
+  update_buffer(edit heights, edit buffer, costs)
+  Console.print("{mirror.values()} {buffer}")  // [3, 25, 20] [3, 25, 20]
 
   if edit heights.edit_value("hazel") is some(height) { height = 8 }
   heights.recategorize("hazel", "tree")
+  heights.sync(edit mirror, costs)
+  update_buffer(edit heights, edit buffer, costs)
+  Console.print("{mirror.values()} {buffer}")  // [8, 25, 20] [8, 25, 20]
 
-  // For a buffer of your own, give it changes.size values, and copy the ranges yourself.
+  heights.insert("ash", "tree", 30)
+  heights.sync(edit mirror, costs)
+  update_buffer(edit heights, edit buffer, costs)
+  Console.print("{mirror.values()} {buffer}")  // [8, 25, 20, 30] [8, 25, 20, 30]
+}
+
+// For a buffer of your own, give it changes.size values, and copy the ranges yourself.
+fn update_buffer(
+  edit heights: SectionedArray<Text, Text, Int>,
+  edit buffer: List<Int>,
+  costs: Costs,
+) {
   changes = heights.take_changes(costs)
+  if changes.size > buffer.size { buffer = List.filled(changes.size, 0) }
+  buffer.truncate(changes.size)
   for range in changes.ranges {
-    Console.print("{heights.values()[range.start..range.end]} at {range.start}")  // [8] at 0
+    buffer[range.start..range.end].copy_from(heights.values()[range.start..range.end])
   }
 }
 ```

@@ -27,8 +27,9 @@ expect_no_guards
 stet run > output.txt
 diff - output.txt <<END
 [3, 25, 20] [25, 20]
-[3, 25, 20]
-[8] at 0
+[3, 25, 20] [3, 25, 20]
+[8, 25, 20] [8, 25, 20]
+[8, 25, 20, 30] [8, 25, 20, 30]
 END
 
 cat > src/main.stet <<'END'
