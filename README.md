@@ -251,7 +251,8 @@ The proofs rely on the claims of Stet's `List`, `Set` and `IdMap`, and on its wo
 - A dropped follower's handle goes on failing, however many are added later. Stet's `IdMap` promises that, but not in a claim.
 - The order of a sort by floats, texts or tuples. test/bench.sh checks a sort of 250,000 values against a List's.
 - Other types, such as Text keys, tuple categories and values that can't be copied, and that every call takes a Str for a Text, or a slice for a List.
-- The examples above compile, the first prints what it says, `stet check -v` shows a program that imports the package no unproved guard inside it, and such a program can be released without proving anything for its own types. test/user.sh checks those.
+- The examples above compile, the first prints what it says, and its `update_buffer` keeps a buffer right through any edits and syncs. test/readme.sh checks those.
+- `stet check -v` shows a program that imports the package no unproved guard inside it, and such a program can be released without proving anything for its own types. test/user.sh checks those.
 
 The times and the memory under "Speed" were measured by hand, and nothing checks them.
 

@@ -1,6 +1,6 @@
 #!/bin/sh
-# Adds the package to a new program, as a user would. Neither the README's example nor a program
-# that makes every call may be shown a guard inside the package.
+# Adds the package to a new program, as a user would. A program that makes every call may be shown
+# no guard inside the package.
 set -e
 package=$PWD
 program=$(mktemp -d)
@@ -11,26 +11,6 @@ stet add "$package" local/sectioned
 
 # Without the starter's limits, the program may print.
 sed -i '/^limits/,/may run/d' package.stet
-
-expect_no_guards() {
-  stet check -v > check.txt 2>&1 || { cat check.txt; exit 1; }
-  if grep '^deps/' check.txt; then exit 1; fi
-}
-
-# The README's examples make one program, but for the upload, which it leaves to the reader.
-sed -n '/^```stet$/,/^```$/{/^```/!p;}' "$package/README.md" > src/main.stet
-cat >> src/main.stet <<'END'
-type Offline {}
-fn upload(size: Size, parts: [(Size, List<Int>)]) { if parts.size > size { fail Offline {} } }
-END
-expect_no_guards
-stet run > output.txt
-diff - output.txt <<END
-[3, 25, 20] [25, 20]
-[3, 25, 20] [3, 25, 20]
-[8, 25, 20] [8, 25, 20]
-[8, 25, 20, 30] [8, 25, 20, 30]
-END
 
 cat > src/main.stet <<'END'
 import local/sectioned { Costs, Mirror, SectionedArray }
@@ -84,7 +64,8 @@ fn main() {
   layers.rename_category(Layer { depth: 0, sublayers: [] }, Layer { depth: 1, sublayers: [] })
 }
 END
-expect_no_guards
+stet check -v > check.txt 2>&1 || { cat check.txt; exit 1; }
+if grep '^deps/' check.txt; then exit 1; fi
 
 # The program claims nothing, so its release mustn't wait on any proof about its types. It would if a
 # function with a `proved require` were `pub`, and not `internal`.
