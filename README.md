@@ -14,7 +14,7 @@ That's a frame of demo/main.stet, which is a program to start from. Build it wit
 In your project, run `stet add PATH/TO/THIS/FOLDER local/sectioned`.
 
 ```stet
-import local/sectioned { Costs, Mirror, SectionedArray }
+import local/sectioned { Costs, Follower, Mirror, SectionedArray }
 
 fn main() {
   // The types are those of a key, a category and a value.
@@ -26,31 +26,41 @@ fn main() {
 
   // Starting a copy costs as much as copying 16 values.
   costs = Costs { per_copy: 16, per_value: 1 }
+
+  // The mirror's `sync` takes the array's own changes, so a buffer of your own needs a follower.
   var mirror = Mirror<Int>.new(), buffer = List<Int>()
+  follower = heights.add_follower()
   heights.sync(edit mirror, costs)
-  update_buffer(edit heights, edit buffer, costs)
+  update_buffer(edit heights, follower, edit buffer, costs)
   Console.print("{mirror.values()} {buffer}")  // [3, 25, 20] [3, 25, 20]
 
   if edit heights.edit_value("hazel") is some(height) { height = 8 }
   heights.recategorize("hazel", "tree")
   heights.sync(edit mirror, costs)
-  update_buffer(edit heights, edit buffer, costs)
+  update_buffer(edit heights, follower, edit buffer, costs)
   Console.print("{mirror.values()} {buffer}")  // [8, 25, 20] [8, 25, 20]
 
   heights.insert("ash", "tree", 30)
   heights.sync(edit mirror, costs)
-  update_buffer(edit heights, edit buffer, costs)
+  update_buffer(edit heights, follower, edit buffer, costs)
   Console.print("{mirror.values()} {buffer}")  // [8, 25, 20, 30] [8, 25, 20, 30]
 }
 
-// For a buffer of your own, give it changes.size values, and copy the ranges yourself.
+// For a buffer of your own, copy the ranges yourself.
 fn update_buffer(
   edit heights: SectionedArray<Text, Text, Int>,
+  follower: Follower,
   edit buffer: List<Int>,
   costs: Costs,
 ) {
-  changes = heights.take_changes(costs)
-  if changes.size > buffer.size { buffer = List.filled(changes.size, 0) }
+  // This buffer grows by being replaced, as is usual on a GPU. That loses its old contents, so
+  // reset its follower, which then reports every value. If your resize keeps them, skip the reset.
+  if heights.size() > buffer.size {
+    buffer = List.filled(heights.size(), 0)
+    heights.reset_follower(follower)
+  }
+
+  changes = heights.take_changes_for(follower, costs)
   buffer.truncate(changes.size)
   for range in changes.ranges {
     buffer[range.start..range.end].copy_from(heights.values()[range.start..range.end])
@@ -78,7 +88,7 @@ A category can be an integer, a text, a tuple such as `(layer, material)`, or an
 | `add_follower()` | Returns a `Follower`, which has a round of its own. See "Followers". |
 | `Mirror.new()`, `mirror.values()` | Make an empty mirror, and read one as a slice, without copying it. |
 
-A round's ranges suit a buffer that matched the array when the round began. For any other, copy all of `values()`. `sync` ends a round too, so if you keep both a mirror and a buffer of your own, upload or give back what `sync` returns as well. An index counts as changed once it's written to, even if it ends the round with its old value.
+A round's ranges suit a buffer that matched the array when the round began. For any other, such as one that lost its contents as it grew, copy all of `values()` or reset its follower. `sync` ends a round too, so if you keep both a mirror and a buffer of your own, give the buffer a follower, as above, or else upload or give back what `sync` returns as well. An index counts as changed once it's written to, even if it ends the round with its old value.
 
 Copying n values is taken to cost `per_copy + n * per_value`, so two ranges are joined when `gap * per_value < per_copy`. For a GPU, `per_value` might be a value's size in bytes, and `per_copy` the bytes that could be sent in the time that one call takes.
 
@@ -115,7 +125,7 @@ After `sync`, a mirror matches its array, however old it was. It's behind if a r
 
 ### An upload that can fail
 
-Take the report, and give it back if the upload fails. Read its values before the next edit, which may move them or shrink the array. So if the upload runs while you go on editing, have it work from a copy of them.
+Take the report, and give it back if the upload fails. Read its values before the next edit, which may move them or shrink the array. So if the upload runs while you go on editing, have it work from a copy of them. Here the buffer has the array's own round to itself, and `upload` keeps its contents when it resizes it.
 
 ```stet
 fn upload_changes(edit heights: SectionedArray<Text, Text, Int>, costs: Costs) {

@@ -19,8 +19,8 @@ pub type Range = copies.Range
 pub type Costs = copies.Costs
 pub type Cost = copies.Cost
 
-// To bring a mirror up to date, make it `size` long and copy these ranges of the array into it.
-// They're in ascending order, none is empty, and no two touch.
+// To bring a buffer up to date, make it `size` long, keeping what it holds, and copy these ranges
+// of the array into it. They're in ascending order, none is empty, and no two touch.
 pub data Changes { size: Size, ranges: List<Range> }
 
 pub type KeyError = duplicate | missing

@@ -31,6 +31,7 @@ test "a buffer matches after each upload" (first: List<Few>, steps: List<Step>, 
   for key, category in first { heights.insert("{key}", "{category}", -1 - key) }
 
   var mirror = Mirror<Int>.new(), buffer = List<Int>()
+  follower = heights.add_follower()
   for turn, step in steps + [Step.upload] {
     match step {
       :insert(key, category) => heights.insert("{key}", "{category}", turn + 1) catch :duplicate {}
@@ -40,7 +41,7 @@ test "a buffer matches after each upload" (first: List<Few>, steps: List<Step>, 
       :restore => heights.restore(saved)
       :sync => heights.sync(edit mirror, costs)
       :upload => {
-        update_buffer(edit heights, edit buffer, costs)
+        update_buffer(edit heights, follower, edit buffer, costs)
         expect buffer == heights.values()
       }
     }
