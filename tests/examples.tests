@@ -473,3 +473,11 @@ test "an array that was built separately can be restored, even an empty one" {
   expect_report(array.sync_for(p, edit mirror, never_join), "", size: 0)
   expect mirror.values().is_empty()
 }
+
+test "a report that's given to the wrong follower is refused, so its edit isn't lost" {
+  var (array, p, q) = start_with_followers()
+  set(edit array, 'b', 11)
+  report = array.take_changes_for(p, never_join)
+  array.give_back_for(q, report) catch _ { array.give_back_for(p, report) }
+  expect_take(edit array, p, "1..2")
+}
