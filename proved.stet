@@ -83,8 +83,12 @@ fn give_back(edit array: Array, round: Follower?, report: Changes) fails Followe
   }
 }
 
-fn sync(edit array: Array, round: Follower?, edit mirror: Mirror<Int>, costs: Costs)
-    fails FollowerError {
+fn sync(
+  edit array: Array,
+  round: Follower?,
+  edit mirror: Mirror<Int>,
+  costs: Costs,
+) -> ignorable Changes fails FollowerError {
   if round is some(follower) {
     array.sync_for(follower, edit mirror, costs)
   } else {
@@ -140,6 +144,47 @@ pub fn add_follower(edit array: Array, other: Follower?, costs: Costs) -> Follow
   follower = array.add_follower()
   proof if (old array).has_round(other) { array.reports_agree(old array, other, costs) }
   follower
+}
+
+pub type Reading = look | take_changes | sync
+
+// A report is accepted by the round that it came from and by no other, however it was read, and
+// whatever ranges it's been left with. `later` stands for the array after any further calls.
+pub fn give_back_later(
+  edit array: Array,
+  round: Follower?,
+  reading: Reading,
+  edit mirror: Mirror<Int>,
+  costs: Costs,
+  ranges: List<Range>,
+  edit later: Array,
+  receiver: Follower?,
+) {
+  claim if (old array).has_round(round) {
+    succeeds == (receiver == round and (old later).has_round(receiver))
+  }
+
+  claim if fails { identical(later, old later) }
+
+  var report = match reading {
+    :look => if round is some(follower) {
+      array.changes_for(follower, costs)
+    } else {
+      array.changes(costs)
+    }
+    :take_changes => take_round(edit array, round, costs)
+    :sync => sync(edit array, round, edit mirror, costs)
+  }
+
+  report.ranges = ranges
+  give_back(edit later, receiver, report)
+}
+
+// Any round accepts a report that's made by hand.
+pub fn give_back_by_hand(edit array: Array, round: Follower?, size: Size, ranges: List<Range>) {
+  claim succeeds == (old array).has_round(round)
+
+  give_back(edit array, round, Changes { size, ranges })
 }
 
 pub type MirrorStep =
