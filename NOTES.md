@@ -34,3 +34,5 @@ None.
 17. After a restore, each buffer matches the array after its next good upload, and each mirror after
     its next sync.
 18. A restore never fails, ends no round, and never adds, drops or revives a follower.
+19. One round's report is never accepted by another round of that array, even after it's copied or
+    trimmed. The call fails and changes nothing.

@@ -83,7 +83,7 @@ A category can be an integer, a text, a tuple such as `(layer, material)`, or an
 | `values()`, `size()`, `categories()`, `section(category)`, `range_of(category)` | Read the array or a section, without copying it. |
 | `take_changes(costs)` | Returns the array's size and the ranges to copy, and starts a new round. |
 | `changes(costs)` | Returns the same report, but alters nothing. |
-| `give_back(report)` | Counts a report's ranges as changed again, after an upload that failed. |
+| `give_back(report)` | Counts a report's ranges as changed again, after an upload that failed, or fails with `:wrong_round`. |
 | `sync(edit mirror, costs)` | Makes a `Mirror` match the array, starts a new round, and returns what it copied. |
 | `add_follower()` | Returns a `Follower`, which has a round of its own. See "Followers". |
 | `Mirror.new()`, `mirror.values()` | Make an empty mirror, and read one as a slice, without copying it. |
@@ -138,6 +138,10 @@ fn upload_changes(edit heights: SectionedArray<Text, Text, Int>, costs: Costs) {
 ```
 
 Every index in the report's ranges that's still inside the array then counts as changed, joined gaps included. You can give reports back after further edits and rounds, in any order, and more than once. Once each one has been uploaded or given back, the next good upload makes your buffer match. Uploads have to reach the buffer in the order that their reports were taken, or older values would overwrite newer ones.
+
+**A report belongs to the round that it came from,** by a look, a take or a sync, even after you copy it or trim its ranges. Giving it to any other round fails with `:wrong_round`, and changes nothing. A dropped handle fails with `:dropped` first. Any round accepts a report that you make by hand, as in `Changes { size, ranges }`. Another array's report isn't always detected: it may fail with `:wrong_round`, or be accepted.
+
+Two reports are `==` if they have the same size and ranges, whatever their rounds. To save a report, or use it as a key, use those two fields.
 
 ### Followers
 
@@ -247,7 +251,8 @@ Buffers, mirrors and followers:
 - A sync returns either its round's ranges or the whole array, and overwrites nothing outside what it returns. Which of the two it chooses is only tested.
 - Adding a follower, or any call on one round, changes neither the entries nor any other round's report.
 - A restore never adds, drops or revives a follower.
-- A call that's given a handle fails exactly when the array has no such follower, as after a drop, and then changes nothing.
+- A call that's given a handle fails with `:dropped` exactly when the array has no such follower, as after a drop, and then changes nothing.
+- A report from a look, a take or a sync is accepted by its own round and by no other, whatever ranges you leave in it. One that's made by hand is accepted by any round. A report that's refused changes nothing.
 
 It's also proved that no call panics, even with another array's handle or mirror, unless memory runs out, your `sort_key` panics, or you break one of the rules under "What's checked at run time".
 

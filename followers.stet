@@ -55,7 +55,7 @@ pub fn SectionedArray.drop_follower(edit self, follower: Follower) fails Followe
 pub fn SectionedArray.changes_for(self, follower: Follower, costs: Costs) -> Changes
     fails FollowerError {
   claim if @has_round(follower) {
-    succeeds and result == @report(follower, costs)
+    succeeds and result == @report(follower, costs) and result.is_from(follower)
   } else {
     fails :dropped
   }
@@ -72,6 +72,7 @@ pub fn SectionedArray.take_changes_for(edit self, follower: Follower, costs: Cos
   claim if (old self).has_round(follower) {
     succeeds
       and result == (old self).report(follower, costs)
+      and result.is_from(follower)
       and @starts_a_round(follower, old self)
   } else {
     fails :dropped and identical(self, old self)
@@ -83,13 +84,15 @@ pub fn SectionedArray.take_changes_for(edit self, follower: Follower, costs: Cos
   @end_round(follower, costs)
 }
 
-// Like `give_back`, but the report counts for this follower alone.
+// Like `give_back`, but the report counts for this follower alone, and can't be another round's.
 pub fn SectionedArray.give_back_for(edit self, follower: Follower, report: Changes)
-    fails FollowerError {
-  claim if (old self).has_round(follower) {
+    fails FollowerError | ReportError {
+  claim if not (old self).has_round(follower) {
+    fails :dropped and identical(self, old self)
+  } else if report.is_for(follower) {
     succeeds and @takes_back(follower, report, old self)
   } else {
-    fails :dropped and identical(self, old self)
+    fails :wrong_round and identical(self, old self)
   }
 
   claim never panics

@@ -6,7 +6,7 @@ must not panic
 
 import ./copies
 import ./sectioned {
-  Changes, Costs, Follower, FollowerError, KeyError, Mirror, Range, SectionedArray,
+  Changes, Costs, Follower, FollowerError, KeyError, Mirror, Range, ReportError, SectionedArray,
 }
 
 type Array = SectionedArray<Int, Int, Int>
@@ -35,7 +35,7 @@ fn apply(edit array: Array, one_edit: Edit) {
     :overwrite_section(category, values) => overwrite_section(edit array, category, values)
     :sort(category, depths) => sort(edit array, category, depths)
     :restore(saved) => restore(edit array, saved)
-    :give_back(report) => array.give_back(report)
+    :give_back(report) => array.give_back(report) catch _ { return }
   }
 }
 
@@ -62,6 +62,7 @@ fn take_round(edit array: Array, round: Follower?, costs: Costs) -> Changes fail
   claim succeeds == (old array).has_round(round)
   claim if succeeds {
     array.starts_a_round(round, old array)
+      and result.is_from(round)
       and (every range in result.ranges { range.end <= array.size() })
       and every index in 0..array.size() {
         if (old array).is_changed_in(round, index) { copies.covers(result.ranges, index) }
@@ -75,7 +76,8 @@ fn take_round(edit array: Array, round: Follower?, costs: Costs) -> Changes fail
   }
 }
 
-fn give_back(edit array: Array, round: Follower?, report: Changes) fails FollowerError {
+fn give_back(edit array: Array, round: Follower?, report: Changes)
+    fails FollowerError | ReportError {
   if round is some(follower) {
     array.give_back_for(follower, report)
   } else {
@@ -249,7 +251,7 @@ pub fn upload_or_give_back(
   edit buffer: List<Int>,
   steps: [UploadStep],
   costs: Costs,
-) fails FollowerError {
+) fails FollowerError | ReportError {
   spec was_ready = (old array).has_round(round)
     and (old buffer == (old array).values() or (old array).is_all_changed_in(round))
   claim if was_ready { succeeds and buffer == array.values() }
@@ -278,7 +280,7 @@ fn take_step(
   edit buffer: List<Int>,
   edit held: List<Changes>,
   step: UploadStep,
-) fails FollowerError {
+) fails FollowerError | ReportError {
   claim if is_accounted_for(old array, round, old buffer, old held) {
     succeeds and is_accounted_for(array, round, buffer, held)
   }
@@ -322,13 +324,16 @@ fn upload(values: [Int], ranges: [Range], edit buffer: List<Int>) {
   for range in ranges { copies.copy_range(values, range, edit buffer) }
 }
 
-// Wherever the buffer is wrong, the index counts as changed or is in a report that's being held.
+// Wherever the buffer is wrong, the index counts as changed or is in a report that's being held,
+// and all of those are this round's.
 spec fn is_accounted_for(array: Array, round: Follower?, buffer: [Int], held: [Changes]) -> Bool {
-  array.has_round(round) and every index, value in array.values() {
-    buffer.get(index) == value
-      or array.is_changed_in(round, index)
-      or any report in held { copies.covers(report.ranges, index) }
-  }
+  array.has_round(round)
+    and (every report in held { report.is_from(round) })
+    and every index, value in array.values() {
+      buffer.get(index) == value
+        or array.is_changed_in(round, index)
+        or any report in held { copies.covers(report.ranges, index) }
+    }
 }
 
 // A refused insert changes nothing at all. The proof leaves out how a hash table is laid out, and

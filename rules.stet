@@ -185,6 +185,7 @@ spec fn SectionedArray.has_synced(
 ) -> Bool {
   is_behind = before.finds_behind(round, old_mirror)
   mirror.version == @rounds.version_of(round)
+    and copied.is_from(round)
     and (if is_behind { copied.is_whole(@size()) })
     and (if is_behind or before.is_tracking_in(round, old_mirror.items) {
       identical(mirror.items, @values())
@@ -193,6 +194,8 @@ spec fn SectionedArray.has_synced(
       copies.covers(copied.ranges, index) or identical(mirror.items[index], old_mirror.items[index])
     }
 }
+
+pub spec fn Changes.is_from(self, round: Follower?) -> Bool { @origin.source == :round(round) }
 
 // One range over the whole array, or none if it's empty.
 spec fn Changes.is_whole(self, size: Int) -> Bool {

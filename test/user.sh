@@ -13,7 +13,7 @@ stet add "$package" local/sectioned
 sed -i '/^limits/,/may run/d' package.stet
 
 cat > src/main.stet <<'END'
-import local/sectioned { Costs, Mirror, SectionedArray }
+import local/sectioned { Changes, Costs, Mirror, SectionedArray }
 
 type Tree = leaf | node(List<Tree>)
 
@@ -40,12 +40,15 @@ fn main() {
   Console.print("{array.section((0, "bush"))} {array.range_of((0, "bush")).size()}")
   for index in 0..array.size() { Console.print(array.key_at(index)) }
   Console.print("{array.changes(costs).size} {array.take_changes(costs).size}")
-  array.give_back(array.take_changes(costs))
+  var held: List<Changes> = [Changes { size: 0, ranges: [] }]
+  held.push(array.take_changes(costs))
+  for report in held { array.give_back(report) }
 
   follower = array.add_follower()
   array.sync_for(follower, edit mirror, costs)
   array.reset_follower(follower)
   array.give_back_for(follower, array.take_changes_for(follower, costs))
+  array.give_back_for(follower, held[1]) catch :wrong_round { Console.print("not its report") }
   Console.print("{array.changes_for(follower, costs).size}")
   saved = copy array
   array.remove("elm")
@@ -74,9 +77,11 @@ if grep '^Proved' release.txt; then exit 1; fi
 
 # A program can still ask for a proof that its calls don't panic, for its own types.
 cat > src/main.stet <<'END'
-import local/sectioned { Costs, Mirror, SectionedArray }
+import local/sectioned { Changes, Costs, Mirror, SectionedArray }
 
-fn frame(edit array: SectionedArray<Text, (Int, Text), F64>, edit uploads: List<F64>) {
+type Array = SectionedArray<Text, (Int, Text), F64>
+
+fn frame(edit array: Array, edit uploads: List<F64>) {
   claim never panics
 
   array.insert("oak", (1, "tree"), 20.0)
@@ -85,9 +90,7 @@ fn frame(edit array: SectionedArray<Text, (Int, Text), F64>, edit uploads: List<
   array.sort_section((1, "tree"), height => -height)
   array.recategorize("oak", (0, "bush"))
   array.rename_category((0, "bush"), (2, "hedge"))
-  saved = copy array
   array.remove("elm")
-  array.restore(saved)
 
   changes = array.take_changes(Costs { per_copy: 16, per_value: 1 })
   for range in changes.ranges { uploads.extend(array.values()[range.start..range.end]) }
@@ -105,9 +108,19 @@ fn frame(edit array: SectionedArray<Text, (Int, Text), F64>, edit uploads: List<
   array.drop_follower(follower)
 }
 
+fn undo(edit array: Array, saved: Array, edit held: List<Changes>) {
+  claim never panics
+
+  array.restore(saved)
+  held.push(Changes { size: 0, ranges: [] })
+  for report in held { array.give_back(report) }
+}
+
 fn main() {
-  var array = SectionedArray<Text, (Int, Text), F64>.new(), uploads = List<F64>()
+  var array = Array.new(), uploads = List<F64>(), held = List<Changes>()
+  saved = copy array
   frame(edit array, edit uploads)
+  undo(edit array, saved, edit held)
 }
 END
 stet release

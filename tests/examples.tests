@@ -478,6 +478,54 @@ test "a report that's given to the wrong follower is refused, so its edit isn't 
   var (array, p, q) = start_with_followers()
   set(edit array, 'b', 11)
   report = array.take_changes_for(p, never_join)
-  array.give_back_for(q, report) catch _ { array.give_back_for(p, report) }
+  array.give_back_for(q, report) catch :wrong_round { array.give_back_for(p, report) }
   expect_take(edit array, p, "1..2")
+}
+
+test "a report is refused by every other round, which changes nothing" {
+  var (array, p, q) = start_with_followers()
+  set(edit array, 'b', 11)
+  (p_report, q_report) =
+    (array.take_changes_for(p, never_join), array.take_changes_for(q, never_join))
+  own_report = array.take_changes(never_join)
+  for report in [p_report, q_report, own_report] { expect_report(report, "1..2") }
+
+  expect array.give_back_for(q, p_report) fails :wrong_round
+  expect array.give_back(p_report) fails :wrong_round
+  expect array.give_back_for(p, own_report) fails :wrong_round
+  for follower in [p, q] { expect_take(edit array, follower, "") }
+  expect_report(array.take_changes(never_join), "")
+  array.give_back_for(p, p_report)
+  expect_take(edit array, p, "1..2")
+}
+
+test "a trimmed report keeps its round, and one that's made by hand has none" {
+  var (array, p, q) = start_with_followers()
+  set(edit array, 'a', 31)
+  set(edit array, 'c', 21)
+  var report = array.take_changes_for(p, never_join)
+  expect_report(report, "0..1 2..3")
+  report.ranges.remove(0)
+  expect array.give_back_for(q, report) fails :wrong_round
+  array.give_back_for(p, report)
+  expect_take(edit array, p, "2..3")
+
+  array.give_back_for(q, Changes { size: 5, ranges: [Range { start: 4, end: 5 }] })
+  q_report = array.take_changes_for(q, never_join)
+  expect_report(q_report, "0..1 2..3 4..5")
+
+  array.drop_follower(p)
+  r = array.add_follower()
+  expect array.give_back_for(p, q_report) fails :dropped
+  expect array.give_back_for(r, report) fails :wrong_round
+}
+
+test "a look's report keeps its round, even with no ranges, and equals any with the same copies" {
+  var (array, p, q) = start_with_followers()
+  (look, own_look) = (array.changes_for(p, never_join), array.changes(never_join))
+  expect look == own_look and look == Changes { size: 5, ranges: [] }
+  expect look != Changes { size: 4, ranges: [] }
+  expect look != Changes { size: 5, ranges: [Range { start: 0, end: 1 }] }
+  expect array.give_back_for(q, Changes { ..look, ranges: [] }) fails :wrong_round
+  expect array.give_back_for(p, own_look) fails :wrong_round
 }

@@ -183,7 +183,9 @@ type Pair {
   array: SectionedArray<Int, Int, Int> = SectionedArray.new(),
   plain: PlainArray = PlainArray {},
   mirrors: List<Mirror<Int>> = List.filled_by(3, _ => Mirror<Int>.new()),
-  reports: List<Changes> = [],
+
+  // Every report so far, with the round that it came from.
+  reports: List<(Int, Changes)> = [],
 
   // Every handle so far, dropped or not.
   followers: List<Follower> = [],
@@ -268,15 +270,33 @@ fn Pair.expect_same(self, costs: Costs) {
 fn Pair.take_changes(edit self, costs: Costs) {
   report = @array.take_changes(costs)
   expect report == @plain.take_changes(costs)
-  @reports.push(report)
+  @reports.push((own, report))
 }
 
-// Gives back one of the reports so far, which stays on the list to be given back again.
-fn Pair.give_back(edit self, choice: Size) {
+// Gives back one of the reports so far, which stays on the list to be given back again. If it's
+// another round's, that's refused, and one with the same ranges is made by hand.
+fn Pair.give_back(edit self, choice: Size, round: Int = own) {
   if @reports.is_empty() { return }
-  report = @reports[choice % @reports.size]
-  @array.give_back(report)
-  @plain.give_back(report)
+  (origin, report) = copy @reports[choice % @reports.size]
+
+  // A dropped handle fails as dropped, whoever's the report is.
+  if origin == round or not @plain.written.has(round) {
+    @give_to_array(report, round)
+  } else {
+    expect @give_to_array(report, round) fails :wrong_round
+    @expect_same(never_join)
+    @give_to_array(Changes { size: report.size, ranges: report.ranges }, round)
+  }
+
+  @plain.give_back(report, round)
+}
+
+fn Pair.give_to_array(edit self, report: Changes, round: Int) {
+  if round == own {
+    @array.give_back(report)
+  } else {
+    @array.give_back_for(@followers[round], report)
+  }
 }
 
 fn Pair.sync(edit self, costs: Costs, mirror: Which = 0) {
@@ -284,7 +304,7 @@ fn Pair.sync(edit self, costs: Costs, mirror: Which = 0) {
   report = @array.sync(edit @mirrors[mirror], costs)
   expect report == @plain.sync(mirror, costs)
   expect @mirrors[mirror].values() == @array.values()
-  @reports.push(report)
+  @reports.push((own, report))
 }
 
 fn Pair.add_follower(edit self) {
@@ -311,19 +331,15 @@ fn Pair.call_both(edit self, number: Size, call: FollowerCall) {
     :take_changes(costs) => {
       report = @array.take_changes_for(follower, costs)
       expect report == @plain.take_changes(costs, number)
-      @reports.push(report)
+      @reports.push((number, report))
     }
     :sync(costs, mirror) => {
       report = @array.sync_for(follower, edit @mirrors[mirror], costs)
       expect report == @plain.sync(mirror, costs, number)
       expect @mirrors[mirror].values() == @array.values()
-      @reports.push(report)
+      @reports.push((number, report))
     }
-    :give_back(choice) => {
-      report = @reports[choice % @reports.size]
-      @array.give_back_for(follower, report)
-      @plain.give_back(report, number)
-    }
+    :give_back(choice) => @give_back(choice, number)
     :reset => {
       @array.reset_follower(follower)
       @plain.reset(number)
