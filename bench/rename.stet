@@ -1,7 +1,8 @@
 // Times renames on a million values of 32 bytes, in categories that are numbered in tens. It panics
-// if the renamed values lose their order, a mirror doesn't match, or more is copied than must move.
+// if the renamed values lose their order, a mirror doesn't match, more is copied than must move, or
+// renumbering every category takes time for the square of their number.
 import random
-import sectioned { Costs, Mirror, SectionedArray }
+import sectioned { Changes, Costs, Mirror, SectionedArray }
 
 const value_count = 1_000_000
 const never_join = Costs { per_copy: 0, per_value: 32 }
@@ -50,6 +51,33 @@ fn rename(edit array: Array, from: Int, to: Int) {
   }
 }
 
+// Adds 5 to every category, each of which has ten values. It returns the best of several times, so
+// that a busy machine doesn't count.
+fn renumber(category_count: Int) -> Duration {
+  var start = Array.new(), best = 1h
+  for key in 0..category_count * 10 { start.insert(key, key / 10 * 10, [F32(key); 8]) }
+  _ = start.take_changes(never_join)
+
+  for _ in 0..9 {
+    var array = copy start
+    began = Clock.monotonic()
+    for number in 0..category_count { array.rename_category(number * 10, number * 10 + 5) }
+    best = min(best, Clock.monotonic() - began)
+
+    if array.values() != start.values() { panic("renumbering moved a value") }
+    if array.categories() != start.categories().map(category => category + 5) {
+      panic("a category wasn't renumbered")
+    }
+
+    if array.take_changes(never_join) != Changes { size: start.size(), ranges: [] } {
+      panic("renumbering left something to upload")
+    }
+  }
+
+  Console.print("  {category_count} categories in {best}")
+  best
+}
+
 fn main() {
   Console.print("64 even sections")
   var even = scene(key => key % 64 * 10)
@@ -62,4 +90,9 @@ fn main() {
   for (from, to) in [(0, 5), (5, 9_999_999), (9_999_999, 0), (10, -10), (-10, 5)] {
     rename(edit uneven, from, to)
   }
+
+  // Ten times the categories should take about ten times as long, and not a hundred.
+  Console.print("Renumbering every category")
+  (few, many) = (renumber(10_000), renumber(100_000))
+  if many > few * 40 { panic("a rename takes longer the more categories there are") }
 }
