@@ -36,3 +36,5 @@ None.
 18. A restore never fails, ends no round, and never adds, drops or revives a follower.
 19. One round's report is never accepted by another round of that array, even after it's copied or
     trimmed. The call fails and changes nothing.
+20. A rename to an unused category that passes no section takes about as long however many
+    categories there are.

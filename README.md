@@ -179,18 +179,18 @@ A mirror gets just a follower's ranges if its last sync was through that followe
 
 ## Speed
 
-A lookup is one hash. If you pass a Str for a Text, or a slice for a List, it's copied first. An insert, a removal or a change of category also does one swap, with no hashing, for each section that it crosses. A report reads a summary of a bit set, the set's words that have changes, and the bounds from the first that moved to the last. The set has a bit for each index that the array has ever had, and the summary has one for every 64. `changes` copies both first, and `take_changes` and `sync` don't. With Int keys, an entry takes about 32 bytes besides its value.
+A lookup is one hash. If you pass a Str for a Text, or a slice for a List, it's copied first. An insert, a removal or a change of category also does one swap, with no hashing, for each section that it crosses. If it starts or empties a section, it shifts the table of the later ones too. A report reads a summary of a bit set, the set's words that have changes, and the bounds from the first that moved to the last. The set has a bit for each index that the array has ever had, and the summary has one for every 64. `changes` copies both first, and `take_changes` and `sync` don't. With Int keys, an entry takes about 32 bytes besides its value.
 
 `sort_section` is a List's `sort_by` on the section's indexes, and then at most one swap for each entry. While it runs, it needs 8 bytes for each, besides what the sort needs. On values in random order, it took 1 to 1.5 times as long as `sort_by` on a List of them for up to 2 million, and 1.8 times for 40 million. A section that's already in order takes 2 to 4 ns for each value, with a number as the key.
 
-`rename_category` takes time for each entry that it moves and for each section, and none for an entry that stays. It may need 8 bytes for each renamed entry while it runs. bench/rename.stet gave these times for a million values of 32 bytes:
+A rename to an unused category that passes no section is just two binary searches, so adding 5 to each of 100,000 categories took 4 ms. Any other takes time for each entry that it moves and for each section, and none for an entry that stays. It may need 8 bytes for each renamed entry while it runs. bench/rename.stet gave these times for a million values of 32 bytes:
 
 | Sections | Renamed | Sections passed | To upload | Time |
 |-:|-:|-:|-:|-:|
-| 64 | 15,625 | 0 | 0 | 3 µs |
+| 64 | 15,625 | 0 | 0 | under 1 µs |
 | 63 | 15,625 | 1 | 31,250 | 0.15 ms |
 | 63 | 15,625 | 62 | 984,375 | 9 ms |
-| 100,001 | 900,000 | 0 | 0 | 0.25 ms |
+| 100,001 | 900,000 | 0 | 0 | under 1 µs |
 | 100,001 | 900,000 | 100,000 | 1,000,000 | 12 ms |
 
 bench/main.stet gave these times for a million values of 32 bytes, with keys in random order:
@@ -230,6 +230,7 @@ The entries:
 - `sort_section` changes no key's value or category, and moves nothing outside its section. It leaves the section in order, with ties in the order that they had.
 - After `rename_category`, every key has the value that it had. Those of the old category have the new one, and no other key's category changes. The renamed entries keep their order among themselves. If the old category has no values, or the two are the same, nothing changes.
 - A rename moves the renamed entries only if a category between the two has values. It moves any other entry only if its index now belongs to another category.
+- A rename to an unused category that passes no section takes at most 1,000 steps, as Stet counts them, however many categories and values there are.
 - After `restore`, the array has just the saved keys, values and categories, at the saved indexes.
 
 The reports:
@@ -269,7 +270,7 @@ The proofs rely on the claims of Stet's `List`, `Set` and `IdMap`, and on its wo
 - The examples above compile, the first prints what it says, and its `update_buffer` keeps a buffer right through any edits and syncs. test/readme.sh checks those.
 - `stet check -v` shows a program that imports the package no unproved guard inside it, and such a program can be released without proving anything for its own types. test/user.sh checks those.
 
-The times and the memory under "Speed" were measured by hand, and nothing checks them.
+The times and the memory under "Speed" were measured by hand. Nothing checks them, except that test/rename.sh fails if renumbering ten times as many categories takes over 40 times as long.
 
 ## What's checked at run time
 

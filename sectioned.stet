@@ -271,6 +271,7 @@ pub fn SectionedArray.rename_category(edit self, old_category: C, new_category: 
   claim never panics
 
   if old_category == new_category or @range_of(old_category).size() == 0 { return }
+  if @sections.relabel(@sections.rank(old_category), new_category) { return }
 
   // Opening a section renumbers those after it, so that comes first.
   target = @sections.open(new_category)

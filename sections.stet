@@ -74,6 +74,22 @@ internal fn Sections.open(edit self, category: C) -> Size {
   section
 }
 
+// Gives a section another category and returns true, if that keeps the table in order. Opening one
+// section and closing another would do the same, but would shift the rest of the table twice.
+internal fn Sections.relabel(edit self, section: Size, category: C) -> Bool {
+  proved require @is_ordered() and section < @categories.size
+  claim result == every s, other in old @categories {
+    s == section or if s < section { other < category } else { category < other }
+  }
+
+  claim @is_ordered() and if result { @holds(section, category) } else { identical(self, old self) }
+
+  if section > 0 and category <= @categories[section - 1] { return false }
+  if section + 1 < @categories.size and @categories[section + 1] <= category { return false }
+  @categories[section] = category
+  true
+}
+
 internal fn Sections.close_if_empty(edit self, section: Size, edit marks: Marks) {
   proved require @is_ordered() and @has_valid_sweeps() and section < @categories.size
   claim @has_valid_sweeps()
