@@ -183,6 +183,8 @@ A lookup is one hash. If you pass a Str for a Text, or a slice for a List, it's 
 
 `sort_section` is a List's `sort_by` on the section's indexes, and then at most one swap for each entry. While it runs, it needs 8 bytes for each, besides what the sort needs. On values in random order, it took 1 to 1.5 times as long as `sort_by` on a List of them for up to 2 million, and 1.8 times for 40 million. A section that's already in order takes 2 to 4 ns for each value, with a number as the key.
 
+`restore` copies the saved array if you use it again, which took 25 ms for a million values of 32 bytes. Without the copy it took 0.4 ms.
+
 A rename to an unused category that passes no section is just two binary searches, so adding 5 to each of 100,000 categories took 4 ms. Any other takes time for each entry that it moves and for each section, and none for an entry that stays. It may need 8 bytes for each renamed entry while it runs. bench/rename.stet gave these times for a million values of 32 bytes:
 
 | Sections | Renamed | Sections passed | To upload | Time |

@@ -326,7 +326,7 @@ fn upload(values: [Int], ranges: [Range], edit buffer: List<Int>) {
 }
 
 // Wherever the buffer is wrong, the index counts as changed or is in a report that's being held,
-// and all of those are this round's.
+// and every held report is this round's.
 spec fn is_accounted_for(array: Array, round: Follower?, buffer: [Int], held: [Changes]) -> Bool {
   array.has_round(round)
     and (every report in held { report.is_from(round) })

@@ -20,7 +20,8 @@ pub type Costs = copies.Costs
 pub type Cost = copies.Cost
 
 // To bring a buffer up to date, make it `size` long, keeping what it holds, and copy these ranges
-// of the array into it. They're in ascending order, none is empty, and no two touch.
+// of the array into it. They're in ascending order, none is empty, and no two touch. To make one by
+// hand, leave out `origin`.
 pub data Changes { size: Size, ranges: List<Range>, origin: Origin = Origin.by_hand() }
 
 // Which round a report came from, if any. It's only for `give_back` and `give_back_for` to read.
@@ -37,6 +38,7 @@ fn Origin.by_hand() -> Origin { Origin { source: :by_hand } }
 
 fn Origin.of_round(round: Follower?) -> Origin { Origin { source: :round(round) } }
 
+// Whether this round may be given the report.
 fn Changes.is_for(self, round: Follower?) -> Bool {
   @origin.source is :by_hand or @origin.source == :round(round)
 }
