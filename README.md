@@ -232,7 +232,6 @@ The entries:
 - `sort_section` changes no key's value or category, and moves nothing outside its section. It leaves the section in order, with ties in the order that they had.
 - After `rename_category`, every key has the value that it had. Those of the old category have the new one, and no other key's category changes. The renamed entries keep their order among themselves. If the old category has no values, or the two are the same, nothing changes.
 - A rename moves the renamed entries only if a category between the two has values. It moves any other entry only if its index now belongs to another category.
-- A rename to an unused category that passes no section takes at most 1,000 steps, as Stet counts them, however many categories and values there are.
 - After `restore`, the array has just the saved keys, values and categories, at the saved indexes.
 
 The reports:
@@ -265,6 +264,7 @@ The proofs rely on the claims of Stet's `List`, `Set` and `IdMap`, and on its wo
 
 - The order that `insert`, `remove` and `recategorize` leave inside a section. tests/plain.tests compares every answer with a plain version's, and test/scene.sh checks the benchmark's answers at full size.
 - Where the entries that a rename moves end up inside their sections, and how many they are. tests/plain.tests compares those too, and test/rename.sh counts them on a million values.
+- A rename to an unused category that passes no section takes about as long however many categories there are. test/rename.sh compares its times among few and among many.
 - `sync` and `sync_for` find a mirror behind just when "Mirrors" and "Followers" say that it is, so that no other is copied whole. tests/plain.tests compares that too, and test/followers.sh checks it for buffers in flight on a million values.
 - A dropped follower's handle goes on failing, however many are added later. Stet's `IdMap` promises that, but not in a claim.
 - The order of a sort by floats, texts or tuples. test/bench.sh checks a sort of 250,000 values against a List's.
@@ -272,7 +272,7 @@ The proofs rely on the claims of Stet's `List`, `Set` and `IdMap`, and on its wo
 - The examples above compile, the first prints what it says, and its `update_buffer` keeps a buffer right through any edits and syncs. test/readme.sh checks those.
 - `stet check -v` shows a program that imports the package no unproved guard inside it, and such a program can be released without proving anything for its own types. test/user.sh checks those.
 
-The times and the memory under "Speed" were measured by hand. Nothing checks them, except that test/rename.sh fails if renumbering ten times as many categories takes over 40 times as long.
+The times and the memory under "Speed" were measured by hand, and nothing checks them.
 
 ## What's checked at run time
 

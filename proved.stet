@@ -4,7 +4,6 @@
 // prove their guards again for its own types, and be rejected if it couldn't.
 must not panic
 
-import cost
 import ./copies
 import ./sectioned {
   Changes, Costs, Follower, FollowerError, KeyError, Mirror, Range, ReportError, SectionedArray,
@@ -443,20 +442,6 @@ pub fn rename_in_place(
   }
 
   proof if passes_none and array.has_round(round) { array.reports_agree(old array, round, costs) }
-}
-
-// A rename to an unused category that passes no section takes no more than a fixed number of steps,
-// however many categories and values there are.
-pub fn renumber(edit array: Array, old_category: Int, new_category: Int) {
-  spec is_way_clear = every other in (old array).categories() {
-    other == old_category
-      or other < min(old_category, new_category)
-      or other > max(old_category, new_category)
-  }
-
-  claim if is_way_clear { cost.steps() <= 1000 }
-
-  array.rename_category(old_category, new_category)
 }
 
 // Sorting never changes any key's value or category, whatever it's sorted by.

@@ -1,6 +1,6 @@
 // Times renames on a million values of 32 bytes, in categories that are numbered in tens. It panics
 // if the renamed values lose their order, a mirror doesn't match, more is copied than must move, or
-// renumbering every category takes time for the square of their number.
+// a rename that passes no section takes time for each category.
 import random
 import sectioned { Changes, Costs, Mirror, SectionedArray }
 
@@ -78,6 +78,39 @@ fn renumber(category_count: Int) -> Duration {
   best
 }
 
+// Draws renames to unused categories that pass no section: up and down, of any section, large or
+// small, while changes wait in several rounds. It returns their best time.
+fn draw_renames(category_count: Int) -> Duration {
+  var start = Array.new(), rng = random.new(2), best = 1h
+  for number in 0..category_count {
+    for _ in 0..(if number % 500 == 0 { category_count / 100 } else { 1 + rng.below(3) }) {
+      start.insert(start.size(), number * 10, [0.0; 8])
+    }
+  }
+
+  for _ in 0..3 { _ = start.add_follower() }
+  start.remove(0)  // This moves every bound.
+
+  // Each category stays within its own ten.
+  var categories = copy start.categories(), renames = List<(Int, Int)>()
+  for _ in 0..20_000 {
+    number = rng.below(category_count)
+    to = number * 10 + (categories[number] + 1 + rng.below(9)) % 10
+    renames.push((replace(edit categories[number], to), to))
+  }
+
+  for _ in 0..9 {
+    var array = copy start
+    began = Clock.monotonic()
+    for (from, to) in renames { array.rename_category(from, to) }
+    best = min(best, Clock.monotonic() - began)
+    if array.categories() != categories { panic("a category wasn't renamed") }
+  }
+
+  Console.print("  among {category_count} categories in {best}")
+  best
+}
+
 fn main() {
   Console.print("64 even sections")
   var even = scene(key => key % 64 * 10)
@@ -94,5 +127,12 @@ fn main() {
   // Ten times the categories should take about ten times as long, and not a hundred.
   Console.print("Renumbering every category")
   (few, many) = (renumber(10_000), renumber(100_000))
-  if many > few * 40 { panic("a rename takes longer the more categories there are") }
+  if many > few * 40 {
+    panic("renumbering takes time for the square of the categories")
+  }
+
+  // A hundred times the categories should only make the searches a little longer.
+  Console.print("20,000 drawn renames that pass no section")
+  (among_few, among_many) = (draw_renames(1000), draw_renames(100_000))
+  if among_many > among_few * 25 { panic("a rename takes longer the more categories there are") }
 }
