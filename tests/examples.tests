@@ -529,3 +529,107 @@ test "a look's report keeps its round, even with no ranges, and equals any with 
   expect array.give_back_for(q, Changes { ..look, ranges: [] }) fails :wrong_round
   expect array.give_back_for(p, own_look) fails :wrong_round
 }
+
+test "each error says what went wrong" {
+  var (array, p, q) = start_with_followers()
+  var printed = List<Text>()
+  array.insert('a', 1, 30) catch e { printed.push("{e}") }
+  array.recategorize('z', 1) catch e { printed.push("{e}") }
+  array.give_back_for(q, array.take_changes_for(p, never_join)) catch e { printed.push("{e}") }
+  array.drop_follower(q)
+  _ = array.take_changes_for(q, never_join) catch e { printed.push("{e}") }
+  expect printed == [
+    "the key is already in the array",
+    "the key isn't in the array",
+    "the report came from another round",
+    "the follower has been dropped",
+  ]
+}
+
+test "a rename that passes a section is reported in every round, under that round's costs" {
+  var (array, p, q) = start_with_followers()
+  var mirror = Mirror<Int>.new()
+  expect_report(array.sync_for(p, edit mirror, never_join), "0..5")
+  array.rename_category(2, 0)
+  expect array.values() == [50, 40, 20, 30, 10]
+  expect_report(array.sync_for(p, edit mirror, never_join), "0..2 3..5")
+  expect mirror.values() == array.values()
+  expect_report(array.take_changes_for(q, Costs { per_copy: 2, per_value: 1 }), "0..5")
+  expect_report(array.take_changes(never_join), "0..2 3..5")
+}
+
+test "a sync's report can be given back, but only to its own round" {
+  var (array, p, q) = start_with_followers()
+  var mirror = Mirror<Int>.new()
+  report = array.sync_for(p, edit mirror, never_join)
+  expect_report(report, "0..5")
+  expect array.give_back(report) fails :wrong_round
+  expect array.give_back_for(q, report) fails :wrong_round
+  array.give_back_for(p, report)
+  expect_report(array.sync_for(p, edit mirror, never_join), "0..5")
+  expect_report(array.sync_for(p, edit mirror, never_join), "")
+  expect_take(edit array, q, "")
+  expect_report(array.take_changes(never_join), "")
+}
+
+test "each look joins ranges by its own costs, and leaves the round as it was" {
+  var (array, p, _) = start_with_followers()
+  set(edit array, 'a', 31)
+  set(edit array, 'e', 41)
+  expect_report(array.changes_for(p, Costs { per_copy: 3, per_value: 1 }), "0..1 4..5")
+  expect_report(array.changes_for(p, Costs { per_copy: 4, per_value: 1 }), "0..5")
+  expect_report(array.changes_for(p, Costs { per_copy: 1, per_value: 0 }), "0..5")
+  expect_report(array.changes_for(p, Costs { per_copy: 0, per_value: 0 }), "0..1 4..5")
+  expect_take(edit array, p, "0..1 4..5")
+}
+
+test "an edit that does nothing isn't reported, but a value that's only lent is" {
+  var (array, p, _) = start_with_followers()
+  var mirror = Mirror<Int>.new()
+  expect_report(array.sync(edit mirror, never_join), "0..5")
+  expect array.insert('a', 1, 30) fails :duplicate
+  expect array.recategorize('z', 1) fails :missing
+  expect array.remove('z') is none and array.edit_value('z') is none
+  array.recategorize('b', 1)
+  expect array.edit_section(7).is_empty()
+  expect_report(array.take_changes(never_join), "")
+  expect_take(edit array, p, "")
+
+  expect array.edit_value('b') == 10
+  expect_report(array.sync(edit mirror, never_join), "1..2")
+  expect_take(edit array, p, "1..2")
+}
+
+test "a report keeps its round through a restore, and later edits are reported as usual" {
+  var (array, p, q) = start_with_followers()
+  set(edit array, 'b', 11)
+  report = array.take_changes_for(p, never_join)
+  saved = copy array
+  for key in "ad".chars { array.remove(key) }
+  expect_report(array.take_changes(never_join), "0..3", size: 3)
+
+  array.restore(saved)
+  expect array.give_back_for(q, report) fails :wrong_round
+  array.remove('a')
+  array.rename_category(1, 3)
+  expect array.values() == [40, 50, 20, 11]
+  for follower in [p, q] { expect_take(edit array, follower, "0..4", size: 4) }
+  set(edit array, 'b', 12)
+  expect_take(edit array, p, "3..4", size: 4)
+}
+
+test "categories can be renamed to the least and the greatest Int" {
+  var (array, p, _) = start_with_followers()
+  (least, greatest) = (Int.min_value(), Int.max_value())
+  array.rename_category(1, least)
+  array.rename_category(2, greatest)
+  expect_take(edit array, p, "")
+  array.insert('f', 0, 60)
+  expect array.values() == [30, 10, 20, 60, 40, 50]
+  expect_take(edit array, p, "3..4 5..6", size: 6)
+
+  array.rename_category(greatest, least)
+  expect array.values() == [30, 10, 20, 40, 50, 60]
+  expect array.range_of(least) == Range { start: 0, end: 5 }
+  expect_take(edit array, p, "3..6", size: 6)
+}
