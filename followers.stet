@@ -51,56 +51,6 @@ pub fn SectionedArray.drop_follower(edit self, follower: Follower) fails Followe
   @rounds.remove(follower)
 }
 
-// What `take_changes_for` would return now. This is only a look, and the round goes on.
-pub fn SectionedArray.changes_for(self, follower: Follower, costs: Costs) -> Changes
-    fails FollowerError {
-  claim if @has_round(follower) {
-    succeeds and result == @report(follower, costs) and result.is_from(follower)
-  } else {
-    fails :dropped
-  }
-
-  claim never panics
-
-  if not @rounds.has(follower) { fail :dropped }
-  @report(follower, costs)
-}
-
-// Like `take_changes`, for a follower's round. No other round ends.
-pub fn SectionedArray.take_changes_for(edit self, follower: Follower, costs: Costs) -> Changes
-    fails FollowerError {
-  claim if (old self).has_round(follower) {
-    succeeds
-      and result == (old self).report(follower, costs)
-      and result.is_from(follower)
-      and @starts_a_round(follower, old self)
-  } else {
-    fails :dropped and identical(self, old self)
-  }
-
-  claim never panics
-
-  if not @rounds.has(follower) { fail :dropped }
-  @end_round(follower, costs)
-}
-
-// Like `give_back`, but the report counts for this follower alone, and can't be another round's.
-pub fn SectionedArray.give_back_for(edit self, follower: Follower, report: Changes)
-    fails FollowerError | ReportError {
-  claim if not (old self).has_round(follower) {
-    fails :dropped and identical(self, old self)
-  } else if report.is_for(follower) {
-    succeeds and @takes_back(follower, report, old self)
-  } else {
-    fails :wrong_round and identical(self, old self)
-  }
-
-  claim never panics
-
-  if not @rounds.has(follower) { fail :dropped }
-  @mark_report(follower, report)
-}
-
 // Like `sync`, but it ends only this follower's round. The mirror is copied whole unless its last
 // sync was through this follower, and it has missed none of the follower's changes since.
 pub fn SectionedArray.sync_for<K, C, V: Owned + Copy>(
