@@ -1,4 +1,5 @@
-// The calls on followers, each of which has a round of its own.
+// The calls that add, reset and drop followers, each of which has a round of its own. The `_for`
+// calls on those rounds are in reports.stet and mirrors.stet.
 
 part of sectioned
 
@@ -49,28 +50,4 @@ pub fn SectionedArray.drop_follower(edit self, follower: Follower) fails Followe
 
   if not @rounds.has(follower) { fail :dropped }
   @rounds.remove(follower)
-}
-
-// Like `sync`, but it ends only this follower's round. The mirror is copied whole unless its last
-// sync was through this follower, and it has missed none of the follower's changes since.
-pub fn SectionedArray.sync_for<K, C, V: Owned + Copy>(
-  edit self,
-  follower: Follower,
-  edit mirror: Mirror<V>,
-  costs: Costs,
-) -> ignorable Changes fails FollowerError {
-  claim if (old self).has_round(follower) {
-    succeeds
-      and @has_synced(old self, follower, mirror, old mirror, result)
-      and ((old self).finds_behind(follower, old mirror)
-        or result == (old self).report(follower, costs))
-      and @starts_a_round(follower, old self)
-  } else {
-    fails :dropped and identical(self, old self) and identical(mirror, old mirror)
-  }
-
-  claim never panics
-
-  if not @rounds.has(follower) { fail :dropped }
-  @sync_round(follower, edit mirror, costs)
 }
