@@ -13,7 +13,7 @@ import ./sections { Sections }
 internal fn up<K: Key + Owned, C: Key + Ordered + Copy + Owned, V: Owned>(
   edit entries: KeyedList<K, V>,
   edit sections: Sections<C>,
-  edit marks: Marks,
+  edit fresh: Marks,
   index: Size,
   source: Size,
   target: Size,
@@ -22,17 +22,17 @@ internal fn up<K: Key + Owned, C: Key + Ordered + Copy + Owned, V: Owned>(
     and source < target <= sections.categories.size
   claim is_carried(entries, sections, old entries, old sections, index, source, target)
   claim is_recategorized(entries, sections, old entries, old sections, index, target)
-  claim is_recorded(entries, sections, marks, old entries, old sections, old marks)
+  claim is_recorded(entries, sections, fresh, old entries, old sections, old fresh)
 
   if target == source + 1 and index + 1 == sections.bounds[target] {
-    sections.step(target, index, edit marks)
+    sections.step(target, index, edit fresh)
     return
   }
 
   entries.rotate_up(index, sections.bounds[source + 1..=target])
 
   // The bounds' sweeps take in the other indexes that were written to.
-  marks.add(index)
+  fresh.add(index)
   sections.lower(source + 1, target)
 }
 
@@ -40,7 +40,7 @@ internal fn up<K: Key + Owned, C: Key + Ordered + Copy + Owned, V: Owned>(
 internal fn down<K: Key + Owned, C: Key + Ordered + Copy + Owned, V: Owned>(
   edit entries: KeyedList<K, V>,
   edit sections: Sections<C>,
-  edit marks: Marks,
+  edit fresh: Marks,
   index: Size,
   source: Size,
   target: Size,
@@ -48,15 +48,15 @@ internal fn down<K: Key + Owned, C: Key + Ordered + Copy + Owned, V: Owned>(
   proved require can_carry(sections, entries.values.size, index, source, target) and target < source
   claim is_carried(entries, sections, old entries, old sections, index, source, target)
   claim is_recategorized(entries, sections, old entries, old sections, index, target)
-  claim is_recorded(entries, sections, marks, old entries, old sections, old marks)
+  claim is_recorded(entries, sections, fresh, old entries, old sections, old fresh)
 
   if source == target + 1 and index == sections.bounds[source] {
-    sections.step(source, index + 1, edit marks)
+    sections.step(source, index + 1, edit fresh)
     return
   }
 
   entries.rotate_down(index, sections.bounds[target + 1..=source])
-  marks.add(index)
+  fresh.add(index)
   sections.raise(target + 1, source)
 }
 
@@ -142,20 +142,20 @@ internal spec fn is_recategorized<K: Key + Owned, C: Key + Ordered + Copy + Owne
   }
 }
 
-// An entry's index counts as changed just if it already did, or the entry has moved there.
+// An entry's index is fresh just if it already was, or the entry has moved there.
 internal spec fn is_recorded<K: Key + Owned, C: Key + Ordered + Copy + Owned, V: Owned>(
   entries: KeyedList<K, V>,
   sections: Sections<C>,
-  marks: Marks,
+  fresh: Marks,
   old_entries: KeyedList<K, V>,
   old_sections: Sections<C>,
-  old_marks: Marks,
+  old_fresh: Marks,
 ) -> Bool {
   every key: K {
     index = entries.place(key)
     if index != nowhere {
-      sections.is_changed(marks, index)
-        == (old_sections.is_changed(old_marks, index) or old_entries.place(key) != index)
+      sections.is_fresh(fresh, index)
+        == (old_sections.is_fresh(old_fresh, index) or old_entries.place(key) != index)
     }
   }
 }

@@ -33,9 +33,9 @@ pub fn SectionedArray.insert(edit self, take key: K, category: C, take value: V)
 
   index = @size()
   if not @entries.push(key, value) { fail :duplicate }
-  @marks.add(index)
+  @fresh.add(index)
   target = @sections.open(category)
-  carry.down(edit @entries, edit @sections, edit @marks, index, @sections.count(), target)
+  carry.down(edit @entries, edit @sections, edit @fresh, index, @sections.count(), target)
 }
 
 // Removes an entry and returns its value, or returns none if the key isn't in use.
@@ -55,8 +55,8 @@ pub fn SectionedArray.remove(edit self, key: K) -> ignorable V? {
 
   index = try @index_of(key)
   source = @sections.containing(index)
-  carry.up(edit @entries, edit @sections, edit @marks, index, source, @sections.count())
-  @sections.close_if_empty(source, edit @marks)
+  carry.up(edit @entries, edit @sections, edit @fresh, index, source, @sections.count())
+  @sections.close_if_empty(source, edit @fresh)
   @entries.pop(key)
 }
 
@@ -80,12 +80,12 @@ pub fn SectionedArray.recategorize(edit self, key: K, category: C) fails KeyErro
   target = @sections.open(category)
   source = @sections.containing(index)
   if source < target {
-    carry.up(edit @entries, edit @sections, edit @marks, index, source, target)
+    carry.up(edit @entries, edit @sections, edit @fresh, index, source, target)
   } else if target < source {
-    carry.down(edit @entries, edit @sections, edit @marks, index, source, target)
+    carry.down(edit @entries, edit @sections, edit @fresh, index, source, target)
   }
 
-  @sections.close_if_empty(source, edit @marks)
+  @sections.close_if_empty(source, edit @fresh)
 }
 
 // Gives every entry of one category another, which may already have some. The renamed entries keep
@@ -122,15 +122,15 @@ pub fn SectionedArray.rename_category(edit self, old_category: C, new_category: 
     old_category < passed < new_category or new_category < passed < old_category
   }
 
-  merge.into(edit @entries, edit @sections, edit @marks, source, target)
-  @sections.close_if_empty(source, edit @marks)
+  merge.into(edit @entries, edit @sections, edit @fresh, source, target)
+  @sections.close_if_empty(source, edit @fresh)
 }
 
 // Lends a key's value to be changed in place, as in `if edit array.edit_value(key) is some(value)`.
 // The value counts as changed, whether or not it's written to.
 pub fn SectionedArray.edit_value(edit self, key: K) -> edit V? {
   index = try @index_of(key)
-  @marks.add(index)
+  @fresh.add(index)
   @entries.edit_at(index)
 }
 
@@ -139,7 +139,7 @@ pub fn SectionedArray.edit_value(edit self, key: K) -> edit V? {
 // `sort_section`.
 pub fn SectionedArray.edit_section(edit self, category: C) -> edit [V] {
   range = @range_of(category)
-  @marks.add_range(range.start, range.end)
+  @fresh.add_range(range.start, range.end)
   @entries.edit_range(range.start, range.end)
 }
 
@@ -161,13 +161,13 @@ pub fn SectionedArray.sort_section<K, C, V, O: Ordered>(
   @entries.rearrange(range.start, sources)
   for offset, source in sources {
     invariant every index: Size {
-      @marks.has(index)
-        == ((old @marks).has(index)
+      @fresh.has(index)
+        == ((old @fresh).has(index)
           or (range.start <= index < range.start + offset
             and sources[index - range.start] != index))
     }
 
-    if source != range.start + offset { @marks.add(range.start + offset) }
+    if source != range.start + offset { @fresh.add(range.start + offset) }
   }
 }
 
@@ -185,5 +185,5 @@ pub fn SectionedArray.restore(edit self, take saved: SectionedArray<K, C, V>) {
   // indexes have changed, and the last line says so of every index in the array. One that's past
   // the end means nothing, and is marked anyway when an insert brings it into the array.
   @sections = take saved.sections
-  @marks.add_range(0, @size())
+  @fresh.add_range(0, @size())
 }

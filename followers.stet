@@ -20,7 +20,7 @@ pub fn SectionedArray.add_follower(edit self) -> Follower {
   claim never panics
 
   follower = @rounds.add()
-  @rounds.mark(follower, 0, @size(), edit @marks)
+  @rounds.mark(follower, 0, @size(), edit @fresh)
   follower
 }
 
@@ -35,7 +35,7 @@ pub fn SectionedArray.reset_follower(edit self, follower: Follower) fails Follow
   claim never panics
 
   if not @rounds.has(follower) { fail :dropped }
-  @rounds.mark(follower, 0, @size(), edit @marks)
+  @rounds.mark(follower, 0, @size(), edit @fresh)
 }
 
 // Frees a follower. From then on, every call that's given its handle fails and changes nothing.

@@ -15,7 +15,7 @@ import ./sections { Sections }
 internal fn into<K: Key + Owned, C: Key + Ordered + Copy + Owned, V: Owned>(
   edit entries: KeyedList<K, V>,
   edit sections: Sections<C>,
-  edit marks: Marks,
+  edit fresh: Marks,
   source: Size,
   target: Size,
 ) {
@@ -41,18 +41,18 @@ internal fn into<K: Key + Owned, C: Key + Ordered + Copy + Owned, V: Owned>(
       }
   }
 
-  claim carry.is_recorded(entries, sections, marks, old entries, old sections, old marks)
+  claim carry.is_recorded(entries, sections, fresh, old entries, old sections, old fresh)
 
   count = sections.size_of(source)
   if source < target {
-    if source + 1 < target { pass_up(edit entries, sections, edit marks, source, target) }
-    sections.shift(source + 1, target, -count, edit marks)
+    if source + 1 < target { pass_up(edit entries, sections, edit fresh, source, target) }
+    sections.shift(source + 1, target, -count, edit fresh)
   } else {
     if target + 1 < source {
-      pass_down(edit entries, sections, edit marks, source, target)
+      pass_down(edit entries, sections, edit fresh, source, target)
     }
 
-    sections.shift(target + 1, source, count, edit marks)
+    sections.shift(target + 1, source, count, edit fresh)
   }
 }
 
@@ -60,13 +60,13 @@ internal fn into<K: Key + Owned, C: Key + Ordered + Copy + Owned, V: Owned>(
 fn pass_up<K: Key + Owned, C: Key + Ordered + Copy + Owned, V: Owned>(
   edit entries: KeyedList<K, V>,
   sections: Sections<C>,
-  edit marks: Marks,
+  edit fresh: Marks,
   source: Size,
   target: Size,
 ) {
   proved require can_merge(sections, entries.values.size, source, target) and source + 1 < target
   claim is_moved(entries, old entries, sections, source, target, 0)
-  claim marks_moves(entries, marks, old entries, old marks, 0, 0)
+  claim marks_moves(entries, fresh, old entries, old fresh, 0, 0)
 
   count = sections.size_of(source)
 
@@ -77,9 +77,9 @@ fn pass_up<K: Key + Owned, C: Key + Ordered + Copy + Owned, V: Owned>(
     invariant is_moved(entries, old entries, sections, source, section, head)
     invariant marks_moves(
       entries,
-      marks,
+      fresh,
       old entries,
-      old marks,
+      old fresh,
       sections.bounds[section] - count,
       entries.values.size,
     )
@@ -87,26 +87,26 @@ fn pass_up<K: Key + Owned, C: Key + Ordered + Copy + Owned, V: Owned>(
     moved = min(count, sections.size_of(section))
     to = sections.bounds[section] - count
     entries.swap_ranges(to, sections.bounds[section + 1] - moved, moved)
-    marks.add_range(to, to + moved)
+    fresh.add_range(to, to + moved)
     head = if head < moved { head - moved + count } else { head - moved }
   }
 
   start = sections.bounds[target] - count
   entries.bring_forward(start, start + head, start + count)
-  marks.add_range(start, start + count)
+  fresh.add_range(start, start + count)
 }
 
 // The same, for a target that comes before the source.
 fn pass_down<K: Key + Owned, C: Key + Ordered + Copy + Owned, V: Owned>(
   edit entries: KeyedList<K, V>,
   sections: Sections<C>,
-  edit marks: Marks,
+  edit fresh: Marks,
   source: Size,
   target: Size,
 ) {
   proved require can_merge(sections, entries.values.size, source, target) and target + 1 < source
   claim is_moved(entries, old entries, sections, source, target, 0)
-  claim marks_moves(entries, marks, old entries, old marks, 0, 0)
+  claim marks_moves(entries, fresh, old entries, old fresh, 0, 0)
 
   count = sections.size_of(source)
   var head = 0
@@ -115,9 +115,9 @@ fn pass_down<K: Key + Owned, C: Key + Ordered + Copy + Owned, V: Owned>(
     invariant is_moved(entries, old entries, sections, source, section - 1, head)
     invariant marks_moves(
       entries,
-      marks,
+      fresh,
       old entries,
-      old marks,
+      old fresh,
       0,
       sections.bounds[section] + count,
     )
@@ -125,13 +125,13 @@ fn pass_down<K: Key + Owned, C: Key + Ordered + Copy + Owned, V: Owned>(
     moved = min(count, sections.size_of(section))
     to = sections.bounds[section + 1] + count - moved
     entries.swap_ranges(sections.bounds[section], to, moved)
-    marks.add_range(to, to + moved)
+    fresh.add_range(to, to + moved)
     head = if head + moved < count { head + moved } else { head + moved - count }
   }
 
   start = Int(sections.bounds[target + 1])
   entries.bring_forward(start, start + head, start + count)
-  marks.add_range(start, start + count)
+  fresh.add_range(start, start + count)
 }
 
 // The claims above are written in terms of these definitions.
@@ -184,16 +184,16 @@ spec fn is_moved<K: Key + Owned, C: Key + Ordered + Copy + Owned, V: Owned>(
 // was, or its entry has moved there.
 spec fn marks_moves<K: Key + Owned, V: Owned>(
   entries: KeyedList<K, V>,
-  marks: Marks,
+  fresh: Marks,
   old_entries: KeyedList<K, V>,
-  old_marks: Marks,
+  old_fresh: Marks,
   start: Int,
   end: Int,
 ) -> Bool {
-  (every index in start..end { marks.has(index) == old_marks.has(index) }) and every key: K {
+  (every index in start..end { fresh.has(index) == old_fresh.has(index) }) and every key: K {
     index = entries.place(key)
     if index != nowhere and not start <= index < end {
-      marks.has(index) == (old_marks.has(index) or old_entries.place(key) != index)
+      fresh.has(index) == (old_fresh.has(index) or old_entries.place(key) != index)
     }
   }
 }

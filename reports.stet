@@ -76,9 +76,9 @@ fn SectionedArray.changed(self, round: Follower?) -> Marks {
   require @rounds.has(round)
   claim every index: Size { result.has(index) == @is_changed_in(round, index) }
 
-  var changed = copy @marks
+  var changed = copy @fresh
   @sections.mark_sweeps(edit changed)
-  changed.add_all(@rounds.marks(round))
+  changed.add_all(@rounds.owed(round))
   changed
 }
 
@@ -115,20 +115,20 @@ fn SectionedArray.end_round(edit self, round: Follower?, costs: Costs) -> Change
   claim result == (old self).report(round, costs) and result.is_from(round)
   claim @starts_a_round(round, old self)
 
-  // The round is ending, so unlike `report` this needs no copy of the marks.
-  @sections.mark_sweeps(edit @marks)
-  @rounds.end(round, edit @marks)
-  ranges = copies.plan(@marks, @size(), costs)
+  // The round is ending, so unlike `report` this needs no copy of the fresh set.
+  @sections.mark_sweeps(edit @fresh)
+  @rounds.end(round, edit @fresh)
+  ranges = copies.plan(@fresh, @size(), costs)
   changes = Changes { size: @size(), ranges, origin: Origin.of_round(round) }
   proof copies.plans_agree(
     changes.ranges,
-    @marks,
+    @fresh,
     (old self).report(round, costs).ranges,
     (old self).changed(round),
     @size(),
     costs,
   )
-  @marks.clear()
+  @fresh.clear()
   @sections.clear_sweeps()
   if not changes.ranges.is_empty() { @rounds.raise_version(round) }
   changes
@@ -182,6 +182,6 @@ fn SectionedArray.mark_report(edit self, round: Follower?, report: Changes) fail
       }
     }
 
-    @rounds.mark(round, range.start, min(range.end, @size()), edit @marks)
+    @rounds.mark(round, range.start, min(range.end, @size()), edit @fresh)
   }
 }

@@ -1,5 +1,5 @@
 // The array's own round and its followers'. An edit only marks a change as fresh, once for all of
-// them. When any round ends, the fresh changes are handed to the others.
+// them. When any round ends, the others come to owe the fresh changes.
 //
 // A round is named by a `Follower?`, where none is the array's own.
 
@@ -19,7 +19,7 @@ internal const last_version = Int.max_value()
 
 type Round {
   // What the round has to report, besides the fresh changes.
-  marks: Marks,
+  owed: Marks,
 
   // This goes up whenever the round ends with changes, to a number that no other round has had. So
   // a mirror that has this version was last synced through this round, and has missed nothing.
@@ -43,7 +43,7 @@ internal type Rounds {
 internal fn Rounds.new() -> Rounds {
   claim every index: Size { not result.owes(none, index) }
 
-  Rounds { own: Round { marks: Marks.new(), version: 1 }, followers: IdMap.new(), newest: 1 }
+  Rounds { own: Round { owed: Marks.new(), version: 1 }, followers: IdMap.new(), newest: 1 }
 }
 
 internal fn Rounds.has(self, round: Follower?) -> Bool {
@@ -56,11 +56,11 @@ fn Rounds.at(self, round: Follower?) -> edit Round {
   if round is some(follower) { @followers.at(follower.id) } else { @own }
 }
 
-internal fn Rounds.marks(self, round: Follower?) -> read Marks {
+internal fn Rounds.owed(self, round: Follower?) -> read Marks {
   proved require @has(round)
   claim every index: Size { result.has(index) == @owes(round, index) }
 
-  @at(round).marks
+  @at(round).owed
 }
 
 internal fn Rounds.version(self, round: Follower?) -> Version {
@@ -75,7 +75,7 @@ internal fn Rounds.add(edit self) -> Follower {
   claim @keeps_others(old self, result)
 
   version = @new_version()
-  Follower { id: @followers.add(Round { marks: Marks.new(), version }) }
+  Follower { id: @followers.add(Round { owed: Marks.new(), version }) }
 }
 
 internal fn Rounds.remove(edit self, follower: Follower) {
@@ -101,12 +101,12 @@ internal fn Rounds.mark(edit self, round: Follower?, start: Size, end: Size, edi
   if @followers.size() == 0 {
     fresh.add_range(start, end)
   } else {
-    @at(round).marks.add_range(start, end)
+    @at(round).owed.add_range(start, end)
   }
 }
 
-// Ends a round. The others take in the fresh changes, and this one's marks move into `fresh`, which
-// then has all that it has to report.
+// Ends a round. The others come to owe the fresh changes, and what this one owed moves into
+// `fresh`, which then has all that it has to report.
 internal fn Rounds.end(edit self, round: Follower?, edit fresh: Marks) {
   proved require @has(round)
   claim @keeps_versions(old self)
@@ -123,13 +123,13 @@ internal fn Rounds.end(edit self, round: Follower?, edit fresh: Marks) {
 
   if @followers.size() > 0 {
     used_words = fresh.used_words()
-    @own.marks.add_words(fresh, used_words)
-    @followers.each((_, edit follower) => follower.marks.add_words(fresh, used_words))
+    @own.owed.add_words(fresh, used_words)
+    @followers.each((_, edit follower) => follower.owed.add_words(fresh, used_words))
   }
 
-  edit marks = @at(round).marks
-  fresh.add_all(marks)
-  marks.clear()
+  edit owed = @at(round).owed
+  fresh.add_all(owed)
+  owed.clear()
 }
 
 internal fn Rounds.raise_version(edit self, round: Follower?) {
@@ -150,7 +150,7 @@ fn Rounds.new_version(edit self) -> Version {
 
 // The round has to report the index, whether or not it's fresh.
 internal spec fn Rounds.owes(self, round: Follower?, index: Int) -> Bool {
-  @has(round) and @at(round).marks.has(index)
+  @has(round) and @at(round).owed.has(index)
 }
 
 // The round's version, or 0 if there's no such round.

@@ -135,7 +135,7 @@ pub spec fn SectionedArray.records_changes_in(
 // In every round, an entry's index is recorded as changed just if it already was, or the entry is
 // new to it.
 pub spec fn SectionedArray.records_just_moves(self, before: SectionedArray<K, C, V>) -> Bool {
-  carry.is_recorded(@entries, @sections, @marks, before.entries, before.sections, before.marks)
+  carry.is_recorded(@entries, @sections, @fresh, before.entries, before.sections, before.fresh)
     and identical(@rounds, before.rounds)
 }
 
@@ -288,7 +288,7 @@ pub spec fn SectionedArray.is_all_changed_in(self, round: Follower?) -> Bool {
 pub spec fn SectionedArray.is_same_as(self, before: SectionedArray<K, C, V>) -> Bool {
   @entries.is_same_as(before.entries)
     and identical(@sections, before.sections)
-    and identical(@marks, before.marks)
+    and identical(@fresh, before.fresh)
     and identical(@rounds, before.rounds)
 }
 
@@ -297,7 +297,7 @@ spec fn SectionedArray.category(self, key: K) -> C? { @sections.category_at(@ent
 internal spec fn SectionedArray.is_changed(self, index: Int) -> Bool { @is_changed_in(none, index) }
 
 internal spec fn SectionedArray.is_changed_in(self, round: Follower?, index: Int) -> Bool {
-  @sections.is_changed(@marks, index) or @rounds.owes(round, index)
+  @sections.is_fresh(@fresh, index) or @rounds.owes(round, index)
 }
 
 // No other ranges that cover the changes cost less than the reported ones. As a claim of `changes`,
@@ -345,8 +345,8 @@ proof fn SectionedArray.moves_are_the_changes(self, before: SectionedArray<K, C,
   claim @records_changes(before)
 
   prove every index, value in @entries.values {
-    @sections.is_changed(@marks, index)
-      or (not before.sections.is_changed(before.marks, index)
+    @sections.is_fresh(@fresh, index)
+      or (not before.sections.is_fresh(before.fresh, index)
         and identical(some(value), before.entries.values.get(index)))
   } by {
     prove @entries.place(@entries.key_at(index)) == index

@@ -22,10 +22,11 @@ pub type SectionedArray<K: Key + Owned, C: Key + Ordered + Copy + Owned, V: Owne
   entries: KeyedList<K, V>,
   sections: Sections<C>,
 
-  // A change is fresh if its index is here or in the sweep of a section's bound. An index counts as
-  // changed in a round if it's fresh or in that round's marks. A removal may leave any of those
-  // past the end, where it means nothing.
-  marks: Marks,
+  // An index is fresh if it has changed since any round last ended. It's then in this set, or in
+  // the sweep of a section's bound. When a round ends, the other rounds come to owe what was fresh.
+  // So an index counts as changed in a round if it's fresh, or that round owes it. A removal may
+  // leave either kind past the end, where it means nothing.
+  fresh: Marks,
   rounds: Rounds,
 }
   // The sections are in order and fill the array, and none is empty.
@@ -55,7 +56,7 @@ pub fn SectionedArray.new() -> SectionedArray<K, C, V> {
   SectionedArray {
     entries: KeyedList.new(),
     sections: Sections {},
-    marks: Marks.new(),
+    fresh: Marks.new(),
     rounds: Rounds.new(),
   }
 }

@@ -1,5 +1,5 @@
 // The table that says which category each part of the array belongs to, and how far each bound has
-// strayed in this round of edits.
+// strayed since any round last ended.
 
 import ./marks { Marks }
 
@@ -10,7 +10,7 @@ internal data Sections<C: Key + Ordered + Copy + Owned> {
   bounds: List<u32> = [0],
 
   // A bound moves a step at a time, over an index that was just written to. So all from `lowest[s]`
-  // up to `highest[s]`, which is bound s's sweep, have changed, and needn't be marked one by one.
+  // up to `highest[s]`, which is bound s's sweep, are fresh, and needn't be marked one by one.
   lowest: List<u32> = [0],
   highest: List<u32> = [0],
 
@@ -90,7 +90,7 @@ internal fn Sections.relabel(edit self, section: Size, category: C) -> Bool {
   true
 }
 
-internal fn Sections.close_if_empty(edit self, section: Size, edit marks: Marks) {
+internal fn Sections.close_if_empty(edit self, section: Size, edit fresh: Marks) {
   proved require @is_ordered() and @has_valid_sweeps() and section < @categories.size
   claim @has_valid_sweeps()
   claim @is_ordered() and @agrees_with(old self)
@@ -100,12 +100,12 @@ internal fn Sections.close_if_empty(edit self, section: Size, edit marks: Marks)
     identical(self, old self)
   }
 
-  claim @keeps_changes(marks, old self, old marks)
+  claim @keeps_fresh(fresh, old self, old fresh)
 
   if @bounds[section] == @bounds[section + 1] {
     _ = @categories.remove(section)
     _ = @bounds.remove(section)
-    marks.add_range(@lowest.remove(section), @highest.remove(section))
+    fresh.add_range(@lowest.remove(section), @highest.remove(section))
     if section < @swept_start { @swept_start -= 1 }
     if section < @swept_end { @swept_end -= 1 }
   }
@@ -183,20 +183,20 @@ simd fn lower_all(edit bounds: [u32], edit lowest: [u32]) {
 }
 
 // Moves a bound over an index that wasn't written to. A sweep can't skip one, so the bound's sweep
-// so far goes into `marks`, and it starts another.
-internal fn Sections.step(edit self, number: Size, to: Size, edit marks: Marks) {
+// so far goes into `fresh`, and it starts another.
+internal fn Sections.step(edit self, number: Size, to: Size, edit fresh: Marks) {
   proved require @has_valid_sweeps() and number < @bounds.size and to <= u32.max_value()
   claim @has_valid_sweeps() and @bounds == (old @bounds).with_item_at(number, u32(to))
-  claim @keeps_changes(marks, old self, old marks)
+  claim @keeps_fresh(fresh, old self, old fresh)
 
-  marks.add_range(@lowest[number], @highest[number])
+  fresh.add_range(@lowest[number], @highest[number])
   @bounds[number] = u32(to)
   @lowest[number] = u32(to)
   @highest[number] = u32(to)
 }
 
-// Moves the bounds numbered from `first` to `last` by `distance`, which counts nothing as changed.
-internal fn Sections.shift(edit self, first: Size, last: Size, distance: Int, edit marks: Marks) {
+// Moves the bounds numbered from `first` to `last` by `distance`, which makes no index fresh.
+internal fn Sections.shift(edit self, first: Size, last: Size, distance: Int, edit fresh: Marks) {
   proved require @has_valid_sweeps() and first <= last < @bounds.size
   proved require every number in first..last + 1 {
     0 <= @bounds[number] + distance <= u32.max_value()
@@ -207,7 +207,7 @@ internal fn Sections.shift(edit self, first: Size, last: Size, distance: Int, ed
     bound == (old @bounds)[number] + if first <= number <= last { distance } else { 0 }
   }
 
-  claim @keeps_changes(marks, old self, old marks)
+  claim @keeps_fresh(fresh, old self, old fresh)
 
   for number in first..last + 1 {
     invariant @has_valid_sweeps() and @bounds.size == old @bounds.size
@@ -215,9 +215,9 @@ internal fn Sections.shift(edit self, first: Size, last: Size, distance: Int, ed
       bound == (old @bounds)[other] + if first <= other < number { distance } else { 0 }
     }
 
-    invariant @keeps_changes(marks, old self, old marks)
+    invariant @keeps_fresh(fresh, old self, old fresh)
 
-    @step(number, @bounds[number] + distance, edit marks)
+    @step(number, @bounds[number] + distance, edit fresh)
   }
 }
 
@@ -270,20 +270,19 @@ internal spec fn Sections.has_swept(self, index: Int) -> Bool {
   any number in 0..min(@lowest.size, @highest.size) { @lowest[number] <= index < @highest[number] }
 }
 
-internal spec fn Sections.is_changed(self, marks: Marks, index: Int) -> Bool {
-  marks.has(index) or @has_swept(index)
+// The index has changed since any round last ended.
+internal spec fn Sections.is_fresh(self, fresh: Marks, index: Int) -> Bool {
+  fresh.has(index) or @has_swept(index)
 }
 
-// The same indexes count as changed, though some may have gone from a sweep to the marks.
-internal spec fn Sections.keeps_changes(
+// The same indexes are fresh, though some may have gone from a sweep to the set.
+internal spec fn Sections.keeps_fresh(
   self,
-  marks: Marks,
+  fresh: Marks,
   before: Sections<C>,
-  old_marks: Marks,
+  old_fresh: Marks,
 ) -> Bool {
-  every index: Size {
-    @is_changed(marks, index) == before.is_changed(old_marks, index)
-  }
+  every index: Size { @is_fresh(fresh, index) == before.is_fresh(old_fresh, index) }
 }
 
 internal spec fn Sections.end(self) -> Int { @bounds[@categories.size] }
