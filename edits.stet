@@ -176,7 +176,7 @@ pub fn SectionedArray.sort_section<K, C, V, O: Ordered>(
 pub fn SectionedArray.restore(edit self, take saved: SectionedArray<K, C, V>) {
   claim identical(@entries, (old saved).entries) and identical(@sections, (old saved).sections)
   claim identical(@rounds, old @rounds)
-  claim every round: Follower? { @is_all_changed_in(round) == @has_round(round) }
+  claim every round: Follower? { @is_all_changed_in(round) == @rounds.has(round) }
   claim never panics
 
   @entries = take saved.entries

@@ -15,7 +15,7 @@ FollowerError is Shown {
 
 // Adds a follower, for one buffer. Every index in the array counts as changed for it.
 pub fn SectionedArray.add_follower(edit self) -> Follower {
-  claim not (old self).has_round(result) and @is_all_changed_in(result)
+  claim not (old @rounds).has(result) and @is_all_changed_in(result)
   claim @only_affects(result, old self) and @rounds.has_new_version(old @rounds, result)
   claim never panics
 
@@ -26,7 +26,7 @@ pub fn SectionedArray.add_follower(edit self) -> Follower {
 
 // Counts every index in the array as changed for a follower, whose buffer was lost or replaced.
 pub fn SectionedArray.reset_follower(edit self, follower: Follower) fails FollowerError {
-  claim if (old self).has_round(follower) {
+  claim if (old @rounds).has(follower) {
     succeeds and @is_all_changed_in(follower) and @only_affects(follower, old self)
   } else {
     fails :dropped and identical(self, old self)
@@ -40,8 +40,8 @@ pub fn SectionedArray.reset_follower(edit self, follower: Follower) fails Follow
 
 // Frees a follower. From then on, every call that's given its handle fails and changes nothing.
 pub fn SectionedArray.drop_follower(edit self, follower: Follower) fails FollowerError {
-  claim if (old self).has_round(follower) {
-    succeeds and not @has_round(follower) and @only_affects(follower, old self)
+  claim if (old @rounds).has(follower) {
+    succeeds and not @rounds.has(follower) and @only_affects(follower, old self)
   } else {
     fails :dropped and identical(self, old self)
   }

@@ -44,7 +44,7 @@ pub fn SectionedArray.sync_for<K, C, V: Owned + Copy>(
   edit mirror: Mirror<V>,
   costs: Costs,
 ) -> ignorable Changes fails FollowerError {
-  claim if (old self).has_round(follower) {
+  claim if (old @rounds).has(follower) {
     succeeds
       and @has_synced(old self, follower, mirror, old mirror, result)
       and ((old self).finds_behind(follower, old mirror)

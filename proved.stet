@@ -48,7 +48,7 @@ pub fn edit_then_sync(edit array: Array, edit mirror: Mirror<Int>, edits: [Edit]
   spec did_match = mirror.values() == array.values()
   for each_edit in edits {
     // The mirror is only ever wrong at indexes that count as changed.
-    invariant if did_match { array.is_tracking(mirror.values()) }
+    invariant if did_match { array.is_tracking_in(none, mirror.values()) }
 
     apply(edit array, each_edit)
   }
@@ -59,7 +59,7 @@ pub fn edit_then_sync(edit array: Array, edit mirror: Mirror<Int>, edits: [Edit]
 // From here on, a round is a follower's, or the array's own if it's none.
 
 fn take_round(edit array: Array, round: Follower?, costs: Costs) -> Changes fails FollowerError {
-  claim succeeds == (old array).has_round(round)
+  claim succeeds == (old array).rounds.has(round)
   claim if succeeds {
     array.starts_a_round(round, old array)
       and result.is_from(round)
@@ -128,12 +128,12 @@ pub fn call_one_round(
   costs: Costs,
 ) {
   claim array.values() == (old array).values() and keeps_every_key(array, old array)
-  claim if other != round and (old array).has_round(other) {
+  claim if other != round and (old array).rounds.has(other) {
     array.has_same_report(old array, other, costs)
   }
 
   call(edit array, round, one_call, edit mirror)
-  proof if other != round and array.has_round(other) {
+  proof if other != round and array.rounds.has(other) {
     array.reports_agree(old array, other, costs)
   }
 }
@@ -141,10 +141,10 @@ pub fn call_one_round(
 // Nor does adding a follower.
 pub fn add_follower(edit array: Array, other: Follower?, costs: Costs) -> Follower {
   claim array.values() == (old array).values() and keeps_every_key(array, old array)
-  claim if (old array).has_round(other) { array.has_same_report(old array, other, costs) }
+  claim if (old array).rounds.has(other) { array.has_same_report(old array, other, costs) }
 
   follower = array.add_follower()
-  proof if (old array).has_round(other) { array.reports_agree(old array, other, costs) }
+  proof if (old array).rounds.has(other) { array.reports_agree(old array, other, costs) }
   follower
 }
 
@@ -162,8 +162,8 @@ pub fn give_back_later(
   edit later: Array,
   receiver: Follower?,
 ) {
-  claim if (old array).has_round(round) {
-    succeeds == (receiver == round and (old later).has_round(receiver))
+  claim if (old array).rounds.has(round) {
+    succeeds == (receiver == round and (old later).rounds.has(receiver))
   }
 
   claim if fails { identical(later, old later) }
@@ -184,7 +184,7 @@ pub fn give_back_later(
 
 // Any round accepts a report that's made by hand.
 pub fn give_back_by_hand(edit array: Array, round: Follower?, size: Size, ranges: List<Range>) {
-  claim succeeds == (old array).has_round(round)
+  claim succeeds == (old array).rounds.has(round)
 
   give_back(edit array, round, Changes { size, ranges })
 }
@@ -203,7 +203,7 @@ pub fn sync_after_any_rounds(
   round: Follower?,
   costs: Costs,
 ) -> Mirror<Int> fails FollowerError {
-  claim if array.has_round(round) { succeeds and result.values() == array.values() }
+  claim if array.rounds.has(round) { succeeds and result.values() == array.values() }
   claim terminates
 
   var mirror = Mirror<Int>.new(), another = Mirror<Int>.new()
@@ -224,7 +224,7 @@ pub fn sync_after_any_rounds(
 
 // A mirror that's updated by hand is already right wherever no range reaches.
 pub fn reported_ranges(array: Array, mirror: List<Int>, costs: Costs) -> List<Range> {
-  claim if array.is_tracking(mirror) {
+  claim if array.is_tracking_in(none, mirror) {
     every index, value in array.values() {
       result.any(range => range.start <= index < range.end) or mirror.get(index) == value
     }
@@ -252,7 +252,7 @@ pub fn upload_or_give_back(
   steps: [UploadStep],
   costs: Costs,
 ) fails FollowerError | ReportError {
-  spec was_ready = (old array).has_round(round)
+  spec was_ready = (old array).rounds.has(round)
     and (old buffer == (old array).values() or (old array).is_all_changed_in(round))
   claim if was_ready { succeeds and buffer == array.values() }
   claim terminates
@@ -327,7 +327,7 @@ fn upload(values: [Int], ranges: [Range], edit buffer: List<Int>) {
 // Wherever the buffer is wrong, the index counts as changed or is in a report that's being held,
 // and every held report is this round's.
 spec fn is_accounted_for(array: Array, round: Follower?, buffer: [Int], held: [Changes]) -> Bool {
-  array.has_round(round)
+  array.rounds.has(round)
     and (every report in held { report.is_from(round) })
     and every index, value in array.values() {
       buffer.get(index) == value
@@ -432,7 +432,7 @@ pub fn rename_in_place(
   }
 
   claim if passes_none { array.values() == (old array).values() }
-  claim if passes_none and (old array).has_round(round) {
+  claim if passes_none and (old array).rounds.has(round) {
     array.has_same_report(old array, round, costs)
   }
 
@@ -441,7 +441,7 @@ pub fn rename_in_place(
     every index in 0..array.size() { (old array).index_of(array.key_at(index)) == index }
   }
 
-  proof if passes_none and array.has_round(round) { array.reports_agree(old array, round, costs) }
+  proof if passes_none and array.rounds.has(round) { array.reports_agree(old array, round, costs) }
 }
 
 // Sorting never changes any key's value or category, whatever it's sorted by.
@@ -482,7 +482,7 @@ pub fn restore(edit array: Array, saved: Array) {
   claim every key: Int { array.get(key) == saved.get(key) }
   claim array.keeps_rounds(old array)
   claim every round: Follower? {
-    array.is_all_changed_in(round) == (old array).has_round(round)
+    array.is_all_changed_in(round) == (old array).rounds.has(round)
   }
 
   array.restore(saved)

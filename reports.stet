@@ -41,7 +41,7 @@ ReportError is Shown {
 pub fn SectionedArray.changes(self, costs: Costs) -> Changes {
   claim result.size == @values().size and result.is_from(none)
   claim copies.is_cheapest_cover(result.ranges, @changed(none), result.size, costs)
-  claim result.ranges.is_empty() == every index in 0..@size() { not @is_changed(index) }
+  claim result.ranges.is_empty() == every index in 0..@size() { not @is_changed_in(none, index) }
   claim never panics
 
   @report(none, costs)
@@ -50,7 +50,7 @@ pub fn SectionedArray.changes(self, costs: Costs) -> Changes {
 // What `take_changes_for` would return now. This is only a look, and the round goes on.
 pub fn SectionedArray.changes_for(self, follower: Follower, costs: Costs) -> Changes
     fails FollowerError {
-  claim if @has_round(follower) {
+  claim if @rounds.has(follower) {
     succeeds and result == @report(follower, costs) and result.is_from(follower)
   } else {
     fails :dropped
@@ -95,7 +95,7 @@ pub fn SectionedArray.take_changes(edit self, costs: Costs) -> Changes {
 // Like `take_changes`, for a follower's round. No other round ends.
 pub fn SectionedArray.take_changes_for(edit self, follower: Follower, costs: Costs) -> Changes
     fails FollowerError {
-  claim if (old self).has_round(follower) {
+  claim if (old @rounds).has(follower) {
     succeeds
       and result == (old self).report(follower, costs)
       and result.is_from(follower)
@@ -152,7 +152,7 @@ pub fn SectionedArray.give_back(edit self, report: Changes) fails ReportError {
 // Like `give_back`, but the report counts for this follower alone, and can't be another round's.
 pub fn SectionedArray.give_back_for(edit self, follower: Follower, report: Changes)
     fails FollowerError | ReportError {
-  claim if not (old self).has_round(follower) {
+  claim if not (old @rounds).has(follower) {
     fails :dropped and identical(self, old self)
   } else if report.is_for(follower) {
     succeeds and @takes_back(follower, report, old self)

@@ -153,8 +153,6 @@ pub spec fn SectionedArray.records_just(
 }
 
 // The mirror matches the array at every index that isn't recorded as changed.
-pub spec fn SectionedArray.is_tracking(self, mirror: [V]) -> Bool { @is_tracking_in(none, mirror) }
-
 pub spec fn SectionedArray.is_tracking_in(self, round: Follower?, mirror: [V]) -> Bool {
   every index, value in @entries.values {
     @is_changed_in(round, index) or (index < mirror.size and identical(mirror[index], value))
@@ -262,16 +260,14 @@ spec fn SectionedArray.takes_back(
     }
 }
 
-pub spec fn SectionedArray.has_round(self, round: Follower?) -> Bool { @rounds.has(round) }
-
 pub spec fn SectionedArray.has_same_report(
   self,
   other: SectionedArray<K, C, V>,
   round: Follower?,
   costs: Costs,
 ) -> Bool {
-  @has_round(round)
-    and other.has_round(round)
+  @rounds.has(round)
+    and other.rounds.has(round)
     and @report(round, costs) == other.report(round, costs)
 }
 
@@ -294,8 +290,6 @@ pub spec fn SectionedArray.is_same_as(self, before: SectionedArray<K, C, V>) -> 
 
 spec fn SectionedArray.category(self, key: K) -> C? { @sections.category_at(@entries.place(key)) }
 
-internal spec fn SectionedArray.is_changed(self, index: Int) -> Bool { @is_changed_in(none, index) }
-
 internal spec fn SectionedArray.is_changed_in(self, round: Follower?, index: Int) -> Bool {
   @sections.is_fresh(@fresh, index) or @rounds.owes(round, index)
 }
@@ -303,7 +297,7 @@ internal spec fn SectionedArray.is_changed_in(self, round: Follower?, index: Int
 // No other ranges that cover the changes cost less than the reported ones. As a claim of `changes`,
 // this would be part of a user's release that relies on those, where Stet couldn't prove it.
 pub proof fn SectionedArray.reports_the_cheapest(self, round: Follower?, costs: Costs) {
-  require @has_round(round)
+  require @rounds.has(round)
   claim copies.has_no_cheaper_cover(@report(round, costs).ranges, @changed(round), @size(), costs)
 
   copies.no_cover_is_cheaper(@report(round, costs).ranges, @changed(round), @size(), costs)
@@ -316,7 +310,7 @@ internal proof fn SectionedArray.reports_agree(
   round: Follower?,
   costs: Costs,
 ) {
-  require @has_round(round), other.has_round(round), @size() == other.size()
+  require @rounds.has(round), other.rounds.has(round), @size() == other.size()
   require every index in 0..@size() {
     @is_changed_in(round, index) == other.is_changed_in(round, index)
   }

@@ -27,7 +27,7 @@ pub type SectionedArray<K: Key + Owned, C: Key + Ordered + Copy + Owned, V: Owne
   // So an index counts as changed in a round if it's fresh, or that round owes it. A removal may
   // leave either kind past the end, where it means nothing.
   fresh: Marks,
-  rounds: Rounds,
+  internal readonly rounds: Rounds,
 }
   // The sections are in order and fill the array, and none is empty.
   claim @sections.is_ordered() and @sections.end() == @entries.values.size
