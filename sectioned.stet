@@ -3,7 +3,8 @@
 
 pub module
 
-part edits, reports, mirrors, followers, rules
+part edits, reports, mirrors, followers
+part rules/edits, rules/rounds, rules/mirrors, rules/lemmas
 
 import ./carry
 import ./copies
