@@ -1,6 +1,6 @@
 // Chooses the cheapest ranges to copy, given which indexes have changed.
 
-part least_cost
+part least_cost, same_plan
 
 import ./marks { Marks }
 
