@@ -39,24 +39,11 @@ fn apply(edit array: Array, one_edit: Edit) {
   }
 }
 
-// A mirror that matched the array matches it again, whatever edits the round had.
-pub fn edit_then_sync(edit array: Array, edit mirror: Mirror<Int>, edits: [Edit], costs: Costs) {
-  claim if (old mirror).values() == (old array).values() { mirror.values() == array.values() }
-  claim if array.changes(costs) returns left { left.ranges.is_empty() }
-  claim terminates
-
-  spec did_match = mirror.values() == array.values()
-  for each_edit in edits {
-    // The mirror is only ever wrong at indexes that count as changed.
-    invariant if did_match { array.is_tracking_in(none, mirror.values()) }
-
-    apply(edit array, each_edit)
-  }
-
-  array.sync(edit mirror, costs)
-}
-
 // From here on, a round is a follower's, or the array's own if it's none.
+
+fn look(array: Array, round: Follower?, costs: Costs) -> Changes fails FollowerError {
+  if round is some(follower) { array.changes_for(follower, costs) } else { array.changes(costs) }
+}
 
 fn take_round(edit array: Array, round: Follower?, costs: Costs) -> Changes fails FollowerError {
   claim succeeds == (old array).rounds.has(round)
@@ -169,11 +156,7 @@ pub fn give_back_later(
   claim if fails { identical(later, old later) }
 
   var report = match reading {
-    :look => if round is some(follower) {
-      array.changes_for(follower, costs)
-    } else {
-      array.changes(costs)
-    }
+    :look => look(array, round, costs)
     :take_changes => take_round(edit array, round, costs)
     :sync => sync(edit array, round, edit mirror, costs)
   }
@@ -222,15 +205,43 @@ pub fn sync_after_any_rounds(
   mirror
 }
 
-// A mirror that's updated by hand is already right wherever no range reaches.
-pub fn reported_ranges(array: Array, mirror: List<Int>, costs: Costs) -> List<Range> {
-  claim if array.is_tracking_in(none, mirror) {
-    every index, value in array.values() {
-      result.any(range => range.start <= index < range.end) or mirror.get(index) == value
+// Any mirror that matches the array, even one that came from another, is kept right for a round.
+// After any edits, it's only wrong inside the ranges of a look, which this returns. A sync then
+// makes it match, and leaves nothing to report.
+pub fn look_then_sync(
+  edit array: Array,
+  round: Follower?,
+  edit mirror: Mirror<Int>,
+  edits: [Edit],
+  costs: Costs,
+) -> List<Range> fails FollowerError {
+  spec was_ready = (old mirror).values() == (old array).values()
+    or (old array).is_tracking_in(round, (old mirror).values())
+  claim succeeds == (old array).rounds.has(round)
+  claim if succeeds and was_ready {
+    mirror.values() == array.values() and every index, value in array.values() {
+      result.any(range => range.start <= index < range.end)
+        or (old mirror).values().get(index) == value
     }
   }
 
-  array.changes(costs).ranges
+  claim if look(array, round, costs) returns left { left.ranges.is_empty() }
+  claim terminates
+
+  for one_edit in edits {
+    invariant array.keeps_rounds(old array)
+
+    // The mirror is only ever wrong at indexes that count as changed.
+    invariant if was_ready and array.rounds.has(round) {
+      array.is_tracking_in(round, mirror.values())
+    }
+
+    apply(edit array, one_edit)
+  }
+
+  report = look(array, round, costs)
+  sync(edit array, round, edit mirror, costs)
+  report.ranges
 }
 
 pub type UploadStep =

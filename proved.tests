@@ -35,7 +35,7 @@ test "a mirror catches up after any edits" (first: [Few; 5], steps: List<[Few; 3
   var edits = List<Edit>()
   for turn, [kind, key, category] in steps { edits.push(edit_of(kind, key, category, 10 + turn)) }
 
-  edit_then_sync(edit array, edit mirror, edits, costs)
+  _ = look_then_sync(edit array, none, edit mirror, edits, costs)
   expect mirror.values() == array.values()
 }
 
@@ -49,7 +49,7 @@ test "a mirror catches up after renames" (first: [Few; 9], steps: List<[Few; 5]>
     edits.extend([edit_of(kind, key, category, 10 + turn), :rename(from, to)])
   }
 
-  edit_then_sync(edit array, edit mirror, edits, costs)
+  _ = look_then_sync(edit array, none, edit mirror, edits, costs)
   expect mirror.values() == array.values()
 }
 
@@ -60,9 +60,10 @@ test "a mirror is right outside the ranges" (first: [Few; 6], key: Few, to: Few,
 
   array.insert(9, to, 9)
   array.remove(key)
-  ranges = reported_ranges(array, mirror.values(), costs)
+  before = copy mirror.values()
+  ranges = look_then_sync(edit array, none, edit mirror, [], costs)
   for index, value in array.values() {
-    expect mirror.values()[index] == value or ranges.any(range => range.start <= index < range.end)
+    expect before[index] == value or ranges.any(range => range.start <= index < range.end)
   }
 }
 
