@@ -35,7 +35,7 @@ pub type SectionedArray<K: Key + Owned, C: Key + Ordered + Copy + Owned, V: Owne
   claim every section in 0..@sections.categories.size { not @sections.is_empty(section) }
   claim @sections.has_valid_sweeps()
   // No change is forgotten, except by a call that returns it in a report. What's written through a
-  // lent value comes after the call, so proved.stet covers the two calls that lend.
+  // lent value comes after the call, so laws/edits.stet covers the two calls that lend.
   claim every pub method except [
     take_changes,
     take_changes_for,
