@@ -267,10 +267,16 @@ fn Pair.expect_same(self, costs: Costs) {
   }
 }
 
-fn Pair.take_changes(edit self, costs: Costs) {
-  report = @array.take_changes(costs)
-  expect report == @plain.take_changes(costs)
-  @reports.push((own, report))
+// In each call on a round the array goes first, so one that fails leaves the plain version alone.
+fn Pair.take_changes(edit self, costs: Costs, round: Int = own) {
+  report = if round == own {
+    @array.take_changes(costs)
+  } else {
+    @array.take_changes_for(@followers[round], costs)
+  }
+
+  expect report == @plain.take_changes(costs, round)
+  @reports.push((round, report))
 }
 
 // Gives back one of the reports so far, which stays on the list to be given back again. If it's
@@ -299,12 +305,17 @@ fn Pair.give_to_array(edit self, report: Changes, round: Int) {
   }
 }
 
-fn Pair.sync(edit self, costs: Costs, mirror: Which = 0) {
+fn Pair.sync(edit self, costs: Costs, mirror: Which = 0, round: Int = own) {
   @expect_same(costs)
-  report = @array.sync(edit @mirrors[mirror], costs)
-  expect report == @plain.sync(mirror, costs)
+  report = if round == own {
+    @array.sync(edit @mirrors[mirror], costs)
+  } else {
+    @array.sync_for(@followers[round], edit @mirrors[mirror], costs)
+  }
+
+  expect report == @plain.sync(mirror, costs, round)
   expect @mirrors[mirror].values() == @array.values()
-  @reports.push((own, report))
+  @reports.push((round, report))
 }
 
 fn Pair.add_follower(edit self) {
@@ -324,28 +335,17 @@ fn Pair.call(edit self, choice: Size, call: FollowerCall) {
   }
 }
 
-// The array goes first, so a call that fails leaves the plain version as it was.
 fn Pair.call_both(edit self, number: Size, call: FollowerCall) {
-  follower = @followers[number]
   match call {
-    :take_changes(costs) => {
-      report = @array.take_changes_for(follower, costs)
-      expect report == @plain.take_changes(costs, number)
-      @reports.push((number, report))
-    }
-    :sync(costs, mirror) => {
-      report = @array.sync_for(follower, edit @mirrors[mirror], costs)
-      expect report == @plain.sync(mirror, costs, number)
-      expect @mirrors[mirror].values() == @array.values()
-      @reports.push((number, report))
-    }
+    :take_changes(costs) => @take_changes(costs, number)
+    :sync(costs, mirror) => @sync(costs, mirror, number)
     :give_back(choice) => @give_back(choice, number)
     :reset => {
-      @array.reset_follower(follower)
+      @array.reset_follower(@followers[number])
       @plain.reset(number)
     }
     :drop => {
-      @array.drop_follower(follower)
+      @array.drop_follower(@followers[number])
       @plain.written.swap_remove(number)
     }
   }
