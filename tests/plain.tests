@@ -422,41 +422,6 @@ test "followers give the plain version's answers" (
   }
 }
 
-// Generated lists of steps are short, and seldom sync a mirror twice through one follower.
-test "a long run with followers gives the plain version's answers" {
-  key_count = each(4, 150)
-  var pair = Pair {}, rng = random.new(5)
-  pair.add_follower()
-  pair.sync(never_join)
-  for turn in 0..2000 {
-    (key, category) = (rng.below(key_count), rng.below(5))
-    costs = Costs { per_copy: rng.below(4), per_value: 1 }
-
-    // The older followers are left idle, and each mirror mostly keeps to one of the newer.
-    recent = max(pair.followers.size - 1 - rng.below(3), 0)
-    mirror = if rng.below(8) == 0 { rng.below(3) } else { recent % 3 }
-    match rng.below(100) {
-      0..=19 => pair.insert(key, category, turn)
-      20..=29 => pair.remove(key)
-      30..=39 => pair.recategorize(key, category)
-      40..=49 => pair.invert_value(key)
-      50..=51 => pair.invert_section(category)
-      52..=53 => pair.sort_section(category, 7)
-      54..=56 => pair.sync(costs, mirror)
-      57..=60 => pair.take_changes(costs)
-      61..=62 => pair.give_back(rng.below(turn + 1))
-      63..=84 => pair.call(recent, :sync(costs, mirror))
-      85..=91 => pair.call(recent, :take_changes(costs))
-      92..=95 => pair.call(recent, :give_back(rng.below(turn + 1)))
-      96..=97 => pair.call(recent, :reset)
-      98 => pair.call(rng.below(pair.followers.size), :drop)
-      else => pair.add_follower()
-    }
-
-    pair.expect_same(never_join)
-  }
-}
-
 test "every rename among four small sections gives the plain version's answers" {
   var start = Pair {}
   for section in 0..4 {
@@ -476,56 +441,88 @@ test "every rename among four small sections gives the plain version's answers" 
   }
 }
 
-// Renames join sections, so it takes many other edits to keep several of them, of uneven sizes.
-test "a long run with renames gives the plain version's answers" {
-  (key_count, category_count) = each((12, 6), (200, 30))
-  var pair = Pair {}, rng = random.new(11)
-  for _ in 0..2 { pair.add_follower() }
-  for turn in 0..1500 {
+// How many turns in a hundred each long run gives to each kind of step.
+table Kind         | with_followers: Int | with_renames: Int | with_restores: Int {
+  insert           | 20                  | 25                | 36
+  remove           | 10                  | 5                 | 10
+  recategorize     | 10                  | 25                | 6
+  rename_category  | 0                   | 15                | 0
+  invert_value     | 10                  | 0                 | 0
+  invert_section   | 2                   | 0                 | 0
+  sort_section     | 2                   | 5                 | 0
+  save             | 0                   | 0                 | 6
+  restore          | 0                   | 0                 | 6
+  sync             | 3                   | 10                | 8
+  take_changes     | 4                   | 0                 | 4
+  give_back        | 2                   | 0                 | 0
+  sync_for         | 22                  | 10                | 10
+  take_changes_for | 7                   | 5                 | 6
+  give_back_for    | 4                   | 0                 | 4
+  reset_follower   | 2                   | 0                 | 0
+  drop_recent      | 0                   | 0                 | 2
+  drop_any         | 1                   | 0                 | 0
+  add_follower     | 1                   | 0                 | 2
+}
+
+// Takes far more steps than a generated list has. Only the newest `in_use` followers are called,
+// and the older ones are left idle.
+fn long_run(odds: fn(Kind) -> Int, key_count: Int, category_count: Int, in_use: Int, seed: Int) {
+  weights = Kind.all.map(kind => F64(odds(kind)))
+  var pair = Pair {}, rng = random.new(seed)
+  for _ in 0..in_use { pair.add_follower() }
+  pair.sync(never_join)
+  for turn in 0..2000 {
     (key, category) = (rng.below(key_count), rng.below(category_count))
-    costs = Costs { per_copy: rng.below(3), per_value: 1 }
-    match rng.below(20) {
-      0..=4 => pair.insert(key, category, turn)
-      5 => pair.remove(key)
-      6..=10 => pair.recategorize(key, category)
-      11..=13 => pair.rename_category(category, rng.below(category_count))
-      14 => pair.sort_section(category, 7)
-      15..=16 => pair.sync(costs)
-      17..=18 => pair.call(0, :sync(costs, 1))
-      else => pair.call(1, :take_changes(costs))
+    costs = Costs { per_copy: rng.below(4), per_value: 1 }
+    recent = pair.followers.size - 1 - rng.below(in_use)
+
+    // Each round mostly keeps to one mirror, or its syncs would seldom get just the changes.
+    (own_mirror, recent_mirror) = if rng.below(8) == 0 {
+      (rng.below(3), rng.below(3))
+    } else {
+      (0, 2 - recent % in_use)
+    }
+
+    match Kind.all[rng.weighted(weights) else panic("every run has some odds")] {
+      :insert => pair.insert(key, category, turn)
+      :remove => pair.remove(key)
+      :recategorize => pair.recategorize(key, category)
+      :rename_category => pair.rename_category(category, rng.below(category_count))
+      :invert_value => pair.invert_value(key)
+      :invert_section => pair.invert_section(category)
+      :sort_section => pair.sort_section(category, 7)
+      :save => pair.save()
+      :restore => pair.restore(rng.below(turn + 1))
+      :sync => pair.sync(costs, own_mirror)
+      :take_changes => pair.take_changes(costs)
+      :give_back => pair.give_back(rng.below(turn + 1))
+      :sync_for => pair.call(recent, :sync(costs, recent_mirror))
+      :take_changes_for => pair.call(recent, :take_changes(costs))
+      :give_back_for => pair.call(recent, :give_back(rng.below(turn + 1)))
+      :reset_follower => pair.call(recent, :reset)
+      :drop_recent => pair.call(recent, :drop)
+      :drop_any => pair.call(rng.below(pair.followers.size), :drop)
+      :add_follower => pair.add_follower()
     }
 
     pair.expect_same(never_join)
   }
 }
 
+// Generated lists of steps seldom sync a mirror twice through one follower.
+test "a long run with followers gives the plain version's answers" {
+  long_run(kind => kind.with_followers, each(4, 150), category_count: 5, in_use: 3, seed: 5)
+}
+
+// Renames join sections, so it takes many other edits to keep several of them, of uneven sizes.
+test "a long run with renames gives the plain version's answers" {
+  (key_count, category_count) = each((12, 6), (200, 30))
+  long_run(kind => kind.with_renames, key_count, category_count, in_use: 2, seed: 11)
+}
+
 // The saves differ in size, in their followers and in the changes that were waiting.
 test "a long run with restores gives the plain version's answers" {
-  key_count = each(6, 150)
-  var pair = Pair {}, rng = random.new(13)
-  pair.add_follower()
-  pair.sync(never_join)
-  for turn in 0..1500 {
-    (key, category) = (rng.below(key_count), rng.below(5))
-    costs = Costs { per_copy: rng.below(3), per_value: 1 }
-    recent = max(pair.followers.size - 1 - rng.below(2), 0)
-    match rng.below(50) {
-      0..=17 => pair.insert(key, category, turn)
-      18..=22 => pair.remove(key)
-      23..=25 => pair.recategorize(key, category)
-      26..=28 => pair.save()
-      29..=31 => pair.restore(rng.below(turn + 1))
-      32..=35 => pair.sync(costs)
-      36..=37 => pair.take_changes(costs)
-      38..=42 => pair.call(recent, :sync(costs, 1 + recent % 2))
-      43..=45 => pair.call(recent, :take_changes(costs))
-      46..=47 => pair.call(recent, :give_back(rng.below(turn + 1)))
-      48 => pair.call(recent, :drop)
-      else => pair.add_follower()
-    }
-
-    pair.expect_same(never_join)
-  }
+  long_run(kind => kind.with_restores, each(6, 150), category_count: 5, in_use: 2, seed: 13)
 }
 
 // Squaring makes the sections' sizes uneven.
