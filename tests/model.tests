@@ -1,10 +1,11 @@
-// Runs edits on an array and on a plain Map, and checks the rules of NOTES.md after each. It sees
-// only what a user of the package would.
+// Runs edits on an array and on a plain Map, and checks rules after each: the sections are packed,
+// keys find their values, few entries move, and the own round's reports keep a mirror and a buffer
+// right. Unlike plain.tests, it doesn't know where an edit puts each entry. That file is the one
+// that covers followers and restores.
 import random
 import sectioned { Costs, Mirror, SectionedArray }
 
-type Array = SectionedArray<Int, Int, Int>
-data Entry { category: Int, value: Int }
+data Entry<C> { category: C, value: Int }
 
 // There are few of these, so that generated steps often name the same one.
 type Id = Int where 0 <= it < 12
@@ -21,23 +22,10 @@ type Step<K, C> =
   | sync(Costs)
   | fail_to_upload(Costs, Id)
 
-fn widened(step: Step<Id, Category>) -> Step<Int, Int> {
-  match step {
-    :insert(key, category, value) => :insert(key, category, value)
-    :remove(key) => :remove(key)
-    :recategorize(key, category) => :recategorize(key, category)
-    :rename_category(from, to) => :rename_category(from, to)
-    :overwrite(key, value) => :overwrite(key, value)
-    :invert_section(category) => :invert_section(category)
-    :sort_section(category) => :sort_section(category)
-    :sync(costs) => :sync(costs)
-    :fail_to_upload(costs, count) => :fail_to_upload(costs, count)
-  }
-}
-
-type World {
-  array: Array = Array.new(),
-  model: Map<Int, Entry> = Map(),
+// The keys and categories are Ids and Categories in generated steps, and Ints in the long run.
+type World<K: Key + Plain, C: Key + Ordered + Plain> {
+  array: SectionedArray<K, C, Int> = SectionedArray.new(),
+  model: Map<K, Entry<C>> = Map(),
   mirror: Mirror<Int> = Mirror.new(),
   by_hand: List<Int> = [],
 
@@ -48,7 +36,7 @@ type World {
   written: Set<Int> = Set(),
 }
 
-fn World.apply(edit self, step: Step<Int, Int>) {
+fn World.apply(edit self, step: Step<K, C>) {
   before = copy @array
   match step {
     :insert(key, category, value) => {
@@ -59,11 +47,11 @@ fn World.apply(edit self, step: Step<Int, Int>) {
         @model[key] = Entry { category, value }
       }
 
-      expect_few_moves(before, @array, key)
+      @expect_few_moves(before, key)
     }
     :remove(key) => {
       expect @array.remove(key) == @model.swap_remove(key)?.value
-      expect_few_moves(before, @array, key)
+      @expect_few_moves(before, key)
     }
     :recategorize(key, category) => {
       if @model.has(key) {
@@ -73,7 +61,7 @@ fn World.apply(edit self, step: Step<Int, Int>) {
         expect @array.recategorize(key, category) fails :missing
       }
 
-      expect_few_moves(before, @array, key)
+      @expect_few_moves(before, key)
     }
     :rename_category(from, to) => {
       @array.rename_category(from, to)
@@ -101,7 +89,7 @@ fn World.apply(edit self, step: Step<Int, Int>) {
     :fail_to_upload(costs, count) => {
       // It stops after `count` ranges, and the report is given back.
       changes = @array.take_changes(costs)
-      upload(@array, changes.size, changes.ranges.first_items(count), edit @by_hand)
+      @upload(changes.size, changes.ranges.first_items(count))
       if not changes.ranges.is_empty() { @is_behind = true }
       @array.give_back(changes)
       for range in changes.ranges {
@@ -119,18 +107,18 @@ fn World.apply(edit self, step: Step<Int, Int>) {
   @expect_keys_find_values()
 }
 
-fn upload(array: Array, size: Size, ranges: [sectioned.Range], edit mirror: List<Int>) {
-  mirror.truncate(size)
-  mirror.grow_to(size, 0)
+fn World.upload(edit self, size: Size, ranges: [sectioned.Range]) {
+  @by_hand.truncate(size)
+  @by_hand.grow_to(size, 0)
   for range in ranges {
-    mirror[range.start..range.end].copy_from(array.values()[range.start..range.end])
+    @by_hand[range.start..range.end].copy_from(@array.values()[range.start..range.end])
   }
 }
 
 fn World.sync(edit self, costs: Costs) {
   changes = @array.changes(costs)
   copied = @array.sync(edit @mirror, costs)
-  upload(@array, changes.size, changes.ranges, edit @by_hand)
+  @upload(changes.size, changes.ranges)
   expect @mirror.values() == @array.values() and @by_hand == @array.values()
   expect @is_behind or copied == changes
   @is_behind = false
@@ -179,13 +167,13 @@ fn World.expect_keys_find_values(self) {
   }
 }
 
-fn expect_few_moves(before: Array, after: Array, edited: Int) {
+fn World.expect_few_moves(self, before: SectionedArray<K, C, Int>, edited: K) {
   for category in before.categories() {
     range = before.range_of(category)
     var moved = 0
     for index in range.start..range.end {
       key = before.key_at(index)
-      if key == edited or after.index_of(key) == index { continue }
+      if key == edited or @array.index_of(key) == index { continue }
       expect index == range.start or index == range.end - 1
       moved += 1
     }
@@ -195,8 +183,8 @@ fn expect_few_moves(before: Array, after: Array, edited: Int) {
 }
 
 test "any edits keep the rules" (steps: List<Step<Id, Category>>, costs: Costs) {
-  var world = World {}
-  for step in steps { world.apply(widened(step)) }
+  var world = World<Id, Category> {}
+  for step in steps { world.apply(step) }
   world.sync(costs)
 }
 
@@ -205,7 +193,7 @@ test "any renames of a full array keep the rules" (
   renames: List<(Category, Category)>,
   costs: Costs,
 ) {
-  var world = World {}
+  var world = World<Id, Category> {}
   for key, category in first { world.apply(:insert(key, category, key)) }
   for (from, to) in renames {
     world.sync(costs)
@@ -218,7 +206,7 @@ test "any renames of a full array keep the rules" (
 // Generated lists of steps are short, so this one fills an array and then drains it.
 test "a long run of edits keeps the rules" {
   categories = each(1, 5, 40)
-  var world = World {}, rng = random.new(7)
+  var world = World<Int, Int> {}, rng = random.new(7)
   for turn in 0..1500 {
     key = rng.below(250)
     category = rng.below(categories)
