@@ -1,14 +1,15 @@
-type Words = SectionedArray<Text, Char, Text>
+// The tests are in tests/, by topic, where they see only what a user would. These two helpers let
+// tests/mirrors.tests set up what no user could.
+import ./tests/helpers { Words, array_of, ends, layout, never_join }
 
-// Each word is its own key and value, and its first letter is its category.
-fn array_of(words: Str) -> Words {
-  var array = Words.new()
-  for word in words.words() { array.insert(word, Char(word[0]), word) }
-  array
+// Changes what a mirror holds, so that a test can see where a sync writes.
+pub fn overwrite_mirror(edit mirror: Mirror<Text>, take values: List<Text>) {
+  mirror.items = values
 }
 
-fn layout(array: Words) -> Text {
-  array.categories().map(category => array.section(category).join(" ")).join(" | ")
+// Leaves the array just two more versions to give out, and no followers.
+pub fn use_up_versions(edit array: SectionedArray<Text, Char, Text>) {
+  array.rounds = rounds.near_the_last_version()
 }
 
 test "an empty array has nothing to find" {
@@ -118,12 +119,6 @@ test "a section can be sorted by several things, which may be borrowed from the 
   expect layout(array) == "a2 a1 | b10 b11 b1 b2" and array.get("b2") == "b2"
 }
 
-const never_join = Costs { per_copy: 0, per_value: 1 }
-
-fn ends(changes: Changes) -> Text {
-  changes.ranges.map(range => "{range.start}..{range.end}").join(" ")
-}
-
 test "an insert reports the edges that it moved, joined as the costs say" {
   var array = array_of("a1 b1 b2 c1 c2 c3 c4 c5")
   expect ends(array.take_changes(never_join)) == "0..8"
@@ -159,16 +154,6 @@ test "what changed at a section's edges is still reported once the section has g
   expect layout(array) == "a3 a2 | c2 c3 c1" and ends(array.changes(never_join)) == "0..1 2..4"
 }
 
-test "a mirror follows an array that shrinks and grows in one round" {
-  var array = array_of("a1 a2 a3"), mirror = Mirror<Text>.new()
-  array.sync(edit mirror, never_join)
-  array.remove("a3")
-  for word in ["b1", "b2", "b3"] { array.insert(word, 'b', word) }
-  array.remove("b3")
-  expect ends(array.sync(edit mirror, never_join)) == "2..4"
-  expect mirror.values().join(" ") == "a1 a2 b1 b2"
-}
-
 test "values that are edited in place are reported" {
   var array = array_of("a1 a2 b1 b2 c1")
   _ = array.take_changes(never_join)
@@ -177,36 +162,6 @@ test "values that are edited in place are reported" {
   expect array.edit_value("z1") is none and array.edit_section('z').is_empty()
   expect layout(array) == "new a2 | b1! b2! | c1"
   expect ends(array.changes(never_join)) == "0..1 2..4"
-}
-
-test "sync fills a new mirror, even after earlier rounds" {
-  var array = array_of("a1 a2"), mirror = Mirror<Text>.new()
-  _ = array.take_changes(never_join)
-  if each(true, false) { array.insert("b1", 'b', "b1") }
-  array.sync(edit mirror, never_join)
-  expect mirror.values() == array.values()
-}
-
-test "sync leaves a mirror alone outside the ranges" {
-  var array = array_of("a1 a2 a3"), mirror = Mirror<Text>.new()
-  array.sync(edit mirror, never_join)
-  mirror.items = ["x", "y", "z"]
-  array.remove("a1")
-  array.sync(edit mirror, never_join)
-  expect mirror.values().join(" ") == "a3 y"
-}
-
-test "mirrors still match once the versions have run out" {
-  var array = array_of("a1"), first = Mirror<Text>.new(), second = Mirror<Text>.new()
-  array.rounds = rounds.near_the_last_version()
-  for word in ["a2", "a3", "a4", "a5"] {
-    array.sync(edit first, never_join)
-    expect first.values() == array.values()
-    for edit value in array.edit_section('a') { value.add("!") }
-    array.sync(edit second, never_join)
-    expect second.values() == array.values()
-    array.insert(word, 'a', word)
-  }
 }
 
 test "values that can't be copied can have followers" {
@@ -226,19 +181,6 @@ test "a dropped follower's handle finds none of those that are added later" {
     for handle in dropped { expect array.drop_follower(handle) fails :dropped }
     array.drop_follower(follower)
     dropped.push(follower)
-  }
-}
-
-test "mirrors still match through followers once the versions have run out" {
-  var array = array_of("a1"), mirror = Mirror<Text>.new()
-  array.rounds = rounds.near_the_last_version()
-  for follower in List.filled_by(4, _ => array.add_follower()) {
-    for _ in 0..2 {
-      for edit value in array.edit_section('a') { value.add("!") }
-      _ = array.take_changes_for(follower, never_join)
-      array.sync_for(follower, edit mirror, never_join)
-      expect mirror.values() == array.values()
-    }
   }
 }
 

@@ -1,27 +1,8 @@
 // The owner's worked examples. They begin from the same five entries, or from six for a rename.
-import sectioned { Changes, Costs, Follower, Mirror, Range, SectionedArray }
-
-type Array = SectionedArray<Char, Int, Int>
-
-const never_join = Costs { per_copy: 0, per_value: 1 }
-
-// The values are [30, 10, 20, 50, 40], and a round has just ended.
-fn start() -> Array {
-  var array = Array.new()
-  for (key, value) in [('a', 30), ('b', 10), ('c', 20)] { array.insert(key, 1, value) }
-  for (key, value) in [('d', 50), ('e', 40)] { array.insert(key, 2, value) }
-  _ = array.take_changes(never_join)
-  array
-}
-
-fn set(edit array: Array, key: Char, new_value: Int) {
-  edit value = array.edit_value(key) else panic("the examples only set keys that are there")
-  value = new_value
-}
-
-fn expect_report(changes: Changes, ranges: Str, size: Int = 5) {
-  expect changes.ranges.map(range => "{range.start}..{range.end}").join(" ") == ranges
-  expect changes.size == size
+import sectioned { Changes, Costs, Mirror, Range }
+import ./helpers {
+  Array, expect_report, expect_take, keys, never_join, set, start, start_to_rename,
+  start_with_followers,
 }
 
 test "an edit that's made during an upload is in the next report" {
@@ -66,55 +47,6 @@ test "giving back costs nothing for indexes that are far past the end" {
   expect_report(array.take_changes(never_join), "3..5")
 }
 
-test "a mirror that missed a round is copied whole" {
-  var array = start(), first = Mirror<Int>.new(), second = Mirror<Int>.new()
-  expect_report(array.sync(edit first, never_join), "0..5")
-  expect_report(array.sync(edit second, never_join), "0..5")
-  set(edit array, 'a', 31)
-  expect_report(array.sync(edit first, never_join), "0..1")
-  set(edit array, 'e', 41)
-  expect_report(array.sync(edit second, never_join), "0..5")
-  expect second.values() == [31, 10, 20, 50, 41]
-  set(edit array, 'b', 11)
-  expect_report(array.sync(edit second, never_join), "1..2")
-  expect_report(array.sync(edit first, never_join), "0..5")
-  expect first.values() == [31, 11, 20, 50, 41]
-}
-
-test "taking the changes leaves a mirror behind only if there were some" {
-  var array = start(), mirror = Mirror<Int>.new()
-  array.sync(edit mirror, never_join)
-  expect_report(array.take_changes(never_join), "")
-  set(edit array, 'b', 11)
-  expect_report(array.sync(edit mirror, never_join), "1..2")
-
-  set(edit array, 'a', 31)
-  _ = array.take_changes(never_join)
-  expect_report(array.sync(edit mirror, never_join), "0..5")
-  expect mirror.values() == [31, 11, 20, 50, 40]
-
-  set(edit array, 'a', 32)
-  _ = array.take_changes(never_join)
-  for key in "abcde".chars { array.remove(key) }
-  expect_report(array.sync(edit mirror, never_join), "", size: 0)
-  expect mirror.values().is_empty()
-}
-
-test "a round that only shrank the array leaves no mirror behind" {
-  var array = start(), mirror = Mirror<Int>.new()
-  array.sync(edit mirror, never_join)
-  set(edit array, 'e', 41)
-  array.remove('e')
-  expect_report(array.take_changes(never_join), "", size: 4)
-  array.insert('f', 2, 60)
-  expect_report(array.sync(edit mirror, never_join), "4..5")
-  expect mirror.values() == [30, 10, 20, 50, 60]
-}
-
-fn keys(array: Array) -> Text {
-  List.filled_by(array.size(), index => "{array.key_at(index)}").join("")
-}
-
 test "sorting a section moves each key with its value" {
   var array = start()
   array.sort_section(1, value => value)
@@ -141,18 +73,6 @@ test "ties keep their order, and an index with another entry is reported even if
   array.sort_section(1, value => value)
   expect array.values() == [20, 30, 30, 50, 40] and keys(array) == "cabde"
   expect_report(array.take_changes(never_join), "0..3")
-}
-
-// The same start, with two followers whose rounds have just ended too.
-fn start_with_followers() -> (Array, Follower, Follower) {
-  var array = start()
-  (p, q) = (array.add_follower(), array.add_follower())
-  for follower in [p, q] { expect_take(edit array, follower, "0..5") }
-  (array, p, q)
-}
-
-fn expect_take(edit array: Array, follower: Follower, ranges: Str, size: Int = 5) {
-  expect_report(array.take_changes_for(follower, never_join), ranges, size)
 }
 
 test "each follower gets the changes since its own last take" {
@@ -251,52 +171,6 @@ test "every use of a dropped follower fails, and changes nothing" {
   expect mirror.values() == [31, 10, 20, 50, 40]
 }
 
-test "a follower's mirror is left behind only by that follower's rounds" {
-  var (array, p, q) = start_with_followers()
-  var m = Mirror<Int>.new(), n = Mirror<Int>.new()
-  expect_report(array.sync_for(p, edit m, never_join), "0..5")
-  expect_report(array.sync_for(q, edit n, never_join), "0..5")
-  set(edit array, 'a', 31)
-  expect_report(array.sync_for(p, edit m, never_join), "0..1")
-  set(edit array, 'e', 41)
-  _ = array.take_changes(never_join)
-  expect_report(array.sync_for(q, edit n, never_join), "0..1 4..5")
-  expect_report(array.sync_for(p, edit m, never_join), "4..5")
-  set(edit array, 'b', 11)
-  _ = array.take_changes_for(p, never_join)
-  expect_report(array.sync_for(p, edit m, never_join), "0..5")
-  expect_report(array.sync_for(q, edit n, never_join), "1..2")
-  for mirror in [m, n] { expect mirror.values() == [31, 11, 20, 50, 41] }
-}
-
-test "a mirror that goes from one round to another is copied whole" {
-  var (array, p, q) = start_with_followers()
-  var mirror = Mirror<Int>.new()
-  expect_report(array.sync(edit mirror, never_join), "0..5")
-  set(edit array, 'a', 31)
-  expect_take(edit array, p, "0..1")
-  expect_report(array.sync(edit mirror, never_join), "0..1")
-  set(edit array, 'b', 11)
-  expect_report(array.sync_for(q, edit mirror, never_join), "0..5")
-  expect_report(array.sync_for(p, edit mirror, never_join), "0..5")
-  expect_report(array.sync(edit mirror, never_join), "0..5")
-  expect mirror.values() == [31, 11, 20, 50, 40]
-  expect_report(array.sync(edit mirror, never_join), "")
-}
-
-// The values are [30, 10, 20, 50, 40, 60], in categories 10, 20 and 30. The array's own round has
-// just ended, and so has a follower's.
-fn start_to_rename() -> (Array, Follower) {
-  var array = Array.new()
-  for (key, value) in [('a', 30), ('b', 10), ('c', 20)] { array.insert(key, 10, value) }
-  for (key, value) in [('d', 50), ('e', 40)] { array.insert(key, 20, value) }
-  array.insert('f', 30, 60)
-  _ = array.take_changes(never_join)
-  p = array.add_follower()
-  expect_take(edit array, p, "0..6", size: 6)
-  (array, p)
-}
-
 test "a rename that keeps the sections' order leaves nothing to upload" {
   var (array, p) = start_to_rename()
   array.rename_category(20, 25)
@@ -364,37 +238,6 @@ test "changes that were waiting before a rename still wait, in every round" {
   expect_report(array.take_changes(never_join), "3..4 5..7", size: 7)
 }
 
-test "a rename puts no mirror behind" {
-  var (array, p) = start_to_rename()
-  var mirror = Mirror<Int>.new()
-  expect_report(array.sync_for(p, edit mirror, never_join), "0..6", size: 6)
-  array.rename_category(20, 25)
-  expect_take(edit array, p, "", size: 6)
-  expect_report(array.sync_for(p, edit mirror, never_join), "", size: 6)
-  set(edit array, 'd', 51)
-  array.rename_category(25, 22)
-  expect_report(array.sync_for(p, edit mirror, never_join), "3..4", size: 6)
-  expect mirror.values() == [30, 10, 20, 51, 40, 60]
-}
-
-test "a mirror matches after an undo and a redo" {
-  var array = Array.new(), mirror = Mirror<Int>.new()
-  for (key, value) in [('a', 0), ('b', 10), ('c', 20)] { array.insert(key, 1, value) }
-  array.sync(edit mirror, never_join)
-  first = copy array
-  set(edit array, 'a', 99)
-  array.sync(edit mirror, never_join)
-  second = copy array
-
-  array.restore(first)
-  set(edit array, 'c', 21)
-  array.sync(edit mirror, never_join)
-  expect mirror.values() == [0, 10, 21]
-  array.restore(second)
-  array.sync(edit mirror, never_join)
-  expect mirror.values() == [99, 10, 20]
-}
-
 test "a buffer of your own is told of an undo" {
   var array = start()
   saved = copy array
@@ -418,26 +261,6 @@ test "a restore brings back the entries, and counts them all as changed in every
   expect_report(array.take_changes(never_join), "0..5")
   for follower in [p, q] { expect_take(edit array, follower, "0..5") }
   expect_take(edit array, p, "")
-}
-
-test "a mirror is copied whole after each restore, and then gets just the edits again" {
-  var (array, _, _) = start_with_followers()
-  var mirror = Mirror<Int>.new()
-  expect_report(array.sync(edit mirror, never_join), "0..5")
-  first = copy array
-  set(edit array, 'a', 99)
-  expect_report(array.sync(edit mirror, never_join), "0..1")
-  second = copy array
-
-  array.restore(first)
-  set(edit array, 'c', 21)
-  expect_report(array.sync(edit mirror, never_join), "0..5")
-  expect mirror.values() == [30, 10, 21, 50, 40]
-  array.restore(second)
-  expect_report(array.sync(edit mirror, never_join), "0..5")
-  expect mirror.values() == [99, 10, 20, 50, 40]
-  set(edit array, 'e', 41)
-  expect_report(array.sync(edit mirror, never_join), "4..5")
 }
 
 test "a restore adds, drops and revives no follower" {
