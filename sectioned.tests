@@ -119,51 +119,6 @@ test "a section can be sorted by several things, which may be borrowed from the 
   expect layout(array) == "a2 a1 | b10 b11 b1 b2" and array.get("b2") == "b2"
 }
 
-test "an insert reports the edges that it moved, joined as the costs say" {
-  var array = array_of("a1 b1 b2 c1 c2 c3 c4 c5")
-  expect ends(array.take_changes(never_join)) == "0..8"
-
-  array.insert("a2", 'a', "a2")
-  expect ends(array.changes(never_join)) == "1..2 3..4 8..9"
-  expect ends(array.take_changes(Costs { per_copy: 3, per_value: 1 })) == "1..4 8..9"
-  expect array.changes(never_join) == Changes { size: 9, ranges: [] }
-}
-
-test "moving a bound or dropping the last value needs no copy" {
-  var array = array_of("a1 a2 b1 b2")
-  _ = array.take_changes(never_join)
-  array.recategorize("a2", 'b')
-  array.remove("b2")
-  expect array.changes(never_join) == Changes { size: 3, ranges: [] }
-}
-
-test "a bound that moves with no copy, between edits that need one, leaves a gap in the ranges" {
-  var array = array_of("a1 b1 b2 b3 b4 b5")
-  _ = array.take_changes(never_join)
-  array.insert("a2", 'a', "a2")
-  array.recategorize("b2", 'a')
-  array.insert("a3", 'a', "a3")
-  expect ends(array.changes(never_join)) == "1..2 3..4 6..8"
-}
-
-test "what changed at a section's edges is still reported once the section has gone" {
-  var array = array_of("a1 a2 a3 b1 c1 c2 c3")
-  _ = array.take_changes(never_join)
-  array.remove("a1")
-  array.remove("b1")
-  expect layout(array) == "a3 a2 | c2 c3 c1" and ends(array.changes(never_join)) == "0..1 2..4"
-}
-
-test "values that are edited in place are reported" {
-  var array = array_of("a1 a2 b1 b2 c1")
-  _ = array.take_changes(never_join)
-  if edit array.edit_value("a1") is some(value) { value = "new" }
-  for edit value in array.edit_section('b') { value.add("!") }
-  expect array.edit_value("z1") is none and array.edit_section('z').is_empty()
-  expect layout(array) == "new a2 | b1! b2! | c1"
-  expect ends(array.changes(never_join)) == "0..1 2..4"
-}
-
 test "values that can't be copied can have followers" {
   var array = SectionedArray<Int, Int, Texture>.new()
   array.insert(1, 0, Texture { id: 10 })

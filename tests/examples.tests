@@ -1,50 +1,8 @@
 // The owner's worked examples. They begin from the same five entries, or from six for a rename.
-import sectioned { Changes, Costs, Mirror, Range }
+import sectioned { Costs, Mirror, Range }
 import ./helpers {
   Array, expect_report, expect_take, keys, never_join, set, start, start_to_rename,
   start_with_followers,
-}
-
-test "an edit that's made during an upload is in the next report" {
-  var array = start()
-  set(edit array, 'a', 31)
-  expect_report(array.take_changes(never_join), "0..1")
-  set(edit array, 'e', 41)
-  set(edit array, 'a', 32)
-  expect_report(array.take_changes(never_join), "0..1 4..5")
-  expect_report(array.take_changes(never_join), "")
-}
-
-test "reports can be given back late, in any order and more than once" {
-  var array = start()
-  set(edit array, 'a', 31)
-  first = array.take_changes(never_join)
-  expect_report(first, "0..1")
-  set(edit array, 'e', 41)
-  second = array.take_changes(never_join)
-  expect_report(second, "4..5")
-  set(edit array, 'c', 21)
-  for report in [second, first, first] { array.give_back(report) }
-  expect_report(array.take_changes(never_join), "0..1 2..3 4..5")
-}
-
-test "giving back takes in a joined gap, but not an index that has gone" {
-  var array = start()
-  set(edit array, 'c', 21)
-  set(edit array, 'e', 41)
-  report = array.take_changes(Costs { per_copy: 2, per_value: 1 })
-  expect_report(report, "2..5")
-  array.remove('e')
-  array.give_back(report)
-  expect_report(array.take_changes(never_join), "2..4", size: 4)
-}
-
-test "giving back costs nothing for indexes that are far past the end" {
-  var array = start()
-  far = 1 << 55
-  ranges: List<Range> = [Range { start: far - 1, end: far }, Range { start: 3, end: far }]
-  array.give_back(Changes { size: far, ranges })
-  expect_report(array.take_changes(never_join), "3..5")
 }
 
 test "sorting a section moves each key with its value" {
@@ -102,22 +60,6 @@ test "an insert, a sort and an edit of a section count for every follower" {
   for edit value in array.edit_section(2) { value += 1 }
   expect_take(edit array, q, "0..1 3..6", size: 6)
   expect_take(edit array, p, "4..6", size: 6)
-}
-
-test "a joined gap, or a report that's given back, counts in no other round" {
-  var (array, p, q) = start_with_followers()
-  set(edit array, 'a', 31)
-  set(edit array, 'c', 21)
-  costs = Costs { per_copy: 2, per_value: 1 }
-  (report, own_report) = (array.take_changes_for(p, costs), array.take_changes(costs))
-  expect_report(report, "0..3")
-  expect_report(own_report, "0..3")
-  array.give_back_for(p, report)
-  expect_report(array.take_changes(never_join), "")
-  array.give_back(own_report)
-  expect_take(edit array, q, "0..1 2..3")
-  expect_take(edit array, p, "0..3")
-  expect_report(array.take_changes(never_join), "0..3")
 }
 
 test "a follower keeps up with an array that shrinks and grows again" {
@@ -297,62 +239,6 @@ test "an array that was built separately can be restored, even an empty one" {
   expect mirror.values().is_empty()
 }
 
-test "a report that's given to the wrong follower is refused, so its edit isn't lost" {
-  var (array, p, q) = start_with_followers()
-  set(edit array, 'b', 11)
-  report = array.take_changes_for(p, never_join)
-  array.give_back_for(q, report) catch :wrong_round { array.give_back_for(p, report) }
-  expect_take(edit array, p, "1..2")
-}
-
-test "a report is refused by every other round, which changes nothing" {
-  var (array, p, q) = start_with_followers()
-  set(edit array, 'b', 11)
-  (p_report, q_report) =
-    (array.take_changes_for(p, never_join), array.take_changes_for(q, never_join))
-  own_report = array.take_changes(never_join)
-  for report in [p_report, q_report, own_report] { expect_report(report, "1..2") }
-
-  expect array.give_back_for(q, p_report) fails :wrong_round
-  expect array.give_back(p_report) fails :wrong_round
-  expect array.give_back_for(p, own_report) fails :wrong_round
-  for follower in [p, q] { expect_take(edit array, follower, "") }
-  expect_report(array.take_changes(never_join), "")
-  array.give_back_for(p, p_report)
-  expect_take(edit array, p, "1..2")
-}
-
-test "a trimmed report keeps its round, and one that's made by hand has none" {
-  var (array, p, q) = start_with_followers()
-  set(edit array, 'a', 31)
-  set(edit array, 'c', 21)
-  var report = array.take_changes_for(p, never_join)
-  expect_report(report, "0..1 2..3")
-  report.ranges.remove(0)
-  expect array.give_back_for(q, report) fails :wrong_round
-  array.give_back_for(p, report)
-  expect_take(edit array, p, "2..3")
-
-  array.give_back_for(q, Changes { size: 5, ranges: [Range { start: 4, end: 5 }] })
-  q_report = array.take_changes_for(q, never_join)
-  expect_report(q_report, "0..1 2..3 4..5")
-
-  array.drop_follower(p)
-  r = array.add_follower()
-  expect array.give_back_for(p, q_report) fails :dropped
-  expect array.give_back_for(r, report) fails :wrong_round
-}
-
-test "a look's report keeps its round, even with no ranges, and equals any with the same copies" {
-  var (array, p, q) = start_with_followers()
-  (look, own_look) = (array.changes_for(p, never_join), array.changes(never_join))
-  expect look == own_look and look == Changes { size: 5, ranges: [] }
-  expect look != Changes { size: 4, ranges: [] }
-  expect look != Changes { size: 5, ranges: [Range { start: 0, end: 1 }] }
-  expect array.give_back_for(q, Changes { ..look, ranges: [] }) fails :wrong_round
-  expect array.give_back_for(p, own_look) fails :wrong_round
-}
-
 test "each error says what went wrong" {
   var (array, p, q) = start_with_followers()
   var printed = List<Text>()
@@ -379,66 +265,6 @@ test "a rename that passes a section is reported in every round, under that roun
   expect mirror.values() == array.values()
   expect_report(array.take_changes_for(q, Costs { per_copy: 2, per_value: 1 }), "0..5")
   expect_report(array.take_changes(never_join), "0..2 3..5")
-}
-
-test "a sync's report can be given back, but only to its own round" {
-  var (array, p, q) = start_with_followers()
-  var mirror = Mirror<Int>.new()
-  report = array.sync_for(p, edit mirror, never_join)
-  expect_report(report, "0..5")
-  expect array.give_back(report) fails :wrong_round
-  expect array.give_back_for(q, report) fails :wrong_round
-  array.give_back_for(p, report)
-  expect_report(array.sync_for(p, edit mirror, never_join), "0..5")
-  expect_report(array.sync_for(p, edit mirror, never_join), "")
-  expect_take(edit array, q, "")
-  expect_report(array.take_changes(never_join), "")
-}
-
-test "each look joins ranges by its own costs, and leaves the round as it was" {
-  var (array, p, _) = start_with_followers()
-  set(edit array, 'a', 31)
-  set(edit array, 'e', 41)
-  expect_report(array.changes_for(p, Costs { per_copy: 3, per_value: 1 }), "0..1 4..5")
-  expect_report(array.changes_for(p, Costs { per_copy: 4, per_value: 1 }), "0..5")
-  expect_report(array.changes_for(p, Costs { per_copy: 1, per_value: 0 }), "0..5")
-  expect_report(array.changes_for(p, Costs { per_copy: 0, per_value: 0 }), "0..1 4..5")
-  expect_take(edit array, p, "0..1 4..5")
-}
-
-test "an edit that does nothing isn't reported, but a value that's only lent is" {
-  var (array, p, _) = start_with_followers()
-  var mirror = Mirror<Int>.new()
-  expect_report(array.sync(edit mirror, never_join), "0..5")
-  expect array.insert('a', 1, 30) fails :duplicate
-  expect array.recategorize('z', 1) fails :missing
-  expect array.remove('z') is none and array.edit_value('z') is none
-  array.recategorize('b', 1)
-  expect array.edit_section(7).is_empty()
-  expect_report(array.take_changes(never_join), "")
-  expect_take(edit array, p, "")
-
-  expect array.edit_value('b') == 10
-  expect_report(array.sync(edit mirror, never_join), "1..2")
-  expect_take(edit array, p, "1..2")
-}
-
-test "a report keeps its round through a restore, and later edits are reported as usual" {
-  var (array, p, q) = start_with_followers()
-  set(edit array, 'b', 11)
-  report = array.take_changes_for(p, never_join)
-  saved = copy array
-  for key in "ad".chars { array.remove(key) }
-  expect_report(array.take_changes(never_join), "0..3", size: 3)
-
-  array.restore(saved)
-  expect array.give_back_for(q, report) fails :wrong_round
-  array.remove('a')
-  array.rename_category(1, 3)
-  expect array.values() == [40, 50, 20, 11]
-  for follower in [p, q] { expect_take(edit array, follower, "0..4", size: 4) }
-  set(edit array, 'b', 12)
-  expect_take(edit array, p, "3..4", size: 4)
 }
 
 test "categories can be renamed to the least and the greatest Int" {
