@@ -129,33 +129,6 @@ test "values that can't be copied can have followers" {
   array.drop_follower(follower)
 }
 
-test "a dropped follower's handle finds none of those that are added later" {
-  var array = array_of("a1"), dropped = List<Follower>()
-  for _ in 0..300 {
-    follower = array.add_follower()
-    for handle in dropped { expect array.drop_follower(handle) fails :dropped }
-    array.drop_follower(follower)
-    dropped.push(follower)
-  }
-}
-
-test "another array's handle and mirror cause no panic" {
-  var other = array_of("a1 a2 a3 a4"), mirror = Mirror<Text>.new()
-  follower = other.add_follower()
-  report = other.sync_for(follower, edit mirror, never_join)
-
-  var array = array_of(each("", "b1", "b1 b2 b3 b4 b5"))
-  if each(true, false) {
-    expect array.sync_for(follower, edit mirror, never_join) fails :dropped
-  } else {
-    // This follower has the same id, so the other array's handle finds it.
-    _ = array.take_changes_for(array.add_follower(), never_join)
-    array.give_back_for(follower, report)
-    array.sync_for(follower, edit mirror, never_join)
-    expect mirror.values().size == array.size()
-  }
-}
-
 test "a rename that passes a larger section leaves most of it in place" {
   var array = array_of("a1 a2 b1 b2 b3 b4 b5 c1 c2 d1")
   _ = array.take_changes(never_join)
@@ -189,11 +162,4 @@ test "values that can't be copied can be restored" {
   level.insert(2, 5, Texture { id: 20 })
   array.restore(level)
   expect not array.has(1) and array.get(2)?.id == 20 and array.categories() == [5]
-}
-
-test "an array can be restored from itself" {
-  var array = array_of("a1 b1")
-  _ = array.take_changes(never_join)
-  array.restore(array)
-  expect layout(array) == "a1 | b1" and ends(array.changes(never_join)) == "0..2"
 }

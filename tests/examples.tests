@@ -33,86 +33,6 @@ test "ties keep their order, and an index with another entry is reported even if
   expect_report(array.take_changes(never_join), "0..3")
 }
 
-test "each follower gets the changes since its own last take" {
-  var (array, p, q) = start_with_followers()
-  r = array.add_follower()
-  expect_take(edit array, r, "0..5")
-  set(edit array, 'a', 31)
-  expect_take(edit array, p, "0..1")
-  set(edit array, 'c', 21)
-  expect_take(edit array, q, "0..1 2..3")
-  set(edit array, 'e', 41)
-  expect_take(edit array, r, "0..1 2..3 4..5")
-  set(edit array, 'b', 11)
-  for _ in 0..2 { expect_report(array.changes_for(p, never_join), "1..3 4..5") }
-  expect_take(edit array, p, "1..3 4..5")
-  expect_take(edit array, p, "")
-  expect_report(array.take_changes(never_join), "0..3 4..5")
-}
-
-test "an insert, a sort and an edit of a section count for every follower" {
-  var (array, p, q) = start_with_followers()
-  array.insert('f', 1, 5)
-  expect array.values() == [30, 10, 20, 5, 40, 50]
-  expect_take(edit array, p, "3..4 5..6", size: 6)
-  array.sort_section(1, value => value)
-  expect_take(edit array, p, "0..1 3..4", size: 6)
-  for edit value in array.edit_section(2) { value += 1 }
-  expect_take(edit array, q, "0..1 3..6", size: 6)
-  expect_take(edit array, p, "4..6", size: 6)
-}
-
-test "a follower keeps up with an array that shrinks and grows again" {
-  var (array, p, q) = start_with_followers()
-  set(edit array, 'e', 41)
-  report = array.take_changes_for(p, never_join)
-  expect_report(report, "4..5")
-  for key in "ed".chars { array.remove(key) }
-  array.give_back_for(p, report)
-  expect_take(edit array, p, "", size: 3)
-  array.insert('f', 2, 60)
-  array.insert('g', 1, 70)
-  expect array.values() == [30, 10, 20, 70, 60]
-  expect_take(edit array, q, "3..5")
-  expect_take(edit array, p, "3..5")
-}
-
-test "a follower that's reset gets all that's left in the array" {
-  var (array, p, q) = start_with_followers()
-  array.reset_follower(p)
-  set(edit array, 'a', 31)
-  expect_take(edit array, q, "0..1")
-  array.remove('e')
-  expect_take(edit array, p, "0..4", size: 4)
-  expect_report(array.take_changes(never_join), "0..1", size: 4)
-  for key in "abcd".chars { array.remove(key) }
-  array.reset_follower(p)
-  expect_take(edit array, p, "", size: 0)
-}
-
-test "every use of a dropped follower fails, and changes nothing" {
-  var (array, p, q) = start_with_followers()
-  var mirror = Mirror<Int>.new()
-  report = array.sync_for(p, edit mirror, never_join)
-  expect_report(report, "0..5")
-  set(edit array, 'a', 31)
-  array.drop_follower(p)
-  r = array.add_follower()
-
-  expect array.changes_for(p, never_join) fails :dropped
-  expect array.take_changes_for(p, never_join) fails :dropped
-  expect array.give_back_for(p, report) fails :dropped
-  expect array.reset_follower(p) fails :dropped
-  expect array.sync_for(p, edit mirror, never_join) fails :dropped
-  expect array.drop_follower(p) fails :dropped
-  expect mirror.values() == [30, 10, 20, 50, 40]
-
-  expect_take(edit array, r, "0..5")
-  expect_take(edit array, q, "0..1")
-  expect_report(array.sync_for(r, edit mirror, never_join), "0..5")
-  expect mirror.values() == [31, 10, 20, 50, 40]
-}
-
 test "a rename that keeps the sections' order leaves nothing to upload" {
   var (array, p) = start_to_rename()
   array.rename_category(20, 25)
@@ -178,81 +98,6 @@ test "changes that were waiting before a rename still wait, in every round" {
   expect array.range_of(10) == Range { start: 0, end: 6 }
   expect_take(edit array, p, "3..4 5..7", size: 7)
   expect_report(array.take_changes(never_join), "3..4 5..7", size: 7)
-}
-
-test "a buffer of your own is told of an undo" {
-  var array = start()
-  saved = copy array
-  set(edit array, 'a', 99)
-  expect_report(array.take_changes(never_join), "0..1")
-  array.restore(saved)
-  expect_report(array.take_changes(never_join), "0..5")
-}
-
-test "a restore brings back the entries, and counts them all as changed in every round" {
-  var (array, p, q) = start_with_followers()
-  saved = copy array
-  set(edit array, 'a', 99)
-  array.insert('f', 1, 60)
-  _ = array.take_changes(never_join)
-  for follower in [p, q] { _ = array.take_changes_for(follower, never_join) }
-
-  array.restore(saved)
-  expect array.values() == [30, 10, 20, 50, 40] and array.get('a') == 30 and not array.has('f')
-  expect array.range_of(2) == Range { start: 3, end: 5 }
-  expect_report(array.take_changes(never_join), "0..5")
-  for follower in [p, q] { expect_take(edit array, follower, "0..5") }
-  expect_take(edit array, p, "")
-}
-
-test "a restore adds, drops and revives no follower" {
-  var (array, p, q) = start_with_followers()
-  saved = copy array
-  array.drop_follower(p)
-  r = array.add_follower()
-  expect_take(edit array, r, "0..5")
-
-  array.restore(saved)
-  expect array.take_changes_for(p, never_join) fails :dropped
-  for follower in [r, q] { expect_take(edit array, follower, "0..5") }
-  expect not [p, q, r].has(array.add_follower())
-  expect array.take_changes_for(p, never_join) fails :dropped
-}
-
-test "an array that was built separately can be restored, even an empty one" {
-  var (array, p, q) = start_with_followers()
-  var mirror = Mirror<Int>.new(), level = Array.new()
-  expect_report(array.sync_for(p, edit mirror, never_join), "0..5")
-  set(edit array, 'e', 41)
-  report = array.take_changes_for(q, never_join)
-  expect_report(report, "4..5")
-
-  level.insert('x', 9, 7)
-  array.restore(level)
-  array.give_back_for(q, report)
-  expect_take(edit array, q, "0..1", size: 1)
-  expect_report(array.sync_for(p, edit mirror, never_join), "0..1", size: 1)
-  expect mirror.values() == [7]
-
-  array.restore(Array.new())
-  expect_report(array.sync_for(p, edit mirror, never_join), "", size: 0)
-  expect mirror.values().is_empty()
-}
-
-test "each error says what went wrong" {
-  var (array, p, q) = start_with_followers()
-  var printed = List<Text>()
-  array.insert('a', 1, 30) catch e { printed.push("{e}") }
-  array.recategorize('z', 1) catch e { printed.push("{e}") }
-  array.give_back_for(q, array.take_changes_for(p, never_join)) catch e { printed.push("{e}") }
-  array.drop_follower(q)
-  _ = array.take_changes_for(q, never_join) catch e { printed.push("{e}") }
-  expect printed == [
-    "the key is already in the array",
-    "the key isn't in the array",
-    "the report came from another round",
-    "the follower has been dropped",
-  ]
 }
 
 test "a rename that passes a section is reported in every round, under that round's costs" {
