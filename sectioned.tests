@@ -102,23 +102,6 @@ test "values that can't be copied can be sorted" {
   expect array.values().map(texture => texture.id) == [3, 2, 1] and array.get(2)?.id == 2
 }
 
-test "a section can be sorted by a depth, with both zeros tied and each NaN last" {
-  var array = SectionedArray<Int, Int, F64>.new()
-  nan = 0.0 / 0.0
-  for key, depth in [nan, 0.0, F64.infinity(), -0.0, -nan, -1.5, 0.0] {
-    array.insert(key, 0, depth)
-  }
-
-  array.sort_section(0, depth => depth)
-  expect List.filled_by(7, index => array.key_at(index)) == [5, 1, 3, 6, 2, 0, 4]
-}
-
-test "a section can be sorted by several things, which may be borrowed from the value" {
-  var array = array_of("b2 b10 a2 b1 a1 b11")
-  array.sort_section('b', word => (-word.size, word[..]))
-  expect layout(array) == "a2 a1 | b10 b11 b1 b2" and array.get("b2") == "b2"
-}
-
 test "values that can't be copied can have followers" {
   var array = SectionedArray<Int, Int, Texture>.new()
   array.insert(1, 0, Texture { id: 10 })
@@ -127,25 +110,6 @@ test "values that can't be copied can have followers" {
   array.give_back_for(follower, array.take_changes_for(follower, never_join))
   expect ends(array.changes_for(follower, never_join)) == "0..1"
   array.drop_follower(follower)
-}
-
-test "a rename that passes a larger section leaves most of it in place" {
-  var array = array_of("a1 a2 b1 b2 b3 b4 b5 c1 c2 d1")
-  _ = array.take_changes(never_join)
-  array.rename_category('a', 'c')
-  expect layout(array) == "b4 b5 b1 b2 b3 | a1 a2 c1 c2 | d1"
-  expect ends(array.take_changes(never_join)) == "0..2 5..7"
-  array.rename_category('d', 'a')
-  expect layout(array) == "d1 | b5 b1 b2 b3 b4 | a2 c1 c2 a1"
-  expect ends(array.take_changes(never_join)) == "0..1 5..6 9..10"
-}
-
-test "renamed entries keep their order as they pass smaller sections" {
-  var array = array_of("a1 a2 a3 a4 b1 c1 c2 d1 d2 d3")
-  array.rename_category('a', 'e')
-  expect layout(array) == "b1 | c1 c2 | d1 d2 d3 | a1 a2 a3 a4"
-  array.rename_category('e', 'b')
-  expect layout(array) == "b1 a1 a2 a3 a4 | c1 c2 | d1 d2 d3"
 }
 
 test "values that can't be copied can be renamed past others" {

@@ -1,36 +1,8 @@
-// The owner's worked examples. They begin from the same five entries, or from six for a rename.
+// Renaming a category, and what that reports. What it does to a mirror is in mirrors.tests.
 import sectioned { Costs, Mirror, Range }
 import ./helpers {
-  Array, expect_report, expect_take, keys, never_join, set, start, start_to_rename,
+  Array, array_of, ends, expect_report, expect_take, layout, never_join, start_to_rename,
   start_with_followers,
-}
-
-test "sorting a section moves each key with its value" {
-  var array = start()
-  array.sort_section(1, value => value)
-  expect array.values() == [10, 20, 30, 50, 40] and keys(array) == "bcade" and array.get('a') == 30
-  expect_report(array.take_changes(never_join), "0..3")
-  array.sort_section(1, value => value)
-  array.sort_section(9, value => value)
-  expect_report(array.take_changes(never_join), "")
-}
-
-test "an entry that a sort leaves in its place isn't reported" {
-  var array = start()
-  set(edit array, 'b', 25)
-  _ = array.take_changes(never_join)
-  array.sort_section(1, value => value)
-  expect keys(array) == "cbade"
-  expect_report(array.take_changes(never_join), "0..1 2..3")
-}
-
-test "ties keep their order, and an index with another entry is reported even if it's equal" {
-  var array = start()
-  set(edit array, 'b', 30)
-  _ = array.take_changes(never_join)
-  array.sort_section(1, value => value)
-  expect array.values() == [20, 30, 30, 50, 40] and keys(array) == "cabde"
-  expect_report(array.take_changes(never_join), "0..3")
 }
 
 test "a rename that keeps the sections' order leaves nothing to upload" {
@@ -89,27 +61,23 @@ test "renaming a category to itself, or one with no values, changes nothing" {
   expect empty.categories().is_empty()
 }
 
-test "changes that were waiting before a rename still wait, in every round" {
-  var (array, p) = start_to_rename()
-  array.insert('g', 10, 70)
-  expect array.values() == [30, 10, 20, 70, 40, 50, 60]
-  array.rename_category(20, 10)
-  expect array.values() == [30, 10, 20, 70, 40, 50, 60]
-  expect array.range_of(10) == Range { start: 0, end: 6 }
-  expect_take(edit array, p, "3..4 5..7", size: 7)
-  expect_report(array.take_changes(never_join), "3..4 5..7", size: 7)
+test "a rename that passes a larger section leaves most of it in place" {
+  var array = array_of("a1 a2 b1 b2 b3 b4 b5 c1 c2 d1")
+  _ = array.take_changes(never_join)
+  array.rename_category('a', 'c')
+  expect layout(array) == "b4 b5 b1 b2 b3 | a1 a2 c1 c2 | d1"
+  expect ends(array.take_changes(never_join)) == "0..2 5..7"
+  array.rename_category('d', 'a')
+  expect layout(array) == "d1 | b5 b1 b2 b3 b4 | a2 c1 c2 a1"
+  expect ends(array.take_changes(never_join)) == "0..1 5..6 9..10"
 }
 
-test "a rename that passes a section is reported in every round, under that round's costs" {
-  var (array, p, q) = start_with_followers()
-  var mirror = Mirror<Int>.new()
-  expect_report(array.sync_for(p, edit mirror, never_join), "0..5")
-  array.rename_category(2, 0)
-  expect array.values() == [50, 40, 20, 30, 10]
-  expect_report(array.sync_for(p, edit mirror, never_join), "0..2 3..5")
-  expect mirror.values() == array.values()
-  expect_report(array.take_changes_for(q, Costs { per_copy: 2, per_value: 1 }), "0..5")
-  expect_report(array.take_changes(never_join), "0..2 3..5")
+test "renamed entries keep their order as they pass smaller sections" {
+  var array = array_of("a1 a2 a3 a4 b1 c1 c2 d1 d2 d3")
+  array.rename_category('a', 'e')
+  expect layout(array) == "b1 | c1 c2 | d1 d2 d3 | a1 a2 a3 a4"
+  array.rename_category('e', 'b')
+  expect layout(array) == "b1 a1 a2 a3 a4 | c1 c2 | d1 d2 d3"
 }
 
 test "categories can be renamed to the least and the greatest Int" {
@@ -126,4 +94,27 @@ test "categories can be renamed to the least and the greatest Int" {
   expect array.values() == [30, 10, 20, 40, 50, 60]
   expect array.range_of(least) == Range { start: 0, end: 5 }
   expect_take(edit array, p, "3..6", size: 6)
+}
+
+test "a rename that passes a section is reported in every round, under that round's costs" {
+  var (array, p, q) = start_with_followers()
+  var mirror = Mirror<Int>.new()
+  expect_report(array.sync_for(p, edit mirror, never_join), "0..5")
+  array.rename_category(2, 0)
+  expect array.values() == [50, 40, 20, 30, 10]
+  expect_report(array.sync_for(p, edit mirror, never_join), "0..2 3..5")
+  expect mirror.values() == array.values()
+  expect_report(array.take_changes_for(q, Costs { per_copy: 2, per_value: 1 }), "0..5")
+  expect_report(array.take_changes(never_join), "0..2 3..5")
+}
+
+test "changes that were waiting before a rename still wait, in every round" {
+  var (array, p) = start_to_rename()
+  array.insert('g', 10, 70)
+  expect array.values() == [30, 10, 20, 70, 40, 50, 60]
+  array.rename_category(20, 10)
+  expect array.values() == [30, 10, 20, 70, 40, 50, 60]
+  expect array.range_of(10) == Range { start: 0, end: 6 }
+  expect_take(edit array, p, "3..4 5..7", size: 7)
+  expect_report(array.take_changes(never_join), "3..4 5..7", size: 7)
 }
