@@ -270,7 +270,7 @@ The proofs rely on the claims of Stet's `List`, `Set` and `IdMap`, and on its wo
 - The order of a sort by floats, texts or tuples. test/bench.sh checks a sort of 250,000 values against a List's.
 - Other types, such as Text keys, tuple categories and values that can't be copied, and that every call takes a Str for a Text, or a slice for a List.
 - The examples above compile, the first prints what it says, and its `update_buffer` keeps a buffer right through any edits and syncs. test/readme.sh checks those.
-- `stet check -v` shows a program that imports the package no unproved guard inside it, and such a program can be released without proving anything for its own types. test/user.sh checks those.
+- `stet check -v` shows a program that imports the package no unproved guard inside it, and such a program can be released without proving anything for its own types. test/user_sees_no_guards.sh and test/user_releases_without_proofs.sh check those.
 
 The times and the memory under "Speed" were measured by hand, and nothing checks them.
 
@@ -278,4 +278,4 @@ The times and the memory under "Speed" were measured by hand, and nothing checks
 
 An index that's out of range for `key_at`, or a negative cost, panics. An array has room for 2^32 - 1 entries, as a `Set` does, and as many followers at once, and the proofs count going past that as running out of memory. A build also keeps the package's own tests of its indexes, which `stet add` counts as unproved guards. The proofs show that none of those can fail, for the types under "What's proved".
 
-Stet refuses a program that says `must not panic` and calls this package, since that line doesn't use the package's claims. Put `claim never panics` on your own function instead, as test/user.sh does. Your release then proves it for your types, unless your key or category is a recursive type.
+Stet refuses a program that says `must not panic` and calls this package, since that line doesn't use the package's claims. Put `claim never panics` on your own function instead, as test/user/never_panics.stet.txt does. Your release then proves it for your types, unless your key or category is a recursive type.
