@@ -264,7 +264,7 @@ The proofs rely on the claims of Stet's `List`, `Set` and `IdMap`, and on its wo
 
 - The order that `insert`, `remove` and `recategorize` leave inside a section. tests/plain.tests compares every answer with a plain version's, and test/scene.sh checks the benchmark's answers at full size.
 - Where the entries that a rename moves end up inside their sections, and how many they are. tests/plain.tests compares those too, and test/rename.sh counts them on a million values.
-- A rename to an unused category that passes no section takes about as long however many categories there are. test/rename.sh compares its times among few and among many.
+- A rename to an unused category that passes no section takes about as long however many categories there are. test/rename_cost.sh compares its times among few and among many.
 - `sync` and `sync_for` find a mirror behind just when "Mirrors" and "Followers" say that it is, so that no other is copied whole. tests/plain.tests compares that too, and test/followers.sh checks it for buffers in flight on a million values.
 - A dropped follower's handle goes on failing, however many are added later. Stet's `IdMap` promises that, but not in a claim.
 - The order of a sort by floats, texts or tuples. test/bench.sh checks a sort of 250,000 values against a List's.
