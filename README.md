@@ -267,7 +267,7 @@ The proofs rely on the claims of Stet's `List`, `Set` and `IdMap`, and on its wo
 - A rename to an unused category that passes no section takes about as long however many categories there are. test/rename_cost.sh compares its times among few and among many.
 - `sync` and `sync_for` find a mirror behind just when "Mirrors" and "Followers" say that it is, so that no other is copied whole. tests/plain.tests compares that too, and test/followers.sh checks it for buffers in flight on a million values.
 - A dropped follower's handle goes on failing, however many are added later. Stet's `IdMap` promises that, but not in a claim.
-- The order of a sort by floats, texts or tuples. test/bench.sh checks a sort of 250,000 values against a List's.
+- The order of a sort by floats, texts or tuples. test/large_edits_and_sort.sh checks a sort of 250,000 values against a List's.
 - Other types, such as Text keys, tuple categories and values that can't be copied, and that every call takes a Str for a Text, or a slice for a List.
 - The examples above compile, the first prints what it says, and its `update_buffer` keeps a buffer right through any edits and syncs. test/readme.sh checks those.
 - `stet check -v` shows a program that imports the package no unproved guard inside it, and such a program can be released without proving anything for its own types. test/user_sees_no_guards.sh and test/user_releases_without_proofs.sh check those.
