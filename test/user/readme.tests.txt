@@ -1,4 +1,4 @@
-// The first example's function has to work in any program, and not just for the edits that it shows.
+// The first example's function has to work in any program, and not just for the edits shown.
 type Few = Int where 0 <= it < 6
 type Step = insert(Few, Few) | remove(Few) | overwrite(Few) | save | restore | sync | upload
 
@@ -6,7 +6,7 @@ test "a buffer matches after each upload" (first: List<Few>, steps: List<Step>, 
   var heights = SectionedArray<Text, Text, Int>.new(), saved = copy heights
   for key, category in first { heights.insert("{key}", "{category}", -1 - key) }
 
-  var mirror = Mirror<Int>.new(), buffer = List<Int>()
+  var mirror = sectioned.Mirror<Int>.new(), buffer = List<Int>()
   follower = heights.add_follower()
   for turn, step in steps + [Step.upload] {
     match step {
@@ -15,7 +15,10 @@ test "a buffer matches after each upload" (first: List<Few>, steps: List<Step>, 
       :overwrite(key) => if edit heights.edit_value("{key}") is some(value) { value = turn + 1 }
       :save => saved = heights
       :restore => heights.restore(saved)
-      :sync => heights.sync(edit mirror, costs)
+      :sync => {
+        heights.sync(edit mirror, costs)
+        expect mirror.values() == heights.values()
+      }
       :upload => {
         update_buffer(edit heights, follower, edit buffer, costs)
         expect buffer == heights.values()
