@@ -2,5 +2,5 @@
 # Times renames among few categories and among many, in an optimized build. It panics if a rename
 # that passes no section slows down as the categories grow.
 set -e
-stet build test/timed/rename_cost.stet -o tmp/rename_cost
+stet build tests/rename_cost.stet -o tmp/rename_cost
 tmp/rename_cost > tmp/rename_cost.txt

@@ -2,6 +2,8 @@
 // many categories there are. It compares two times on one machine, so that machine's speed doesn't
 // matter. Each limit is well above the ratio that good code gives, to allow for caches and noise,
 // and well below the one that a rename gives if it shifts the table of sections.
+//
+// It needs an optimized build and the real clock, so test/rename_cost.sh runs it.
 import random
 import sectioned { Changes, Costs, SectionedArray }
 
